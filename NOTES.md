@@ -1,0 +1,22 @@
+# Notes
+
+## Open questions
+- **How far back is "as far as their steps allow"?** Read literally, it could mean back to an empty
+  database. We take the safer reading: a failed database goes back to the version at which this run
+  found it, or stops sooner at a step that can't be undone. So after an interrupted run, the next
+  run won't undo the steps that the first one applied.
+- **Should a database that is past the target be brought down to it?** The spec speaks only of
+  upgrade steps, so it's left as it is, and reported.
+- **Does a step that fails leave half of its work behind?** We assume not: the driver runs a step
+  and records it in the history in one transaction.
+
+## Rules that must always hold
+1. A database whose history disagrees with the official step list is left untouched.
+2. A rollback never undoes a step that is marked irreversible, or one that this run didn't apply.
+3. After a lost reply, the recorded history is read before anything else is tried on that database.
+4. Steps are applied in the official order, none is skipped or applied twice, and none is past the
+   target.
+5. A server never has more databases being worked on than it has slots, and a busy database holds
+   no slot while it's set aside.
+6. Every customer is in the report once, with the version that its database really has. If that
+   isn't known, or a rollback didn't finish, the report asks for a hand repair.

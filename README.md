@@ -1,0 +1,3 @@
+# migrate
+
+Walks many customer databases from their differing versions to one target.

@@ -1,0 +1,42 @@
+// The plan file: the official steps, the shared servers, and the customers on each.
+import json { Json }
+
+pub type Name = Text where not it.is_blank(), "can't be blank"
+
+// The step at index i takes a database from version i to version i + 1.
+pub data Step { name: Name, up: Text, down: Text? = none, is_irreversible: Bool = false }
+  where is_irreversible == (down is none), "needs either a down or the mark irreversible, not both"
+
+pub type Slots = Int where it >= 1
+
+// `slots` is how many of the server's databases may be worked on at once.
+pub data Server { name: Name, slots: Slots = 1, customers: List<Name> }
+
+pub data Plan { steps: List<Step>, servers: List<Server> }
+
+pub Step is Json { is_irreversible as "irreversible" }
+pub Plan is Json
+
+pub data RepeatedName { kind: Kind, name: Text }
+pub type Kind = step | server | customer
+
+RepeatedName is Shown {
+  fn text(self) -> LogLine { "the {@kind.name} {@name} is listed twice" }
+}
+
+// A customer that was listed twice would be worked on by two tasks at once, and a server that was
+// would get twice its slots.
+pub fn parse(source: [u8]) -> Plan {
+  plan = json.decode_strict<Plan>(source)
+  refuse_repeats(:step, plan.steps.map(step => step.name))
+  refuse_repeats(:server, plan.servers.map(server => server.name))
+  refuse_repeats(:customer, plan.servers.flat_map(server => server.customers))
+  plan
+}
+
+fn refuse_repeats(kind: Kind, names: [Name]) {
+  var seen = Set<Text>()
+  for name in names {
+    if not seen.add(name) { fail RepeatedName { kind, name } }
+  }
+}

@@ -1,0 +1,20 @@
+// Steps and histories for the tests.
+import ./history { Entry }
+import ./plan { Step }
+
+// Makes the steps s1, s2 and so on, of which those with the listed numbers are irreversible.
+pub fn sample_steps(count: Size, irreversible: [Int] = []) -> List<Step> {
+  List.filled_by(count, index => {
+    (name, up) = ("s{index + 1}", "up {index + 1}")
+    if irreversible.has(index + 1) {
+      Step { name, up, is_irreversible: true }
+    } else {
+      Step { name, up, down: "down {index + 1}" }
+    }
+  })
+}
+
+// The history of a database that has had that many of the sample steps.
+pub fn history_at(version: Size) -> List<Entry> {
+  List.filled_by(version, index => Entry { name: "s{index + 1}", sql: "up {index + 1}" })
+}

@@ -1,0 +1,23 @@
+// What the worker asks of the customers' databases.
+import ./history { Entry }
+import ./plan { Step }
+
+pub type Direction = apply | undo
+
+// A request to run a step's `up` or its `down`. `earlier` holds the official steps before it.
+pub data Change { direction: Direction, step: Step, earlier: [Step] }
+
+// Whether the database's history is the one that this change was chosen for.
+pub fn Change.fits(self, recorded: [Entry]) -> Bool {
+  var expected = @earlier.map(step => Entry.of(step))
+  if @direction is :undo { expected.push(Entry.of(@step)) }
+  recorded == expected
+}
+
+pub port Driver {
+  read_history(customer: Str) within forever -> history(List<Entry>) | unreadable(Text)
+
+  // Runs the SQL and updates the history in one transaction, if the change fits the history.
+  // Otherwise it does nothing, and answers with the history that it found.
+  change(customer: Str, change: Change) keeps within forever -> done | other_history(List<Entry>)
+}

@@ -1,0 +1,47 @@
+import ./fake_driver { FakeDatabase, FakeDriver, database_at }
+import ./history { Entry }
+import ./migration { Position }
+import ./samples { history_at, sample_steps }
+
+fn only(take database: FakeDatabase) -> FakeDriver {
+  FakeDriver { databases: Map.of_pairs([("ann", database)]) }
+}
+
+fn first_visit(target: Size) -> Migration {
+  var migration = Migration()
+  visit(edit migration, "ann", Goal { steps: sample_steps(5), target })
+  migration
+}
+
+test "the missing steps are applied in order, up to the target" with Driver = only(database_at(1)) {
+  migration = first_visit(4)
+  expect Driver.requests == ["read", "apply s2", "apply s3", "apply s4"]
+  expect migration.outcome == :at_target
+  expect migration.position == Position { start: 1, version: 4 }
+}
+
+test "a database at or past the target is only read" with Driver = only(database_at(3)) {
+  expect first_visit(3).outcome == :at_target
+  expect first_visit(2).outcome == :past_target
+  expect Driver.requests == ["read", "read"]
+}
+
+test "a database whose history disagrees is only read"
+    with Driver = only(FakeDatabase { history: [Entry { name: "hotfix", sql: "up 1" }] }) {
+  expect first_visit(4).outcome is some(:disagrees(_))
+  expect Driver.requests == ["read"]
+}
+
+test "a database that can't be read is left alone" with Driver = FakeDriver { databases: Map() } {
+  expect first_visit(4).outcome == :unreadable("no such database")
+  expect Driver.requests == ["read"]
+}
+
+test "work stops if someone else changes the history" with Driver = only(database_at(1)) {
+  version: Size = each(0, 1, 3, 4)
+  Driver.change.answer_next(:other_history(history_at(version)))
+  migration = first_visit(4)
+  expect migration.outcome == :changed_by_others
+  expect migration.position == Position { start: 1, version }
+  expect Driver.change.calls.size == 1
+}

@@ -18,6 +18,8 @@ pub port Driver {
   read_history(customer: Str) within forever -> history(List<Entry>) | unreadable(Text)
 
   // Runs the SQL and updates the history in one transaction, if the change fits the history.
-  // Otherwise it does nothing, and answers with the history that it found.
-  change(customer: Str, change: Change) keeps within forever -> done | other_history(List<Entry>)
+  // Otherwise it does nothing, and answers with the history that it found. SQL that has failed
+  // leaves nothing behind.
+  change(customer: Str, change: Change) keeps within forever
+    -> done | failed(Text) | other_history(List<Entry>)
 }

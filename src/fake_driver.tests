@@ -3,9 +3,12 @@ import ./driver { Change, Driver }
 import ./history { Entry }
 import ./samples { history_at }
 
-pub data FakeDatabase { history: List<Entry> }
+// `failing` lists the requests that always fail, such as "apply s3".
+pub data FakeDatabase { history: List<Entry>, failing: List<Text> = [] }
 
-pub fn database_at(version: Size) -> FakeDatabase { FakeDatabase { history: history_at(version) } }
+pub fn database_at(version: Size, take failing: List<Text> = []) -> FakeDatabase {
+  FakeDatabase { history: history_at(version), failing }
+}
 
 pub shared type FakeDriver { pub databases: Map<Text, FakeDatabase>, pub requests: List<Text> = [] }
 
@@ -17,16 +20,23 @@ pub FakeDriver is Driver {
   }
 
   fn change(edit self, customer: Str, change: Change) -> Driver.change {
-    @requests.push("{change.direction.name} {change.step.name}")
+    request = "{change.direction.name} {change.step.name}"
+    @requests.push(request)
     edit database = @databases.get(customer) else panic("a missing database was changed")
 
     // Nobody else changes these databases, so the worker always has to pick the right step.
     version = database.history.size
     expect database.history == history_at(version)
     expect change.fits(database.history)
-    expect change.step.name == "s{version + 1}"
+    expect ["apply s{version + 1}", "undo s{version}"].has(request)
+    expect change.direction is :apply or not change.step.is_irreversible
 
-    database.history.push(Entry.of(change.step))
+    if database.failing.has(request) { return :failed("bad SQL") }
+    match change.direction {
+      :apply => database.history.push(Entry.of(change.step))
+      :undo => database.history.truncate(version - 1)
+    }
+
     :done
   }
 }

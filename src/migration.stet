@@ -18,24 +18,51 @@ pub fn Move.version_after(self) -> Size {
   }
 }
 
+pub data StepFailure { number: Size, reason: Text }
+
 pub type Outcome =
   | at_target
   | past_target
+  | rolled_back            // A step failed, and the database is back where it started.
+  | blocked(number: Size)  // The rollback has reached this step, which is irreversible.
+  | undo_failed(StepFailure)
   | disagrees(Disagreement)
   | unreadable(Text)
   | changed_by_others
 
 pub type Migration {
-  pub readonly position: Position? = none,  // None until an official history has been read.
-  pub readonly outcome: Outcome? = none,    // None while there's work left.
+  pub readonly position: Position? = none,    // None until an official history has been read.
+  pub readonly failure: StepFailure? = none,  // Once a step has failed, the only way is back.
+  pub readonly outcome: Outcome? = none,      // None while there's work left.
 }
 
 pub fn Migration.new() -> Migration { Migration {} }
 
-pub fn Migration.next_move(self) -> Move? {
+// Returns the step to run now. If the database can go no further, this records the outcome instead.
+pub fn Migration.next_move(edit self, goal: Goal) -> Move? {
   if @outcome is not none { return none }
-  position = try @position
-  Move { direction: :apply, number: position.version + 1 }
+  match decide(try @position, @failure is not none, goal) {
+    :make(move) => move
+    :end(outcome) => {
+      @outcome = outcome
+      none
+    }
+  }
+}
+
+type Decision = make(Move) | end(Outcome)
+
+fn decide(position: Position, has_failed: Bool, goal: Goal) -> Decision {
+  Position { start, version } = position
+  if has_failed {
+    if version <= start { return :end(:rolled_back) }
+    if goal.steps[version - 1].is_irreversible { return :end(:blocked(version)) }
+    return :make(Move { direction: :undo, number: version })
+  }
+
+  if version == goal.target { return :end(:at_target) }
+  if version > goal.target { return :end(:past_target) }
+  :make(Move { direction: :apply, number: version + 1 })
 }
 
 pub fn Migration.note_history(edit self, goal: Goal, recorded: [Entry]) {
@@ -45,7 +72,7 @@ pub fn Migration.note_history(edit self, goal: Goal, recorded: [Entry]) {
   }
 
   is_expected = if @position is some(position) { position.version == recorded.size } else { true }
-  @arrive(goal, recorded.size)
+  @arrive(recorded.size)
   if not is_expected { @outcome = :changed_by_others }
 }
 
@@ -57,12 +84,16 @@ pub fn Migration.note_other_history(edit self, goal: Goal, recorded: [Entry]) {
 
 pub fn Migration.note_unreadable(edit self, reason: Str) { @outcome = :unreadable(reason) }
 
-pub fn Migration.note_done(edit self, goal: Goal, move: Move) {
-  @arrive(goal, move.version_after())
+pub fn Migration.note_done(edit self, move: Move) { @arrive(move.version_after()) }
+
+pub fn Migration.note_failure(edit self, move: Move, reason: Str) {
+  failure = StepFailure { number: move.number, reason }
+  match move.direction {
+    :apply => @failure = failure
+    :undo => @outcome = :undo_failed(failure)
+  }
 }
 
-fn Migration.arrive(edit self, goal: Goal, version: Size) {
+fn Migration.arrive(edit self, version: Size) {
   @position = Position { start: @position?.start else version, version }
-  if version == goal.target { @outcome = :at_target }
-  if version > goal.target { @outcome = :past_target }
 }

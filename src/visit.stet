@@ -9,15 +9,50 @@ pub fn visit(edit migration: Migration, customer: Str, goal: Goal) {
     last Driver.read_history(changed) returned :history(recorded) and agrees(recorded, goal.steps)
   }
 
+  // Each request is for an official step, and names just the steps that come before it.
+  claim before Driver.change(_, change) {
+    index = change.earlier.size
+    index < goal.steps.size
+      and change.step == goal.steps[index]
+      and change.earlier == goal.steps[..index]
+  }
+
+  // No step past the target is applied, and no irreversible step is undone.
+  claim before Driver.change(_, change) {
+    match change.direction {
+      :apply => change.earlier.size < goal.target
+      :undo => not change.step.is_irreversible
+    }
+  }
+
+  // No step is undone that the database had when its history was first read.
+  claim before Driver.change(_, change) {
+    if change.direction is :undo {
+      if old migration.position is some(position) {
+        change.earlier.size >= position.start
+      } else {
+        any Driver.read_history(_) returned :history(recorded) {
+          change.earlier.size >= recorded.size
+        }
+      }
+    }
+  }
+
+  claim if old migration.position is some(position) { migration.position?.start == position.start }
+
   match Driver.read_history(customer) {
     :history(recorded) => migration.note_history(goal, recorded)
     :unreadable(reason) => return migration.note_unreadable(reason)
     :timed_out | :canceled | :malformed => return
   }
 
-  while migration.next_move() is some(move) {
+  spec start = migration.position?.start
+  while migration.next_move(goal) is some(move) {
+    invariant if start is not none { migration.position?.start == start }
+
     match Driver.change(customer, change_for(move, goal)) {
-      :done => migration.note_done(goal, move)
+      :done => migration.note_done(move)
+      :failed(reason) => migration.note_failure(move, reason)
       :other_history(recorded) => migration.note_other_history(goal, recorded)
       :timed_out | :canceled | :malformed => return
     }

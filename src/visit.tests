@@ -1,15 +1,15 @@
 import ./fake_driver { FakeDatabase, FakeDriver, database_at }
 import ./history { Entry }
-import ./migration { Position }
+import ./migration { Position, StepFailure }
 import ./samples { history_at, sample_steps }
 
 fn only(take database: FakeDatabase) -> FakeDriver {
   FakeDriver { databases: Map.of_pairs([("ann", database)]) }
 }
 
-fn first_visit(target: Size) -> Migration {
+fn first_visit(target: Size, irreversible: [Int] = []) -> Migration {
   var migration = Migration()
-  visit(edit migration, "ann", Goal { steps: sample_steps(5), target })
+  visit(edit migration, "ann", Goal { steps: sample_steps(5, irreversible), target })
   migration
 }
 
@@ -44,4 +44,35 @@ test "work stops if someone else changes the history" with Driver = only(databas
   expect migration.outcome == :changed_by_others
   expect migration.position == Position { start: 1, version }
   expect Driver.change.calls.size == 1
+}
+
+test "a failed database is walked back to where it started"
+    with Driver = only(database_at(1, ["apply s4"])) {
+  // An irreversible step is no obstacle if it came before this run, or is the one that failed.
+  migration = first_visit(5, irreversible: [1, 4])
+  expect Driver.requests == ["read", "apply s2", "apply s3", "apply s4", "undo s3", "undo s2"]
+  expect migration.outcome == :rolled_back
+  expect migration.failure == StepFailure { number: 4, reason: "bad SQL" }
+  expect migration.position == Position { start: 1, version: 1 }
+}
+
+test "nothing is undone if the first missing step fails"
+    with Driver = only(database_at(2, ["apply s3"])) {
+  expect first_visit(5).outcome == :rolled_back
+  expect Driver.requests == ["read", "apply s3"]
+}
+
+test "a rollback stops at an irreversible step" with Driver = only(database_at(0, ["apply s4"])) {
+  migration = first_visit(5, irreversible: [2])
+  expect Driver.requests.last_items(2) == ["apply s4", "undo s3"]
+  expect migration.outcome == :blocked(2)
+  expect migration.position == Position { start: 0, version: 2 }
+}
+
+test "a rollback stops at an undo that fails"
+    with Driver = only(database_at(0, ["apply s4", "undo s2"])) {
+  migration = first_visit(5)
+  expect Driver.requests.last_items(3) == ["apply s4", "undo s3", "undo s2"]
+  expect migration.outcome == :undo_failed(StepFailure { number: 2, reason: "bad SQL" })
+  expect migration.position == Position { start: 0, version: 2 }
 }

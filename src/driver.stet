@@ -14,12 +14,16 @@ pub fn Change.fits(self, recorded: [Entry]) -> Bool {
   recorded == expected
 }
 
+// A request that can't get its locks within `lock_timeout` does nothing, and answers `busy`.
+pub data Timing { lock_timeout: Duration }
+
 pub port Driver {
-  read_history(customer: Str) within forever -> history(List<Entry>) | unreadable(Text)
+  read_history(customer: Str, timing: Timing) within forever
+    -> history(List<Entry>) | busy | unreadable(Text)
 
   // Runs the SQL and updates the history in one transaction, if the change fits the history.
   // Otherwise it does nothing, and answers with the history that it found. SQL that has failed
   // leaves nothing behind.
-  change(customer: Str, change: Change) keeps within forever
-    -> done | failed(Text) | other_history(List<Entry>)
+  change(customer: Str, change: Change, timing: Timing) keeps within forever
+    -> done | busy | failed(Text) | other_history(List<Entry>)
 }

@@ -1,25 +1,37 @@
 // Databases in memory. Whatever test uses them also checks the rules at every request.
-import ./driver { Change, Driver }
+import ./driver { Change, Driver, Timing }
 import ./history { Entry }
 import ./samples { history_at }
 
-// `failing` lists the requests that always fail, such as "apply s3".
-pub data FakeDatabase { history: List<Entry>, failing: List<Text> = [] }
+// `failing` lists the requests that always fail, such as "apply s3". Each item of `busy` makes one
+// such request, or one "read", find the database locked.
+pub data FakeDatabase { history: List<Entry>, failing: List<Text> = [], busy: List<Text> = [] }
 
-pub fn database_at(version: Size, take failing: List<Text> = []) -> FakeDatabase {
-  FakeDatabase { history: history_at(version), failing }
+fn FakeDatabase.is_locked(edit self, request: Str) -> Bool {
+  index = @busy.find(request) else return false
+  @busy.remove(index)
+  true
+}
+
+pub fn database_at(
+  version: Size,
+  take failing: List<Text> = [],
+  take busy: List<Text> = [],
+) -> FakeDatabase {
+  FakeDatabase { history: history_at(version), failing, busy }
 }
 
 pub shared type FakeDriver { pub databases: Map<Text, FakeDatabase>, pub requests: List<Text> = [] }
 
 pub FakeDriver is Driver {
-  fn read_history(edit self, customer: Str) -> Driver.read_history {
+  fn read_history(edit self, customer: Str, _timing: Timing) -> Driver.read_history {
     @requests.push("read")
-    database = @databases.get(customer) else return :unreadable("no such database")
+    edit database = @databases.get(customer) else return :unreadable("no such database")
+    if database.is_locked("read") { return :busy }
     :history(database.history)
   }
 
-  fn change(edit self, customer: Str, change: Change) -> Driver.change {
+  fn change(edit self, customer: Str, change: Change, _timing: Timing) -> Driver.change {
     request = "{change.direction.name} {change.step.name}"
     @requests.push(request)
     edit database = @databases.get(customer) else panic("a missing database was changed")
@@ -31,6 +43,7 @@ pub FakeDriver is Driver {
     expect ["apply s{version + 1}", "undo s{version}"].has(request)
     expect change.direction is :apply or not change.step.is_irreversible
 
+    if database.is_locked(request) { return :busy }
     if database.failing.has(request) { return :failed("bad SQL") }
     match change.direction {
       :apply => database.history.push(Entry.of(change.step))

@@ -20,6 +20,12 @@ pub fn Move.version_after(self) -> Size {
 
 pub data StepFailure { number: Size, reason: Text }
 
+// Something that may well not happen on another try.
+pub type Setback = busy | no_reply
+
+// How many setbacks in a row it takes to give up on a database.
+pub type Tries = Int where it >= 1
+
 pub type Outcome =
   | at_target
   | past_target
@@ -29,11 +35,13 @@ pub type Outcome =
   | disagrees(Disagreement)
   | unreadable(Text)
   | changed_by_others
+  | gave_up(Setback)
 
 pub type Migration {
   pub readonly position: Position? = none,    // None until an official history has been read.
   pub readonly failure: StepFailure? = none,  // Once a step has failed, the only way is back.
   pub readonly outcome: Outcome? = none,      // None while there's work left.
+  setbacks: Int = 0,                          // How many there have been since a step last ran.
 }
 
 pub fn Migration.new() -> Migration { Migration {} }
@@ -84,9 +92,18 @@ pub fn Migration.note_other_history(edit self, goal: Goal, recorded: [Entry]) {
 
 pub fn Migration.note_unreadable(edit self, reason: Str) { @outcome = :unreadable(reason) }
 
-pub fn Migration.note_done(edit self, move: Move) { @arrive(move.version_after()) }
+pub fn Migration.note_setback(edit self, setback: Setback, tries: Tries) {
+  @setbacks += 1
+  if @setbacks >= tries { @outcome = :gave_up(setback) }
+}
+
+pub fn Migration.note_done(edit self, move: Move) {
+  @setbacks = 0
+  @arrive(move.version_after())
+}
 
 pub fn Migration.note_failure(edit self, move: Move, reason: Str) {
+  @setbacks = 0
   failure = StepFailure { number: move.number, reason }
   match move.direction {
     :apply => @failure = failure

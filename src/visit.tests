@@ -7,10 +7,17 @@ fn only(take database: FakeDatabase) -> FakeDriver {
   FakeDriver { databases: Map.of_pairs([("ann", database)]) }
 }
 
+const patience = Patience { lock_timeout: 2s, tries: 3 }
+
 fn first_visit(target: Size, irreversible: [Int] = []) -> Migration {
   var migration = Migration()
-  visit(edit migration, "ann", Goal { steps: sample_steps(5, irreversible), target })
+  visit(edit migration, "ann", Goal { steps: sample_steps(5, irreversible), target }, patience)
   migration
+}
+
+fn revisit(edit migration: Migration, target: Size) {
+  expect migration.outcome is none
+  visit(edit migration, "ann", Goal { steps: sample_steps(5), target }, patience)
 }
 
 test "the missing steps are applied in order, up to the target" with Driver = only(database_at(1)) {
@@ -75,4 +82,50 @@ test "a rollback stops at an undo that fails"
   expect Driver.requests.last_items(3) == ["apply s4", "undo s3", "undo s2"]
   expect migration.outcome == :undo_failed(StepFailure { number: 2, reason: "bad SQL" })
   expect migration.position == Position { start: 0, version: 2 }
+}
+
+test "a busy database is left, and its history is read again at the next visit"
+    with Driver = only(database_at(0, busy: ["apply s2"])) {
+  var migration = first_visit(2)
+  revisit(edit migration, 2)
+  expect Driver.requests == ["read", "apply s1", "apply s2", "read", "apply s2"]
+  expect migration.outcome == :at_target
+  expect Driver.change.calls.all(call => call.args.timing.lock_timeout == 2s)
+}
+
+test "a rollback is resumed, back to where the first visit began"
+    with Driver = only(database_at(1, ["apply s4"], busy: ["apply s3", "undo s2"])) {
+  var migration = first_visit(5)
+  revisit(edit migration, 5)
+  revisit(edit migration, 5)
+  expect Driver.requests.last_items(5) == ["apply s4", "undo s3", "undo s2", "read", "undo s2"]
+  expect migration.outcome == :rolled_back
+  expect migration.position == Position { start: 1, version: 1 }
+}
+
+test "a database that stays busy is given up on, and keeps the steps that it got"
+    with Driver = only(database_at(0, busy: List.filled(9, "apply s2"))) {
+  var migration = first_visit(2)
+  revisit(edit migration, 2)
+  revisit(edit migration, 2)
+  expect migration.outcome == :gave_up(:busy)
+  expect migration.position == Position { start: 0, version: 1 }
+}
+
+test "the count of tries starts again when a step runs"
+    with Driver = only(database_at(0, ["apply s2"], busy: [
+      "read", "apply s1", "apply s2", "apply s2", "undo s1",
+    ])) {
+  var migration = first_visit(2)
+  for _ in 0..5 { revisit(edit migration, 2) }
+  expect migration.outcome == :rolled_back
+}
+
+test "a history that changes between visits stops the work"
+    with Driver = only(database_at(0, busy: ["apply s2"])) {
+  var migration = first_visit(4)
+  Driver.read_history.answer_next(:history(history_at(3)))
+  revisit(edit migration, 4)
+  expect migration.outcome == :changed_by_others
+  expect Driver.change.calls.size == 2
 }

@@ -15,7 +15,8 @@ pub fn Change.fits(self, recorded: [Entry]) -> Bool {
 }
 
 // A request that can't get its locks within `lock_timeout` does nothing, and answers `busy`.
-pub data Timing { lock_timeout: Duration }
+// By `deadline`, the database has either finished the request or dropped it for good.
+pub data Timing { lock_timeout: Duration, deadline: MonotonicTime }
 
 pub port Driver {
   read_history(customer: Str, timing: Timing) within forever
@@ -23,7 +24,7 @@ pub port Driver {
 
   // Runs the SQL and updates the history in one transaction, if the change fits the history.
   // Otherwise it does nothing, and answers with the history that it found. SQL that has failed
-  // leaves nothing behind.
+  // leaves nothing behind. `lost` means that the driver can't tell what happened.
   change(customer: Str, change: Change, timing: Timing) keeps within forever
-    -> done | busy | failed(Text) | other_history(List<Entry>)
+    -> done | busy | failed(Text) | other_history(List<Entry>) | lost
 }

@@ -31,7 +31,9 @@ pub FakeDriver is Driver {
     :history(database.history)
   }
 
-  fn change(edit self, customer: Str, change: Change, _timing: Timing) -> Driver.change {
+  fn change(edit self, customer: Str, change: Change, timing: Timing) -> Driver.change {
+    if Clock.monotonic() >= timing.deadline { return :lost }
+
     request = "{change.direction.name} {change.step.name}"
     @requests.push(request)
     edit database = @databases.get(customer) else panic("a missing database was changed")

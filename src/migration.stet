@@ -40,6 +40,7 @@ pub type Outcome =
 pub type Migration {
   pub readonly position: Position? = none,    // None until an official history has been read.
   pub readonly failure: StepFailure? = none,  // Once a step has failed, the only way is back.
+  pub readonly unanswered: Move? = none,      // A move that may or may not have been made.
   pub readonly outcome: Outcome? = none,      // None while there's work left.
   setbacks: Int = 0,                          // How many there have been since a step last ran.
 }
@@ -48,7 +49,7 @@ pub fn Migration.new() -> Migration { Migration {} }
 
 // Returns the step to run now. If the database can go no further, this records the outcome instead.
 pub fn Migration.next_move(edit self, goal: Goal) -> Move? {
-  if @outcome is not none { return none }
+  if @outcome is not none or @unanswered is not none { return none }
   match decide(try @position, @failure is not none, goal) {
     :make(move) => move
     :end(outcome) => {
@@ -73,7 +74,19 @@ fn decide(position: Position, has_failed: Bool, goal: Goal) -> Decision {
   :make(Move { direction: :apply, number: version + 1 })
 }
 
-pub fn Migration.note_history(edit self, goal: Goal, recorded: [Entry]) {
+pub fn Migration.note_history(edit self, goal: Goal, recorded: [Entry], tries: Tries) {
+  if @unanswered.take() is some(move) {
+    if recorded.size == move.version_after() {
+      @note_done(move)
+    } else {
+      @note_setback(:no_reply, tries)
+    }
+  }
+
+  @check_history(goal, recorded)
+}
+
+fn Migration.check_history(edit self, goal: Goal, recorded: [Entry]) {
   if find_disagreement(recorded, goal.steps) is some(disagreement) {
     @outcome = :disagrees(disagreement)
     return
@@ -86,11 +99,13 @@ pub fn Migration.note_history(edit self, goal: Goal, recorded: [Entry]) {
 
 // The database refused a move, because its history has changed since it was read.
 pub fn Migration.note_other_history(edit self, goal: Goal, recorded: [Entry]) {
-  @note_history(goal, recorded)
+  @check_history(goal, recorded)
   if @outcome is none { @outcome = :changed_by_others }
 }
 
 pub fn Migration.note_unreadable(edit self, reason: Str) { @outcome = :unreadable(reason) }
+
+pub fn Migration.note_lost_reply(edit self, move: Move) { @unanswered = move }
 
 pub fn Migration.note_setback(edit self, setback: Setback, tries: Tries) {
   @setbacks += 1

@@ -1,9 +1,14 @@
 // One stretch of work on one customer's database.
+import tasks
 import ./driver { Change, Driver, Timing }
 import ./history { agrees }
-import ./migration { Goal, Migration, Move, Tries }
+import ./migration { Goal, Migration, Move, Position, Tries }
 
-pub data Patience { lock_timeout: Duration, tries: Tries }
+pub data Patience { lock_timeout: Duration, reply_timeout: Duration, tries: Tries }
+
+fn Patience.timing(self) -> Timing {
+  Timing { lock_timeout: @lock_timeout, deadline: Clock.monotonic() + @reply_timeout }
+}
 
 // If the migration has no outcome afterward, the database has to be visited again later.
 pub fn visit(edit migration: Migration, customer: Str, goal: Goal, patience: Patience) {
@@ -42,26 +47,68 @@ pub fn visit(edit migration: Migration, customer: Str, goal: Goal, patience: Pat
     }
   }
 
-  claim if old migration.position is some(position) { migration.position?.start == position.start }
+  claim keeps_start(old migration.position, migration.position)
 
-  timing = Timing { lock_timeout: patience.lock_timeout }
-  match Driver.read_history(customer, timing) {
-    :history(recorded) => migration.note_history(goal, recorded)
-    :unreadable(reason) => return migration.note_unreadable(reason)
-    :busy => return migration.note_setback(:busy, patience.tries)
-    :timed_out | :canceled | :malformed => return migration.note_setback(:no_reply, patience.tries)
+  // After a lost reply, nothing more is sent until the history has been read again.
+  claim before Driver.change(_, _, _) {
+    after Driver.change(changed, _, _) returned :lost | :timed_out | :canceled | :malformed {
+      Driver.read_history(changed, _) returned :history(_)
+    }
   }
 
+  while read_history(edit migration, customer, goal, patience) {
+    invariant keeps_start(old migration.position, migration.position)
+    invariant every Driver.change(changed, _, _) returned _ { changed == customer }
+
+    make_moves(edit migration, customer, goal, patience)
+    if migration.unanswered is none { return }
+  }
+}
+
+// The starting version comes from a history that was read, and then never changes.
+spec fn keeps_start(was: Position?, now: Position?) -> Bool {
+  if was is some(first) {
+    now?.start == first.start
+  } else if now is some(position) {
+    any Driver.read_history(_, _) returned :history(recorded) { recorded.size == position.start }
+  } else {
+    true
+  }
+}
+
+// Returns false if the history couldn't be read.
+fn read_history(edit migration: Migration, customer: Str, goal: Goal, patience: Patience) -> Bool {
+  timing = patience.timing()
+  reply = tasks.limit_waits(patience.reply_timeout, () => Driver.read_history(customer, timing))
+  match reply {
+    :history(recorded) => migration.note_history(goal, recorded, patience.tries)
+    :unreadable(reason) => migration.note_unreadable(reason)
+    :busy => migration.note_setback(:busy, patience.tries)
+    :timed_out | :canceled | :malformed => migration.note_setback(:no_reply, patience.tries)
+  }
+
+  reply is :history(_)
+}
+
+// Runs steps until there's an outcome, the database is busy or a reply is lost.
+fn make_moves(edit migration: Migration, customer: Str, goal: Goal, patience: Patience) {
   spec start = migration.position?.start
   while migration.next_move(goal) is some(move) {
     invariant if start is not none { migration.position?.start == start }
 
-    match Driver.change(customer, change_for(move, goal), timing) {
+    change = change_for(move, goal)
+    timing = patience.timing()
+    match tasks.limit_waits(patience.reply_timeout, () => Driver.change(customer, change, timing)) {
       :done => migration.note_done(move)
       :busy => return migration.note_setback(:busy, patience.tries)
       :failed(reason) => migration.note_failure(move, reason)
       :other_history(recorded) => migration.note_other_history(goal, recorded)
-      :timed_out | :canceled | :malformed => return
+      :lost | :timed_out | :canceled | :malformed => {
+        // The step may still be on its way, or running. Until its deadline, the history can't show
+        // that it won't happen, and the server's slot isn't really free.
+        _ = tasks.sleep(timing.deadline - Clock.monotonic())
+        return migration.note_lost_reply(move)
+      }
     }
   }
 }

@@ -1,13 +1,13 @@
 import ./fake_driver { FakeDatabase, FakeDriver, database_at }
 import ./history { Entry }
-import ./migration { Position, StepFailure }
+import ./migration { Move, Position, StepFailure }
 import ./samples { history_at, sample_steps }
 
 fn only(take database: FakeDatabase) -> FakeDriver {
   FakeDriver { databases: Map.of_pairs([("ann", database)]) }
 }
 
-const patience = Patience { lock_timeout: 2s, tries: 3 }
+const patience = Patience { lock_timeout: 2s, reply_timeout: 30s, tries: 3 }
 
 fn first_visit(target: Size, irreversible: [Int] = []) -> Migration {
   var migration = Migration()
@@ -128,4 +128,52 @@ test "a history that changes between visits stops the work"
   revisit(edit migration, 4)
   expect migration.outcome == :changed_by_others
   expect Driver.change.calls.size == 2
+}
+
+test "a step whose reply was lost isn't run again" with Driver = only(database_at(0)) {
+  migration = simulate(replay: "lost_reply(Driver.change, 1)", () => first_visit(2))
+  expect Driver.requests == ["read", "apply s1", "read", "apply s2"]
+  expect migration.outcome == :at_target
+}
+
+test "a step that never arrived is tried again" with Driver = only(database_at(0)) {
+  migration = simulate(replay: "lost_request(Driver.change, 1)", () => first_visit(2))
+  expect Driver.requests == ["read", "read", "apply s1", "apply s2"]
+  expect migration.outcome == :at_target
+}
+
+test "an undo whose reply was lost isn't run again"
+    with Driver = only(database_at(0, ["apply s3"])) {
+  migration = simulate(replay: "lost_reply(Driver.change, 4)", () => first_visit(3))
+  expect Driver.requests.last_items(4) == ["apply s3", "undo s2", "read", "undo s1"]
+  expect migration.outcome == :rolled_back
+}
+
+test "after a broken call, the history isn't read until the step's deadline"
+    with Driver = only(database_at(0)) {
+  Driver.change.answer_next(each(:lost, :malformed))
+  expect first_visit(1).outcome == :at_target
+
+  read_at = Driver.read_history.calls[1].args.timing.deadline - patience.reply_timeout
+  expect read_at >= Driver.change.calls[0].args.timing.deadline
+}
+
+test "a step that never gets through is given up on" with Driver = only(database_at(0)) {
+  for _ in 0..3 { Driver.change.answer_next(:lost) }
+  migration = first_visit(1)
+  expect migration.outcome == :gave_up(:no_reply)
+  expect migration.unanswered is none and migration.position?.version == 0
+}
+
+test "a step stays in doubt while the history can't be read" with Driver = only(database_at(0)) {
+  Driver.change.answer_next(:lost)
+  Driver.read_history.answer_next(:history([]))
+  for _ in 0..3 { Driver.read_history.answer_next(:busy) }
+
+  var migration = first_visit(1)
+  revisit(edit migration, 1)
+  revisit(edit migration, 1)
+  expect migration.outcome == :gave_up(:busy)
+  expect migration.unanswered == Move { direction: :apply, number: 1 }
+  expect Driver.change.calls.size == 1
 }

@@ -1,4 +1,5 @@
 // Databases in memory. Whatever test uses them also checks the rules at every request.
+import sim
 import ./driver { Change, Driver, Timing }
 import ./history { Entry }
 import ./samples { history_at }
@@ -21,7 +22,22 @@ pub fn database_at(
   FakeDatabase { history: history_at(version), failing, busy }
 }
 
-pub shared type FakeDriver { pub databases: Map<Text, FakeDatabase>, pub requests: List<Text> = [] }
+pub shared type FakeDriver {
+  pub databases: Map<Text, FakeDatabase>,
+  pub requests: List<Text> = [],
+  pub changes: List<Span> = [],
+}
+
+// When a change kept its server occupied.
+pub data Span { customer: Text, from: MonotonicTime, until: MonotonicTime }
+
+const change_time = 1s
+
+// The most changes that these customers' databases were ever running at once.
+pub fn most_at_once(changes: [Span], customers: [Text]) -> Int {
+  theirs = changes.filter(span => customers.has(span.customer))
+  theirs.map(span => theirs.count(other => other.from <= span.from < other.until)).max() else 0
+}
 
 pub FakeDriver is Driver {
   fn read_history(edit self, customer: Str, _timing: Timing) -> Driver.read_history {
@@ -32,7 +48,10 @@ pub FakeDriver is Driver {
   }
 
   fn change(edit self, customer: Str, change: Change, timing: Timing) -> Driver.change {
-    if Clock.monotonic() >= timing.deadline { return :lost }
+    now = Clock.monotonic()
+    if now >= timing.deadline { return :lost }
+    @changes.push(Span { customer, from: now, until: min(now + change_time, timing.deadline) })
+    Sim.delay(change_time.ms())
 
     request = "{change.direction.name} {change.step.name}"
     @requests.push(request)
@@ -52,6 +71,6 @@ pub FakeDriver is Driver {
       :undo => database.history.truncate(version - 1)
     }
 
-    :done
+    if sim.should_fail("the connection breaks after the commit") { :lost } else { :done }
   }
 }

@@ -1,0 +1,71 @@
+// Advances several customers at once, until each has an outcome.
+import tasks
+import ./driver { Driver }
+import ./migration { Goal, Migration }
+import ./plan { Server }
+import ./schedule { Next, Schedule, Turn }
+import ./visit { Patience, visit }
+
+pub type Jobs = Int where it >= 1
+
+// `jobs` is how many databases may be worked on at once, across all the servers.
+pub data Pace { jobs: Jobs, revisit_after: Duration, patience: Patience }
+
+pub data Customer { name: Text, server: Text, migration: Migration = Migration() }
+
+// Returns the customers in the order that the servers list them.
+pub fn migrate(servers: [Server], goal: Goal, pace: Pace) -> List<Customer> {
+  // So the claims of `visit` cover every change.
+  claim never uses Driver except [visit]
+
+  var schedule = Schedule(servers.map(server => server.slots), pace.revisit_after)
+  var customers = List<Customer>()
+  for index, server in servers {
+    for name in server.customers {
+      schedule.add(Turn { customer: customers.size, server: index })
+      customers.push(Customer { name, server: server.name })
+    }
+  }
+
+  usable_slots = servers.sum(server => min(server.slots, server.customers.size))
+  with Board = State { schedule, customers } {
+    tasks.each_index(min(pace.jobs, usable_slots), _ => take_turns(goal, pace.patience))
+    Board.all_customers()
+  }
+}
+
+fn take_turns(goal: Goal, patience: Patience) {
+  loop {
+    match Board.next() {
+      :start(turn) => {
+        var customer = Board.customer(turn)
+        visit(edit customer.migration, customer.name, goal, patience)
+        Board.end_turn(turn, customer)
+      }
+      :wait(time) => if turn_ended.wait(time) is :canceled { return }
+      :done => return
+    }
+  }
+}
+
+// What the tasks share.
+shared port Board = State { next, customer, end_turn, all_customers }
+
+type State { schedule: Schedule, customers: List<Customer> }
+
+const turn_ended = tasks.Notify.new()
+
+fn State.next(edit self) -> Next { @schedule.next(Clock.monotonic()) }
+fn State.customer(self, turn: Turn) -> Customer { @customers[turn.customer] }
+fn State.all_customers(self) -> List<Customer> { @customers }
+
+fn State.end_turn(edit self, turn: Turn, take customer: Customer) {
+  if customer.migration.outcome is none {
+    @schedule.revisit_later(turn, Clock.monotonic())
+  } else {
+    @schedule.finish(turn)
+  }
+
+  @customers[turn.customer] = customer
+  turn_ended.wake_all()
+}

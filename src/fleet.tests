@@ -1,0 +1,151 @@
+import sim
+import ./fake_driver { FakeDatabase, FakeDriver, database_at, most_at_once }
+import ./history { Entry }
+import ./migration { Outcome }
+import ./plan { Name }
+import ./samples { history_at, sample_steps }
+
+fn pace(jobs: Jobs) -> Pace {
+  patience = Patience { lock_timeout: 2s, reply_timeout: 30s, tries: 3 }
+  Pace { jobs, revisit_after: 10s, patience }
+}
+
+const two_servers: List<Server> = [
+  Server { name: "east", slots: 2, customers: ["ann", "bo", "cy", "di"] },
+  Server { name: "west", slots: 1, customers: ["ed", "flo"] },
+]
+
+const everyone: List<Name> = two_servers.flat_map(server => server.customers)
+
+fn driver_of(databases: [FakeDatabase]) -> FakeDriver {
+  var driver = FakeDriver { databases: Map() }
+  for index, database in databases { driver.databases[everyone[index]] = database }
+  driver
+}
+
+test "several customers advance at once, within the slots and the jobs"
+    with Driver = driver_of(List.filled(6, database_at(0))) {
+  jobs: Jobs = each(1, 2, 3, 100)
+  customers = migrate(two_servers, Goal { steps: sample_steps(2), target: 2 }, pace(jobs))
+  expect customers.map(customer => customer.name) == everyone
+  expect customers.all(customer => customer.migration.outcome == :at_target)
+  expect most_at_once(Driver.changes, everyone) == min(jobs, 3)
+  expect most_at_once(Driver.changes, two_servers[0].customers) == min(jobs, 2)
+  expect most_at_once(Driver.changes, two_servers[1].customers) == 1
+}
+
+test "others go ahead while a busy database is set aside"
+    with Driver = driver_of([database_at(0, busy: ["apply s1"]), database_at(0)]) {
+  servers = [Server { name: "east", customers: ["ann", "bo"] }]
+  customers = migrate(servers, Goal { steps: sample_steps(1), target: 1 }, pace(4))
+  expect customers.all(customer => customer.migration.outcome == :at_target)
+  expect Driver.changes.map(span => span.customer) == ["ann", "bo", "ann"]
+  expect Driver.changes[2].from - Driver.changes[0].until >= 10s
+}
+
+test "a plan with no customers is done at once" with Driver = driver_of([]) {
+  expect migrate([], Goal { steps: [], target: 0 }, pace(4)).is_empty()
+}
+
+const patched: List<Entry> = [Entry { name: "s1", sql: "patched" }]
+
+fn mixed_fleet() -> FakeDriver {
+  driver_of([
+    database_at(2, busy: ["read", "apply s4"]),
+    database_at(2, ["apply s4"], busy: ["undo s3"]),
+    database_at(0, ["apply s4"]),
+    FakeDatabase { history: patched },
+    database_at(3),
+    database_at(2, ["apply s4", "undo s3"]),
+  ])
+}
+
+test "whatever is lost or late, the rules hold and the results are true"
+    with Driver = mixed_fleet() {
+  goal = Goal { steps: sample_steps(4, irreversible: [2]), target: 4 }
+  customers = simulate(() => migrate(two_servers, goal, pace(4)))
+
+  expect customers.map(customer => customer.name) == everyone
+  expect Driver.databases["di"].history == patched
+  for server in two_servers {
+    expect most_at_once(Driver.changes, server.customers) <= server.slots
+  }
+
+  for index, customer in customers {
+    migration = customer.migration
+    recorded = Driver.databases[customer.name].history
+    if migration.position is some(position) {
+      versions = [position.version, migration.unanswered?.version_after() else position.version]
+      expect versions.any(version => recorded == history_at(version))
+      expect recorded.size >= position.start
+    }
+
+    // An outage can outlast every try. Otherwise, the faults make no difference.
+    if migration.outcome is some(:gave_up(_)) and Sim.has_faults() { continue }
+    expect summary(migration.outcome, recorded.size)
+      == [
+        "at_target 4",
+        "rolled_back 2",
+        "blocked 2",
+        "disagrees 1",
+        "at_target 4",
+        "undo_failed 3",
+      ][index]
+  }
+}
+
+fn summary(outcome: Outcome?, version: Int) -> Text {
+  name = match outcome {
+    some(:at_target) => "at_target"
+    some(:rolled_back) => "rolled_back"
+    some(:blocked(_)) => "blocked"
+    some(:undo_failed(_)) => "undo_failed"
+    some(:disagrees(_)) => "disagrees"
+    else => "something else"
+  }
+
+  "{name} {version}"
+}
+
+type Version = Size where it <= 4
+type Number = Size where 1 <= it <= 4
+data Case { start: Version, failing: Number?, failing_undo: Number?, busy: Number? }
+type Cases = List<Case> where it.size <= 6
+
+// Works out the final version from the spec's words.
+fn model_version(case: Case, target: Int, irreversible: [Int]) -> Int {
+  if case.start >= target { return case.start }
+  failing = case.failing else return target
+  if failing <= case.start or failing > target { return target }
+
+  var version: Int = failing - 1
+  while version > case.start and not irreversible.has(version) and case.failing_undo != version {
+    version -= 1
+  }
+
+  version
+}
+
+fn database_for(case: Case) -> FakeDatabase {
+  var database = database_at(case.start)
+  if case.failing is some(number) { database.failing.push("apply s{number}") }
+  if case.failing_undo is some(number) { database.failing.push("undo s{number}") }
+  if case.busy is some(number) {
+    database.busy = ["read", "apply s{number}", "undo s{number}"]
+  }
+
+  database
+}
+
+test "the final versions agree with a model" (cases: Cases, target: Version, marked: List<Number>) {
+  irreversible = marked.map(number => Int(number))
+  servers = [Server { name: "east", slots: 2, customers: everyone[..cases.size] }]
+  with Driver = driver_of(cases.map(case => database_for(case))) {
+    goal = Goal { steps: sample_steps(4, irreversible), target }
+    for index, customer in migrate(servers, goal, pace(4)) {
+      version = Driver.databases[customer.name].history.size
+      expect version == model_version(cases[index], target, irreversible)
+      expect customer.migration.position?.version == version
+    }
+  }
+}

@@ -47,6 +47,12 @@ pub type Migration {
 
 pub fn Migration.new() -> Migration { Migration {} }
 
+// None if the database can't be read, has no official version, or may be at either of two.
+pub fn Migration.final_version(self) -> Size? {
+  if @unanswered is not none or @outcome is some(:disagrees(_) | :unreadable(_)) { return none }
+  @position?.version
+}
+
 // Returns the step to run now. If the database can go no further, this records the outcome instead.
 pub fn Migration.next_move(edit self, goal: Goal) -> Move? {
   if @outcome is not none or @unanswered is not none { return none }

@@ -1,0 +1,146 @@
+// The final report: each customer's version, and what has to be repaired by hand.
+import printf
+import unicode
+import ./fleet { Customer }
+import ./history { Disagreement }
+import ./migration { Goal, Migration, Move, Outcome, StepFailure }
+
+pub table Verdict | exit_code: u8 {
+  all_at_target   | 0
+  some_not_there  | 1
+  repairs_needed  | 3
+}
+
+pub fn verdict(customers: [Customer]) -> Verdict {
+  claim (result is :repairs_needed) == customers.any(customer => needs_repair(customer.migration))
+
+  if customers.any(customer => needs_repair(customer.migration)) { return :repairs_needed }
+  if customers.all(is_at_target) { :all_at_target } else { :some_not_there }
+}
+
+fn is_at_target(customer: Customer) -> Bool { customer.migration.outcome is some(:at_target) }
+
+fn needs_repair(migration: Migration) -> Bool {
+  // Nobody is left unaware of a step that may or may not have run, or of an unfinished rollback.
+  claim if migration.unanswered is not none { result }
+  claim if migration.failure is not none and migration.outcome is none | some(:gave_up(_)) {
+    result
+  }
+
+  if migration.unanswered is not none { return true }
+  match migration.outcome {
+    some(:at_target | :past_target | :rolled_back) => false
+    some(:blocked(_) | :undo_failed(_) | :changed_by_others) => true
+    some(:disagrees(_) | :unreadable(_)) => true
+    some(:gave_up(_)) | none => migration.failure is not none
+  }
+}
+
+pub fn render(customers: [Customer], goal: Goal) -> Text {
+  var rows: List<List<Text>> = [["CUSTOMER", "SERVER", "FROM", "NOW", "RESULT"]]
+  for customer in customers { rows.push(row(customer, goal)) }
+  var report = unicode.format_table(rows, [:left, :left, :right, :right])
+
+  broken = customers.filter(customer => needs_repair(customer.migration))
+  if not broken.is_empty() { report.add("\nHand repairs\n") }
+  for customer in broken {
+    report.add("  {printf.replace_control_chars("{customer.name} on {customer.server}")}\n")
+    for line in repair_lines(customer.migration, goal) {
+      report.add("    {printf.replace_control_chars(line)}\n")
+    }
+  }
+
+  arrived = "{customers.count(is_at_target)} of {customers.size}"
+  report + "\nAt version {goal.target}: {arrived}. Hand repairs: {broken.size}.\n"
+}
+
+fn row(customer: Customer, goal: Goal) -> List<Text> {
+  migration = customer.migration
+  (from, now) = (version_text(migration.position?.start), version_text(migration.final_version()))
+  [customer.name, customer.server, from, now, result_text(migration, goal)]
+}
+
+fn version_text(version: Size?) -> Text {
+  if version is some(known) { "{known}" } else { "?" }
+}
+
+fn result_text(migration: Migration, goal: Goal) -> Text {
+  outcome = migration.outcome else return "interrupted"
+  match outcome {
+    :at_target if migration.position?.start == goal.target => "already at the target"
+    :at_target => "upgraded"
+    :past_target => "past the target, left alone"
+    :rolled_back => {
+      failure = migration.failure else panic("a rollback follows a failure")
+      "rolled back: {failure_text(failure, goal)}"
+    }
+    :blocked(_) => "rollback stopped at an irreversible step"
+    :undo_failed(_) => "rollback failed"
+    :disagrees(_) => "history disagrees, left alone"
+    :unreadable(_) => "history can't be read"
+    :changed_by_others => "changed by someone else"
+    :gave_up(:busy) => "gave up: still busy"
+    :gave_up(:no_reply) => "gave up: no reply"
+  }
+}
+
+// What happened, in order, and what's left to do.
+fn repair_lines(migration: Migration, goal: Goal) -> List<Text> {
+  var lines = List<Text>()
+  if migration.failure is some(failure) { lines.push(failure_text(failure, goal)) }
+  if migration.unanswered is some(move) { lines.push(doubt_text(move, goal)) }
+  if migration.outcome is some(outcome) and obstacle_text(outcome, goal) is some(obstacle) {
+    lines.push(obstacle)
+  }
+
+  lines.push(advice(migration))
+  lines
+}
+
+fn step_text(number: Size, goal: Goal) -> Text { "step {number} ({goal.steps[number - 1].name})" }
+
+fn failure_text(failure: StepFailure, goal: Goal) -> Text {
+  "{step_text(failure.number, goal)} failed: {failure.reason}"
+}
+
+fn doubt_text(move: Move, goal: Goal) -> Text {
+  verb = match move.direction {
+    :apply => "applied"
+    :undo => "undone"
+  }
+
+  "a reply was lost, so {step_text(move.number, goal)} may or may not have been {verb}"
+}
+
+fn obstacle_text(outcome: Outcome, goal: Goal) -> Text? {
+  match outcome {
+    :blocked(number) => "{step_text(number, goal)} is irreversible"
+    :undo_failed(failure) => "undoing {failure_text(failure, goal)}"
+    :disagrees(disagreement) => disagreement_text(disagreement)
+    :unreadable(reason) => "the history can't be read: {reason}"
+    :changed_by_others => "someone else changed the history during this run"
+    :at_target | :past_target | :rolled_back | :gave_up(_) => none
+  }
+}
+
+fn disagreement_text(disagreement: Disagreement) -> Text {
+  entry = "history entry {disagreement.number} ({disagreement.recorded})"
+  match disagreement.difference {
+    :other_step(official) => "{entry} should be {official}"
+    :other_sql => "{entry} ran other SQL than the official step"
+    :past_last_step => "{entry} comes after the last official step"
+  }
+}
+
+fn advice(migration: Migration) -> Text {
+  if migration.outcome is some(:disagrees(_)) {
+    "to do: bring the schema and its history in line with the official steps, and run again"
+  } else if migration.outcome is some(:changed_by_others) {
+    "to do: find out who, check the database, and run again"
+  } else if migration.failure is not none {
+    start = migration.position?.start else panic("a step runs only after the history is read")
+    "to do: fix the failure and run again, or restore version {start} by hand"
+  } else {
+    "to do: check the database and its history, and run again"
+  }
+}

@@ -1,17 +1,64 @@
-// migrate PLAN
+// migrate PLAN DATABASES
 import cli
 import io
+import ./driver { Driver }
+import ./fleet { Jobs, Pace }
+import ./migration { Goal, Tries }
 import ./plan
+import ./report
+import ./stand_in { StandIn }
+import ./visit { Patience }
 
-// Checks a plan for moving customer databases to one version.
-data Options { plan: cli.File }
+// Walks every customer's database to one version, and reports where each one ended up.
+data Options {
+  plan: cli.File,             // the official steps, and the servers with their customers
+  databases: cli.File,        // the folder of stand-in databases
+  target: Size?,              // the version to reach (default: the last step)
+  jobs: Jobs = 8,             // how many databases to work on at once
+  lock_timeout: Wait = 2s,    // how long a request may wait for a lock
+  reply_timeout: Wait = 30s,  // how long a request may take in all
+  revisit_after: Wait = 5s,   // how long a busy database is set aside
+  tries: Tries = 5,           // give up on a database after N busy or lost requests in a row
+} where lock_timeout < reply_timeout, "--lock-timeout has to be less than --reply-timeout"
 
-Options is cli.Cli { plan as "PLAN" }
+type Wait = Duration where it >= 0s, "can't be negative"
+
+Options is cli.Cli {
+  plan as "PLAN", databases as "DATABASES", jobs as "-j --jobs"
+}
+
+fn Options.pace(self) -> Pace {
+  patience = Patience { lock_timeout: @lock_timeout, reply_timeout: @reply_timeout, tries: @tries }
+  Pace { jobs: @jobs, revisit_after: @revisit_after, patience }
+}
+
+const could_not_start: u8 = 2
+const report_lost: u8 = 4
 
 fn main() -> u8 {
   options = cli.read<Options>("migrate") catch e { return cli.report(e) }
-  source = io.read(options.plan.path()) catch e { return io.report(2, "migrate: {e}") }
-  official = plan.parse(source) catch e { return io.report(2, "migrate: {options.plan}: {e}") }
-  Console.print("steps: {official.steps.size}, servers: {official.servers.size}")
-  0
+  source = io.read(options.plan.path()) catch e { return refuse("{e}") }
+  official = plan.parse(source) catch e { return refuse("{options.plan}: {e}") }
+  target = options.target else official.steps.size
+  if target > official.steps.size {
+    return refuse("--target is {target}, but the last version is {official.steps.size}")
+  }
+
+  // Two runs at once would each use all of a server's slots.
+  folder = options.databases.path()
+  _lock = io.lock("{folder}/", wait: 0s) catch e {
+    return refuse(if e.reason is :busy { "another run is using these databases" } else { "{e}" })
+  }
+
+  goal = Goal { steps: official.steps, target }
+  with Driver = StandIn { folder } {
+    customers = fleet.migrate(official.servers, goal, options.pace())
+    io.write_stdout(report.render(customers, goal)) catch e {
+      return io.report(report_lost, "migrate: the report was lost: {e}")
+    }
+
+    report.verdict(customers).exit_code
+  }
 }
+
+fn refuse(message: LogLine) -> u8 { io.report(could_not_start, "migrate: {message}") }

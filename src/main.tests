@@ -1,18 +1,129 @@
 // These tests run the real main on a simulated machine.
-import server/scenarios { CommandResult, run_command, write_file }
+import json
+import tasks
+import server/scenarios { CommandResult, read_file, run_command, start_command, write_file }
+import ./history { Entry }
+import ./samples { history_at, sample_steps }
 
-test "a plan is read, and a bad one is refused" with scenarios {
+fn database(recorded: [Entry]) -> Text { `{"history":` + json.encode(recorded) + "}" }
+
+// The version in a customer's file, which has to hold an official history.
+fn version_of(customer: Str) -> Int {
+  contents = read_file("db/{customer}.json") else panic("the file is gone")
+  recorded = json.parse(contents).at("history").decode<List<Entry>>()
+  expect recorded == history_at(recorded.size)
+  recorded.size
+}
+
+// There are three steps, of which the first is irreversible. Ann is at version 0, and Bo at 1.
+fn with_tool(scene: fn()) {
+  servers = [plan.Server { name: "east", slots: 2, customers: ["ann", "bo"] }]
+  official = json.encode(plan.Plan { steps: sample_steps(3, irreversible: [1]), servers })
   scenarios.run(main, autostart: false, () => {
-    expect run_command("plan.json")
-      == CommandResult { exit_code: 2, stderr: "migrate: \"plan.json\": no such file or folder\n" }
+    write_file("plan.json", official)
+    write_file("db/ann.json", database([]))
+    write_file("db/bo.json", database(history_at(1)))
+    scene()
+  })
+}
 
-    write_file("plan.json", `{"steps": [], "servers": [{"name": "s", "customers": ["a", "a"]}]}`)
-    expect run_command("plan.json") == CommandResult {
-      exit_code: 2,
-      stderr: "migrate: plan.json: the customer a is listed twice\n",
+test "every customer reaches the target, which is the last step by default" with scenarios {
+  with_tool(() => {
+    expect run_command("plan.json db --target 1") == CommandResult {
+      stdout: """
+        CUSTOMER  SERVER  FROM  NOW  RESULT
+        ann       east       0    1  upgraded
+        bo        east       1    1  already at the target
+
+        At version 1: 2 of 2. Hand repairs: 0.
+
+        """,
     }
 
-    write_file("plan.json", `{"steps": [], "servers": [{"name": "s", "customers": ["a"]}]}`)
-    expect run_command("plan.json") == CommandResult { stdout: "steps: 0, servers: 1\n" }
+    expect run_command("plan.json db").exit_code == 0
+    expect run_command("plan.json db --target 2").exit_code == 1
+    expect version_of("ann") == 3 and version_of("bo") == 3
+  })
+}
+
+test "a database that disagrees or is damaged is left untouched" with scenarios {
+  with_tool(() => {
+    contents = each(database([Entry { name: "s2", sql: "up 2" }]), `{"history": [`, "", "\{}")
+    write_file("db/ann.json", contents)
+    result = run_command("plan.json db")
+    expect result.exit_code == 3 and result.stdout.contains("Hand repairs\n  ann on east\n")
+    expect read_file("db/ann.json") == contents
+    expect version_of("bo") == 3
+  })
+}
+
+test "a missing database isn't created, and a name can't leave the folder" with scenarios {
+  with_tool(() => {
+    write_file("outside.json", database([]))
+    write_file(
+      "other.json",
+      """
+        \{"steps": {json.encode(sample_steps(1))},
+         "servers": [\{"name": "east", "customers": ["cy", "../outside"]}]}
+        """,
+    )
+
+    result = run_command("other.json db")
+    expect result.exit_code == 3 and result.stdout.count("?  history can't be read") == 2
+    expect read_file("db/cy.json") is none and read_file("outside.json") == database([])
+  })
+}
+
+fn refusal(arguments: Str) -> Text {
+  result = run_command(arguments)
+  expect result.exit_code == 2 and result.stdout == "" and version_of("ann") == 0
+  result.stderr
+}
+
+test "a bad plan or option is refused before anything is changed" with scenarios {
+  with_tool(() => {
+    write_file("twice.json", `{"steps": [], "servers": [{"name": "s", "customers": ["a", "a"]}]}`)
+    expect refusal("twice.json db") == "migrate: twice.json: the customer a is listed twice\n"
+    expect refusal("none.json db") == "migrate: \"none.json\": no such file or folder\n"
+    expect refusal("plan.json none").contains("no such file or folder")
+    expect refusal("plan.json db --target 4")
+      == "migrate: --target is 4, but the last version is 3\n"
+    expect refusal("plan.json db --jobs 0").contains("--jobs")
+    expect refusal("plan.json db --lock-timeout 1m").contains("less than --reply-timeout")
+  })
+}
+
+test "of two runs at once, one may be refused" with scenarios {
+  with_tool(() => {
+    results = simulate(only: [], () => tasks.map_index(2, _ => run_command("plan.json db")))
+    refused = CommandResult {
+      exit_code: 2,
+      stderr: "migrate: another run is using these databases\n",
+    }
+
+    expect results.all(result => result.exit_code == 0 or result == refused)
+    expect version_of("ann") == 3 and version_of("bo") == 3
+  })
+}
+
+test "after a crash or a disk error, the report is true and the next run finishes" with scenarios {
+  with_tool(() => {
+    first = simulate(() => run_command("plan.json db"))
+    for line in first.stdout.lines() {
+      if line.words().list() is [name, "east", _, now, ..] and now != "?" {
+        expect now == "{version_of(name)}"
+      }
+    }
+
+    expect run_command("plan.json db").exit_code == 0
+    expect version_of("ann") == 3 and version_of("bo") == 3
+  })
+}
+
+test "a report that can't be printed has its own exit code" with scenarios {
+  with_tool(() => {
+    process = start_command("plan.json db")
+    process.close_output()
+    expect process.wait_for_exit(1m) == 4
   })
 }

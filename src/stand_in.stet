@@ -1,0 +1,71 @@
+// The stand-in driver. A customer's database is the file NAME.json, which holds only its history.
+// No SQL is run.
+import io
+import json { Json }
+import tasks
+import ./driver { Change, Driver, Timing }
+import ./history { Entry }
+
+data Database { history: List<Entry> }
+
+Database is Json
+
+pub data StandIn { folder: Path }
+
+pub StandIn is Driver {
+  fn read_history(self, customer: Str, _timing: Timing) -> Driver.read_history {
+    recorded = @load_committed(customer) catch e {
+      return if tasks.is_canceled() { :canceled } else { :unreadable("{e}") }
+    }
+
+    :history(recorded)
+  }
+
+  fn change(self, customer: Str, change: Change, timing: Timing) -> Driver.change {
+    @commit(customer, change, timing.lock_timeout) catch e {
+      if tasks.is_canceled() { return :lost }
+      return match e {
+        OtherHistory(other) => :other_history(other.recorded)
+        io.Error(error) if error.reason is :busy => :busy
+        else => if @is_unchanged(customer, change) { :failed("{e}") } else { :lost }
+      }
+    }
+
+    :done
+  }
+}
+
+fn StandIn.file(self, customer: Str) -> Path { "{@folder}/{customer}.json" }
+
+fn StandIn.load(self, customer: Str) -> List<Entry> {
+  json.decode_strict<Database>(io.read(@file(customer))).history
+}
+
+// A save that was cut short may have left a history that a power cut would still take back.
+fn StandIn.load_committed(self, customer: Str) -> List<Entry> {
+  recorded = @load(customer)
+  io.sync(@folder)
+  recorded
+}
+
+data OtherHistory { recorded: List<Entry> }
+
+fn StandIn.commit(self, customer: Str, change: Change, lock_timeout: Duration) {
+  file = @file(customer)
+  io.update(file, wait: lock_timeout, contents => {
+    var database = json.decode_strict<Database>(contents else fail io.error(file, :missing))
+    if not change.fits(database.history) { fail OtherHistory { recorded: database.history } }
+    match change.direction {
+      :apply => database.history.push(Entry.of(change.step))
+      :undo => database.history.truncate(change.earlier.size)
+    }
+
+    (json.pretty(json.encode(database)) + "\n").into_bytes()
+  })
+}
+
+// A save that reports an error may still have replaced the file.
+fn StandIn.is_unchanged(self, customer: Str, change: Change) -> Bool {
+  recorded = @load(customer) catch _ { return false }
+  change.fits(recorded)
+}

@@ -7,6 +7,7 @@ import ./migration { Goal, Tries }
 import ./plan
 import ./report
 import ./stand_in { StandIn }
+import ./troubles { Script, Troubled, Troubles }
 import ./visit { Patience }
 
 // Walks every customer's database to one version, and reports where each one ended up.
@@ -19,6 +20,7 @@ data Options {
   reply_timeout: Wait = 30s,  // how long a request may take in all
   revisit_after: Wait = 5s,   // how long a busy database is set aside
   tries: Tries = 5,           // give up on a database after N busy or lost requests in a row
+  troubles: cli.File?,        // a script of things that go wrong in the stand-in
 } where lock_timeout < reply_timeout, "--lock-timeout has to be less than --reply-timeout"
 
 type Wait = Duration where it >= 0s, "can't be negative"
@@ -44,6 +46,12 @@ fn main() -> u8 {
     return refuse("--target is {target}, but the last version is {official.steps.size}")
   }
 
+  var script = Script.empty()
+  if options.troubles is some(file) {
+    text = io.read(file.path()) catch e { return refuse("{e}") }
+    script = troubles.parse(text, official) catch e { return refuse("{file}: {e}") }
+  }
+
   // Two runs at once would each use all of a server's slots.
   folder = options.databases.path()
   _lock = io.lock("{folder}/", wait: 0s) catch e {
@@ -51,7 +59,7 @@ fn main() -> u8 {
   }
 
   goal = Goal { steps: official.steps, target }
-  with Driver = StandIn { folder } {
+  with Driver = StandIn { folder }, Troubles = script, Driver = Troubled {} {
     customers = fleet.migrate(official.servers, goal, options.pace())
     io.write_stdout(report.render(customers, goal)) catch e {
       return io.report(report_lost, "migrate: the report was lost: {e}")

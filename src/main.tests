@@ -127,3 +127,61 @@ test "a report that can't be printed has its own exit code" with scenarios {
     expect process.wait_for_exit(1m) == 4
   })
 }
+
+// Runs with these troubles for Ann, and returns her row of the report. Bo has to be unharmed.
+fn ann_with(troubles_of_ann: Str) -> Text {
+  write_file("troubles.json", `{"ann": [` + troubles_of_ann + "]}")
+  result = run_command("plan.json db --troubles troubles.json --tries 3")
+  expect version_of("bo") == 3
+  result.stdout.lines()[1].words().list()[2..].join(" ")
+}
+
+test "a trouble that passes in time makes no difference" with scenarios {
+  with_tool(() => {
+    request = each(`"on": "read"`, `"on": "apply", "step": "s2"`)
+    effect = each(`"busy"`, `"lost_request"`, `"lost_reply"`, `{"slow": 900}`, `{"slow": 31000}`)
+    expect ann_with("\{{request}, \"effect\": {effect}, \"times\": 2}") == "0 3 upgraded"
+    expect version_of("ann") == 3
+  })
+}
+
+table Lasting | troubles: Str                                     | row: Str                    | version: Int {
+  locked      | `{"on": "apply", "step": "s2", "effect": "busy"}` | "0 1 gave up: still busy"   | 1
+  too_slow    | `{"on": "apply", "effect": {"slow": 30000}}`      | "0 0 gave up: no reply"     | 0
+  deaf        | `{"on": "apply", "effect": "lost_request"}`       | "0 0 gave up: no reply"     | 0
+  mute        | `{"on": "apply", "effect": "lost_reply"}`         | "0 3 upgraded"              | 3
+  unreadable  | `{"on": "read", "effect": {"error": "no"}}`       | "? ? history can't be read" | 0
+}
+
+test "a trouble that lasts is reported" with scenarios {
+  with_tool(() => {
+    case = each(Lasting.all)
+    expect ann_with(case.troubles) == case.row
+    expect version_of("ann") == case.version
+  })
+}
+
+test "a failed database is walked back to its irreversible step" with scenarios {
+  with_tool(() => {
+    failure = `{"on": "apply", "step": "s3", "effect": {"error": "duplicate key"}}`
+    on_undo = each(`"busy"`, `"lost_request"`, `"lost_reply"`)
+    expect ann_with(failure + `, {"on": "undo", "times": 1, "effect": ` + on_undo + "}")
+      == "0 1 rollback stopped at an irreversible step"
+    expect version_of("ann") == 1
+
+    expect ann_with(failure) == "1 1 rolled back: step 3 (s3) failed: duplicate key"
+    expect ann_with(failure + `, {"on": "undo", "effect": {"error": "in use"}}`)
+      == "1 2 rollback failed"
+    expect version_of("ann") == 2
+  })
+}
+
+test "troubles with a name that isn't in the plan are refused" with scenarios {
+  with_tool(() => {
+    write_file("t.json", `{"anne": []}`)
+    expect refusal("plan.json db --troubles t.json")
+      == "migrate: t.json: the plan has no customer anne\n"
+    write_file("t.json", `{"ann": [{"on": "apply", "step": "s9", "effect": "busy"}]}`)
+    expect refusal("plan.json db --troubles t.json") == "migrate: t.json: the plan has no step s9\n"
+  })
+}

@@ -13,8 +13,14 @@ pub data Pace { jobs: Jobs, revisit_after: Duration, patience: Patience }
 
 pub data Customer { name: Text, server: Text, migration: Migration = Migration() }
 
-// Returns the customers in the order that the servers list them.
-pub fn migrate(servers: [Server], goal: Goal, pace: Pace) -> List<Customer> {
+// Returns the customers in the order that the servers list them. After an interrupt, some may have
+// no outcome. `wait_for_interrupt` returns false if it's canceled.
+pub fn migrate(
+  servers: [Server],
+  goal: Goal,
+  pace: Pace,
+  wait_for_interrupt: concurrent fn() -> Bool,
+) -> List<Customer> {
   // So the claims of `visit` cover every change.
   claim never uses Driver except [visit]
 
@@ -29,9 +35,21 @@ pub fn migrate(servers: [Server], goal: Goal, pace: Pace) -> List<Customer> {
 
   usable_slots = servers.sum(server => min(server.slots, server.customers.size))
   with Board = State { schedule, customers } {
-    tasks.each_index(min(pace.jobs, usable_slots), _ => take_turns(goal, pace.patience))
+    tasks.cancel_when(
+      () => tasks.each_index(min(pace.jobs, usable_slots), _ => take_turns(goal, pace.patience)),
+      () => watch_for_interrupts(wait_for_interrupt),
+    )
     Board.all_customers()
   }
+}
+
+// The first interrupt lets the visits that are under way finish. This returns at the second, which
+// cancels them.
+fn watch_for_interrupts(wait_for_interrupt: fn() -> Bool) {
+  if not wait_for_interrupt() { return }
+  Board.stop()
+  Log.line("finishing the databases that are under way; interrupt again to stop at once")
+  _ = wait_for_interrupt()
 }
 
 fn take_turns(goal: Goal, patience: Patience) {
@@ -42,20 +60,23 @@ fn take_turns(goal: Goal, patience: Patience) {
         visit(edit customer.migration, customer.name, goal, patience)
         Board.end_turn(turn, customer)
       }
-      :wait(time) => if turn_ended.wait(time) is :canceled { return }
+      :wait(time) => if board_changed.wait(time) is :canceled { return }
       :done => return
     }
   }
 }
 
 // What the tasks share.
-shared port Board = State { next, customer, end_turn, all_customers }
+shared port Board = State { next, customer, end_turn, stop, all_customers }
 
-type State { schedule: Schedule, customers: List<Customer> }
+type State { schedule: Schedule, customers: List<Customer>, is_stopping: Bool = false }
 
-const turn_ended = tasks.Notify.new()
+const board_changed = tasks.Notify.new()
 
-fn State.next(edit self) -> Next { @schedule.next(Clock.monotonic()) }
+fn State.next(edit self) -> Next {
+  if @is_stopping { :done } else { @schedule.next(Clock.monotonic()) }
+}
+
 fn State.customer(self, turn: Turn) -> Customer { @customers[turn.customer] }
 fn State.all_customers(self) -> List<Customer> { @customers }
 
@@ -67,5 +88,10 @@ fn State.end_turn(edit self, turn: Turn, take customer: Customer) {
   }
 
   @customers[turn.customer] = customer
-  turn_ended.wake_all()
+  board_changed.wake_all()
+}
+
+fn State.stop(edit self) {
+  @is_stopping = true
+  board_changed.wake_all()
 }

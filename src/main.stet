@@ -1,6 +1,7 @@
 // migrate PLAN DATABASES
 import cli
 import io
+import sockets
 import ./driver { Driver }
 import ./fleet { Jobs, Pace }
 import ./migration { Goal, Tries }
@@ -60,7 +61,10 @@ fn main() -> u8 {
 
   goal = Goal { steps: official.steps, target }
   with Driver = StandIn { folder }, Troubles = script, Driver = Troubled {} {
-    customers = fleet.migrate(official.servers, goal, options.pace())
+    customers = sockets.receive_signals([:int, :term, :hup], signals => {
+      fleet.migrate(official.servers, goal, options.pace(), () => signals.next() is not none)
+    })
+
     io.write_stdout(report.render(customers, goal)) catch e {
       return io.report(report_lost, "migrate: the report was lost: {e}")
     }

@@ -1,7 +1,9 @@
 // These tests run the real main on a simulated machine.
 import json
 import tasks
-import server/scenarios { CommandResult, read_file, run_command, start_command, write_file }
+import server/scenarios {
+  CommandResult, HostProcess, read_file, run_command, start_command, wait, write_file,
+}
 import ./history { Entry }
 import ./samples { history_at, sample_steps }
 
@@ -183,5 +185,57 @@ test "troubles with a name that isn't in the plan are refused" with scenarios {
       == "migrate: t.json: the plan has no customer anne\n"
     write_file("t.json", `{"ann": [{"on": "apply", "step": "s9", "effect": "busy"}]}`)
     expect refusal("plan.json db --troubles t.json") == "migrate: t.json: the plan has no step s9\n"
+  })
+}
+
+// Starts a run of one job, and returns while Ann's second step is under way.
+fn start_slow_run() -> HostProcess {
+  write_file("t.json", `{"ann": [{"on": "apply", "step": "s2", "effect": {"slow": 20000}}]}`)
+  process = start_command("plan.json db --troubles t.json --jobs 1")
+  wait(10s)
+  process
+}
+
+test "an interrupt lets the database that's under way finish, and starts no other" with scenarios {
+  with_tool(() => {
+    process = start_slow_run()
+    process.signal(each(:int, :term, :hup))
+    expect process.wait_for_exit(1m) == 1
+    expect process.stdout().lines()[1..3]
+      == ["ann       east       0    3  upgraded", "bo        east       ?    ?  interrupted"]
+    expect version_of("ann") == 3 and version_of("bo") == 1
+  })
+}
+
+test "a second interrupt stops at once, and reports the step that's in doubt" with scenarios {
+  with_tool(() => {
+    process = start_slow_run()
+    process.signal(:int)
+    wait(1s)
+    process.signal(:int)
+    expect process.wait_for_exit(1s) == 3
+    expect process.stdout().contains("step 2 (s2) may or may not have been applied")
+  })
+}
+
+test "an interrupt doesn't wait for a database that's set aside" with scenarios {
+  with_tool(() => {
+    write_file("t.json", `{"ann": [{"on": "apply", "step": "s2", "effect": "busy"}]}`)
+    process = start_command("plan.json db --troubles t.json --revisit-after 1h")
+    wait(10s)
+    process.signal(:int)
+    expect process.wait_for_exit(1s) == 1
+    expect process.stdout().lines()[1] == "ann       east       0    1  interrupted"
+  })
+}
+
+test "a history that's edited during a step isn't overwritten" with scenarios {
+  with_tool(() => {
+    process = start_slow_run()
+    edited = database([Entry { name: "s1", sql: "patched" }])
+    write_file("db/ann.json", edited)
+    expect process.wait_for_exit(1m) == 3
+    expect process.stdout().contains("history entry 1 (s1) ran other SQL than the official step")
+    expect read_file("db/ann.json") == edited
   })
 }

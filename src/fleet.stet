@@ -20,6 +20,7 @@ pub fn migrate(
   goal: Goal,
   pace: Pace,
   wait_for_interrupt: concurrent fn() -> Bool,
+  after_visit: concurrent fn(Customer),
 ) -> List<Customer> {
   // So the claims of `visit` cover every change.
   claim never uses Driver except [visit]
@@ -36,7 +37,10 @@ pub fn migrate(
   usable_slots = servers.sum(server => min(server.slots, server.customers.size))
   with Board = State { schedule, customers } {
     tasks.cancel_when(
-      () => tasks.each_index(min(pace.jobs, usable_slots), _ => take_turns(goal, pace.patience)),
+      () => tasks.each_index(
+        min(pace.jobs, usable_slots),
+        _ => take_turns(goal, pace.patience, after_visit),
+      ),
       () => watch_for_interrupts(wait_for_interrupt),
     )
     Board.all_customers()
@@ -52,12 +56,13 @@ fn watch_for_interrupts(wait_for_interrupt: fn() -> Bool) {
   _ = wait_for_interrupt()
 }
 
-fn take_turns(goal: Goal, patience: Patience) {
+fn take_turns(goal: Goal, patience: Patience, after_visit: fn(Customer)) {
   loop {
     match Board.next() {
       :start(turn) => {
         var customer = Board.customer(turn)
         visit(edit customer.migration, customer.name, goal, patience)
+        after_visit(customer)
         Board.end_turn(turn, customer)
       }
       :wait(time) => if board_changed.wait(time) is :canceled { return }

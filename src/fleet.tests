@@ -11,7 +11,10 @@ fn pace(jobs: Jobs) -> Pace {
   Pace { jobs, revisit_after: 10s, patience }
 }
 
-fn no_interrupt() -> Bool { tasks.sleep(forever) is :woke }
+// Migrates with no interrupt.
+fn run(servers: [Server], goal: Goal, speed: Pace) -> List<Customer> {
+  migrate(servers, goal, speed, () => tasks.sleep(forever) is :woke, _ => {})
+}
 
 const two_servers: List<Server> = [
   Server { name: "east", slots: 2, customers: ["ann", "bo", "cy", "di"] },
@@ -29,8 +32,7 @@ fn driver_of(databases: [FakeDatabase]) -> FakeDriver {
 test "several customers advance at once, within the slots and the jobs"
     with Driver = driver_of(List.filled(6, database_at(0))) {
   jobs: Jobs = each(1, 2, 3, 100)
-  customers =
-    migrate(two_servers, Goal { steps: sample_steps(2), target: 2 }, pace(jobs), no_interrupt)
+  customers = run(two_servers, Goal { steps: sample_steps(2), target: 2 }, pace(jobs))
   expect customers.map(customer => customer.name) == everyone
   expect customers.all(customer => customer.migration.outcome == :at_target)
   expect most_at_once(Driver.changes, everyone) == min(jobs, 3)
@@ -41,14 +43,14 @@ test "several customers advance at once, within the slots and the jobs"
 test "others go ahead while a busy database is set aside"
     with Driver = driver_of([database_at(0, busy: ["apply s1"]), database_at(0)]) {
   servers = [Server { name: "east", customers: ["ann", "bo"] }]
-  customers = migrate(servers, Goal { steps: sample_steps(1), target: 1 }, pace(4), no_interrupt)
+  customers = run(servers, Goal { steps: sample_steps(1), target: 1 }, pace(4))
   expect customers.all(customer => customer.migration.outcome == :at_target)
   expect Driver.changes.map(span => span.customer) == ["ann", "bo", "ann"]
   expect Driver.changes[2].from - Driver.changes[0].until >= 10s
 }
 
 test "a plan with no customers is done at once" with Driver = driver_of([]) {
-  expect migrate([], Goal { steps: [], target: 0 }, pace(4), no_interrupt).is_empty()
+  expect run([], Goal { steps: [], target: 0 }, pace(4)).is_empty()
 }
 
 const patched: List<Entry> = [Entry { name: "s1", sql: "patched" }]
@@ -67,7 +69,7 @@ fn mixed_fleet() -> FakeDriver {
 test "whatever is lost or late, the rules hold and the results are true"
     with Driver = mixed_fleet() {
   goal = Goal { steps: sample_steps(4, irreversible: [2]), target: 4 }
-  customers = simulate(() => migrate(two_servers, goal, pace(4), no_interrupt))
+  customers = simulate(() => run(two_servers, goal, pace(4)))
 
   expect customers.map(customer => customer.name) == everyone
   expect Driver.databases["di"].history == patched
@@ -146,7 +148,7 @@ test "the final versions agree with a model" (cases: Cases, target: Version, mar
   servers = [Server { name: "east", slots: 2, customers: everyone[..cases.size] }]
   with Driver = driver_of(cases.map(case => database_for(case))) {
     goal = Goal { steps: sample_steps(4, irreversible), target }
-    for index, customer in migrate(servers, goal, pace(4), no_interrupt) {
+    for index, customer in run(servers, goal, pace(4)) {
       version = Driver.databases[customer.name].history.size
       expect version == model_version(cases[index], target, irreversible)
       expect customer.migration.position?.version == version

@@ -62,7 +62,13 @@ fn main() -> u8 {
   goal = Goal { steps: official.steps, target }
   with Driver = StandIn { folder }, Troubles = script, Driver = Troubled {} {
     customers = sockets.receive_signals([:int, :term, :hup], signals => {
-      fleet.migrate(official.servers, goal, options.pace(), () => signals.next() is not none)
+      fleet.migrate(
+        official.servers,
+        goal,
+        options.pace(),
+        () => signals.next() is not none,
+        customer => io.print_error(report.progress_line(customer, goal)),
+      )
     })
 
     io.write_stdout(report.render(customers, goal)) catch e {

@@ -31,7 +31,7 @@ fn with_tool(scene: fn()) {
 
 test "every customer reaches the target, which is the last step by default" with scenarios {
   with_tool(() => {
-    expect run_command("plan.json db --target 1") == CommandResult {
+    expect run_command("plan.json db --target 1 --jobs 1") == CommandResult {
       stdout: """
         CUSTOMER  SERVER  FROM  NOW  RESULT
         ann       east       0    1  upgraded
@@ -40,6 +40,7 @@ test "every customer reaches the target, which is the last step by default" with
         At version 1: 2 of 2. Hand repairs: 0.
 
         """,
+      stderr: "ann: upgraded\nbo: already at the target\n",
     }
 
     expect run_command("plan.json db").exit_code == 0
@@ -226,6 +227,7 @@ test "an interrupt doesn't wait for a database that's set aside" with scenarios 
     process.signal(:int)
     expect process.wait_for_exit(1s) == 1
     expect process.stdout().lines()[1] == "ann       east       0    1  interrupted"
+    expect process.stderr().contains("ann: set aside\n")
   })
 }
 

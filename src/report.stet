@@ -54,6 +54,13 @@ pub fn render(customers: [Customer], goal: Goal) -> Text {
   report + "\nAt version {goal.target}: {arrived}. Hand repairs: {broken.size}.\n"
 }
 
+// Says how a visit ended, while the run goes on.
+pub fn progress_line(customer: Customer, goal: Goal) -> Text {
+  migration = customer.migration
+  state = if migration.outcome is none { "set aside" } else { result_text(migration, goal) }
+  printf.replace_control_chars("{customer.name}: {state}")
+}
+
 fn row(customer: Customer, goal: Goal) -> List<Text> {
   migration = customer.migration
   (from, now) = (version_text(migration.position?.start), version_text(migration.final_version()))

@@ -1,14 +1,20 @@
 #!/bin/sh
-# Runs the built program, $PROGRAM, in an empty folder.
+# Runs the demo through the built program, $PROGRAM, in an empty folder.
 set -e
 
-cat > plan.json <<'END'
-{"steps": [{"name": "users", "up": "CREATE TABLE users ()", "down": "DROP TABLE users"}],
- "servers": [{"name": "east", "customers": ["ann"]}]}
-END
-mkdir db
-echo '{"history": []}' > db/ann.json
+demo="$(dirname "$0")/../demo"
+cp -r "$demo/databases" databases
 
-"$PROGRAM" plan.json db > out
-grep -q 'ann  *east  *0  *1  upgraded' out
-grep -q 'CREATE TABLE users' db/ann.json
+code=0
+"$PROGRAM" "$demo/plan.json" databases --troubles "$demo/troubles.json" \
+  --lock-timeout 200ms --reply-timeout 2s --revisit-after 500ms > report 2> progress || code=$?
+diff "$demo/report.txt" report
+[ "$code" = 3 ]
+grep -q 'acme: set aside' progress
+cmp "$demo/databases/grove.json" databases/grove.json
+
+# Once the troubles are over, a second run finishes all but the database that disagrees.
+code=0
+"$PROGRAM" "$demo/plan.json" databases > report 2> progress || code=$?
+[ "$code" = 3 ]
+grep -qF 'At version 5: 6 of 7. Hand repairs: 1.' report

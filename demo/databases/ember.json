@@ -1,0 +1,5 @@
+{
+  "history": [
+    {"name": "create_invoices", "sql": "CREATE TABLE invoices (id int, total real)"}
+  ]
+}

@@ -7,7 +7,7 @@ import ./fleet { Jobs, Pace }
 import ./migration { Goal, Tries }
 import ./plan
 import ./report
-import ./stand_in { StandIn }
+import ./stand_in { DiskTurns, StandIn }
 import ./troubles { Script, Troubled, Troubles }
 import ./visit { Patience }
 
@@ -60,7 +60,10 @@ fn main() -> u8 {
   }
 
   goal = Goal { steps: official.steps, target }
-  with Driver = StandIn { folder }, Troubles = script, Driver = Troubled {} {
+  with DiskTurns = stand_in.disk_turns(),
+      Driver = StandIn { folder },
+      Troubles = script,
+      Driver = Troubled {} {
     customers = sockets.receive_signals([:int, :term, :hup], signals => {
       fleet.migrate(
         official.servers,

@@ -2,6 +2,7 @@
 // No SQL is run.
 import io
 import json { Json }
+import semaphore { Semaphore, with_permit }
 import tasks
 import ./driver { Change, Driver, Timing }
 import ./history { Entry }
@@ -10,11 +11,18 @@ data Database { history: List<Entry> }
 
 Database is Json
 
+// Each request holds a few files open. With many jobs they'd run out, and good steps would fail.
+const max_requests_on_disk = 16
+
+pub shared port DiskTurns = Semaphore
+
+pub fn disk_turns() -> Semaphore { Semaphore(max_requests_on_disk) }
+
 pub data StandIn { folder: Path }
 
 pub StandIn is Driver {
   fn read_history(self, customer: Str, _timing: Timing) -> Driver.read_history {
-    recorded = @load_committed(customer) catch e {
+    recorded = with_permit(DiskTurns, () => @load_committed(customer)) catch e {
       return if tasks.is_canceled() { :canceled } else { :unreadable("{e}") }
     }
 
@@ -22,7 +30,7 @@ pub StandIn is Driver {
   }
 
   fn change(self, customer: Str, change: Change, timing: Timing) -> Driver.change {
-    @commit(customer, change, timing.lock_timeout) catch e {
+    with_permit(DiskTurns, () => @commit(customer, change, timing.lock_timeout)) catch e {
       if tasks.is_canceled() { return :lost }
       return match e {
         OtherHistory(other) => :other_history(other.recorded)

@@ -1,0 +1,27 @@
+#!/bin/sh
+# Migrates 3,000 customers on 1,000 servers, with far more jobs than the program may open files.
+set -e
+
+mkdir databases
+awk 'BEGIN {
+  printf "{\"steps\": ["
+  for (i = 1; i <= 2; i++)
+    printf "%s{\"name\": \"s%d\", \"up\": \"up\", \"down\": \"down\"}", (i > 1 ? "," : ""), i
+  printf "], \"servers\": ["
+  for (i = 1; i <= 1000; i++) {
+    printf "%s{\"name\": \"v%d\", \"slots\": 2, \"customers\": [", (i > 1 ? "," : ""), i
+    for (j = 1; j <= 3; j++) {
+      printf "%s\"c%d-%d\"", (j > 1 ? "," : ""), i, j
+      file = "databases/c" i "-" j ".json"
+      print "{\"history\": []}" > file
+      close(file)
+    }
+    printf "]}"
+  }
+  print "]}"
+}' > plan.json
+
+ulimit -n 256
+"$PROGRAM" plan.json databases --jobs 2000 > report 2> progress
+grep -qF 'At version 2: 3000 of 3000. Hand repairs: 0.' report
+[ "$(grep -l '"s2"' databases/*.json | wc -l)" -eq 3000 ]

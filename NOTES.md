@@ -20,3 +20,22 @@
    no slot while it's set aside.
 6. Every customer is in the report once, with the version that its database really has. If that
    isn't known, or a rollback didn't finish, the report asks for a hand repair.
+
+## Other rules
+- A history agrees only if it's exactly the first so many official steps, by name and by `up` SQL.
+  All of it is compared, even the part past the target.
+- A missing or damaged database needs a hand repair. It's never taken for an empty one.
+- A plan is refused if it lists a step, a server or a customer twice, or has an unknown field.
+- A database is given up on after `--tries` busy or lost requests with no step running in between.
+  It keeps the steps that it got, and isn't rolled back, since none of them failed.
+- After a lost reply to a step, the worker keeps the server's slot until `--reply-timeout` has run
+  out, and then reads the history. A driver has to finish or drop a request by that deadline.
+- A step that takes longer than `--reply-timeout` counts as lost, and not as failed.
+- A database that was set aside joins the back of its server's line after `--revisit-after`. If it
+  was being rolled back, the rollback goes on.
+- A step that fails isn't tried again in that run, and an undo that fails ends the rollback. Other
+  customers go on.
+- If someone else changes a history during the run, that database is left as it is, and needs a
+  hand repair.
+- A second run on the same folder of databases is refused while the first is going.
+- SIGTERM and SIGHUP act as Ctrl-C does.

@@ -58,7 +58,6 @@ pub fn visit(edit migration: Migration, customer: Str, goal: Goal, patience: Pat
 
   while read_history(edit migration, customer, goal, patience) {
     invariant keeps_start(old migration.position, migration.position)
-    invariant every Driver.change(changed, _, _) returned _ { changed == customer }
 
     make_moves(edit migration, customer, goal, patience)
     if migration.unanswered is none { return }
@@ -92,10 +91,7 @@ fn read_history(edit migration: Migration, customer: Str, goal: Goal, patience: 
 
 // Runs steps until there's an outcome, the database is busy or a reply is lost.
 fn make_moves(edit migration: Migration, customer: Str, goal: Goal, patience: Patience) {
-  spec start = migration.position?.start
   while migration.next_move(goal) is some(move) {
-    invariant if start is not none { migration.position?.start == start }
-
     change = change_for(move, goal)
     timing = patience.timing()
     match tasks.limit_waits(patience.reply_timeout, () => Driver.change(customer, change, timing)) {

@@ -63,7 +63,8 @@ About the requests that the worker sends to any driver:
 About the schedule and the exit code:
 - The schedule never has more turns running on a server than it has slots, and only a turn that's
   ready or running holds a slot.
-- A step that's in doubt, or a rollback that was given up on or interrupted, counts as a hand repair.
+- The exit code asks for a hand repair if a step is recorded as in doubt, or a rollback as given up
+  on or interrupted. Recording those is only tested.
 
 ## What's only tested
 - That steps aren't skipped or applied twice, that databases reach the target, and that a rollback

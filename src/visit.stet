@@ -12,11 +12,18 @@ fn Patience.timing(self) -> Timing {
 
 // If the migration has no outcome afterward, the database has to be visited again later.
 pub fn visit(edit migration: Migration, customer: Str, goal: Goal, patience: Patience) {
+  // A database that has its outcome is never visited again.
+  require migration.outcome is none
+
   // Nothing is changed unless the history that was last read is the official one.
   claim before Driver.change(changed, _, _) {
     last Driver.read_history(changed, _) returned :history(recorded)
       and agrees(recorded, goal.steps)
   }
+
+  // Once any answer has shown a wrong history, nothing is changed, and there's no later visit.
+  claim before Driver.change(_, _, _) { not has_seen_wrong_history(goal) }
+  claim if has_seen_wrong_history(goal) { migration.outcome is not none }
 
   // Each request is for an official step, and names just the steps that come before it.
   claim before Driver.change(_, change, _) {
@@ -58,6 +65,7 @@ pub fn visit(edit migration: Migration, customer: Str, goal: Goal, patience: Pat
 
   while read_history(edit migration, customer, goal, patience) {
     invariant keeps_start(old migration.position, migration.position)
+    invariant not has_seen_wrong_history(goal)
 
     make_moves(edit migration, customer, goal, patience)
     if migration.unanswered is none { return }
@@ -73,6 +81,14 @@ spec fn keeps_start(was: Position?, now: Position?) -> Bool {
   } else {
     true
   }
+}
+
+// A change was refused because of the history, or a history that was read disagrees.
+spec fn has_seen_wrong_history(goal: Goal) -> Bool {
+  Driver.change returned :other_history(_)
+    or any Driver.read_history(_, _) returned :history(recorded) {
+      not agrees(recorded, goal.steps)
+    }
 }
 
 // Returns false if the history couldn't be read.

@@ -53,6 +53,18 @@ test "work stops if someone else changes the history" with Driver = only(databas
   expect Driver.change.calls.size == 1
 }
 
+test "nothing follows a change that's refused with a history that disagrees"
+    with Driver = only(database_at(1)) {
+  // The refusal comes on the way up, or in a rollback.
+  earlier: List<Driver.change> = each([], [:done], [:done, :done, :failed("bad SQL")])
+  for reply in earlier { Driver.change.answer_next(reply) }
+  Driver.change.answer_next(:other_history([Entry { name: "s1", sql: "patched" }]))
+
+  migration = first_visit(4)
+  expect migration.outcome is some(:disagrees(_)) and migration.final_version() is none
+  expect Driver.change.calls.size == earlier.size + 1 and Driver.read_history.calls.size == 1
+}
+
 test "a failed database is walked back to where it started"
     with Driver = only(database_at(1, ["apply s4"])) {
   // An irreversible step is no obstacle if it came before this run, or is the one that failed.

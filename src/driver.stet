@@ -14,6 +14,15 @@ pub fn Change.fits(self, recorded: [Entry]) -> Bool {
   recorded == expected
 }
 
+// The version that this change was chosen for, and the one that it leads to.
+pub spec fn Change.version_before(self) -> Int {
+  if @direction is :apply { @earlier.size } else { @earlier.size + 1 }
+}
+
+pub spec fn Change.version_after(self) -> Int {
+  if @direction is :apply { @earlier.size + 1 } else { @earlier.size }
+}
+
 // A request that can't get its locks within `lock_timeout` does nothing, and answers `busy`.
 // By `deadline`, the database has either finished the request or dropped it for good.
 pub data Timing { lock_timeout: Duration, deadline: MonotonicTime }

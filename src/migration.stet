@@ -1,6 +1,6 @@
 // One customer's progress, and the rules for what to do next. Nothing here talks to a database.
 import ./driver { Direction }
-import ./history { Disagreement, Entry, find_disagreement }
+import ./history { Disagreement, Entry, agrees, find_disagreement }
 import ./plan { Step }
 
 pub data Goal { steps: List<Step>, target: Size } where target <= steps.size
@@ -44,6 +44,18 @@ pub type Migration {
   pub readonly outcome: Outcome? = none,      // None while there's work left.
   setbacks: Int = 0,                          // How many there have been since a step last ran.
 }
+  claim if @unanswered is some(move) { is_next(move, @position, @failure) }
+
+// The move starts from this position, and goes back just if a step has failed.
+pub spec fn is_next(move: Move, position: Position?, failure: StepFailure?) -> Bool {
+  position is some(known) and match move.direction {
+    :apply => failure is none and move.number == known.version + 1
+    :undo => failure is not none and move.number == known.version
+  }
+}
+
+pub spec fn Migration.is_going_up(self) -> Bool { @outcome is none and @failure is none }
+pub spec fn Migration.reached(self) -> Int { @position?.version else 0 }
 
 pub fn Migration.new() -> Migration { Migration {} }
 
@@ -81,6 +93,17 @@ fn decide(position: Position, has_failed: Bool, goal: Goal) -> Decision {
 }
 
 pub fn Migration.note_history(edit self, goal: Goal, recorded: [Entry], tries: Tries) {
+  claim @unanswered is none and @failure == old @failure
+  claim if agrees(recorded, goal.steps) {
+    @position?.version == recorded.size
+  } else {
+    @outcome is some(:disagrees(_))
+  }
+
+  claim if @is_going_up() {
+    (old self).is_going_up() and (old self).reached() <= @reached()
+  }
+
   if @unanswered.take() is some(move) {
     if recorded.size == move.version_after() {
       @note_done(move)
@@ -93,6 +116,8 @@ pub fn Migration.note_history(edit self, goal: Goal, recorded: [Entry], tries: T
 }
 
 fn Migration.check_history(edit self, goal: Goal, recorded: [Entry]) {
+  proved require @unanswered is none
+
   if find_disagreement(recorded, goal.steps) is some(disagreement) {
     @outcome = :disagrees(disagreement)
     return
@@ -105,13 +130,19 @@ fn Migration.check_history(edit self, goal: Goal, recorded: [Entry]) {
 
 // The database refused a move, because its history has changed since it was read.
 pub fn Migration.note_other_history(edit self, goal: Goal, recorded: [Entry]) {
+  proved require @unanswered is none
+
   @check_history(goal, recorded)
   if @outcome is none { @outcome = :changed_by_others }
 }
 
 pub fn Migration.note_unreadable(edit self, reason: Str) { @outcome = :unreadable(reason) }
 
-pub fn Migration.note_lost_reply(edit self, move: Move) { @unanswered = move }
+pub fn Migration.note_lost_reply(edit self, move: Move) {
+  proved require is_next(move, @position, @failure)
+
+  @unanswered = move
+}
 
 pub fn Migration.note_setback(edit self, setback: Setback, tries: Tries) {
   @setbacks += 1
@@ -119,11 +150,15 @@ pub fn Migration.note_setback(edit self, setback: Setback, tries: Tries) {
 }
 
 pub fn Migration.note_done(edit self, move: Move) {
+  proved require @unanswered is none
+
   @setbacks = 0
   @arrive(move.version_after())
 }
 
 pub fn Migration.note_failure(edit self, move: Move, reason: Str) {
+  proved require @unanswered is none
+
   @setbacks = 0
   failure = StepFailure { number: move.number, reason }
   match move.direction {
@@ -133,5 +168,7 @@ pub fn Migration.note_failure(edit self, move: Move, reason: Str) {
 }
 
 fn Migration.arrive(edit self, version: Size) {
+  proved require @unanswered is none
+
   @position = Position { start: @position?.start else version, version }
 }

@@ -1,5 +1,6 @@
 // One stretch of work on one customer's database.
 import tasks
+import ./answers { is_last_reply_lost, last_reply_gave, no_answer_is_past, was_last_answer }
 import ./driver { Change, Driver, Timing }
 import ./history { agrees }
 import ./migration { Goal, Migration, Move, Position, Tries }
@@ -63,9 +64,39 @@ pub fn visit(edit migration: Migration, customer: Str, goal: Goal, patience: Pat
     }
   }
 
+  // Every request is for this customer.
+  claim before Driver.read_history(asked, _) { asked == customer }
+  claim before Driver.change(changed, _, _) { changed == customer }
+
+  // The history is read at the start, and after that only to settle a lost reply.
+  claim before Driver.read_history(_, _) { not Driver.change called or is_last_reply_lost() }
+
+  // Each change starts from the version that the database last gave. So none is skipped, and one
+  // that the history shows as done isn't sent again.
+  claim before Driver.change(_, change, _) { was_last_answer(change.version_before()) }
+
+  // No step is applied that the database has been known to have, in this visit or an earlier one.
+  claim before Driver.change(_, change, _) {
+    if change.direction is :apply {
+      (old migration).is_going_up()
+        and (old migration).reached() <= change.earlier.size
+        and no_answer_is_past(change.earlier.size)
+    }
+  }
+
+  // What this visit learned of that is kept for the next.
+  claim has_only_risen(old migration, migration)
+
   while read_history(edit migration, customer, goal, patience) {
     invariant keeps_start(old migration.position, migration.position)
     invariant not has_seen_wrong_history(goal)
+    invariant every Driver.change(changed, _, _) returned _ { changed == customer }
+    invariant not Driver.change called or is_last_reply_lost()
+    invariant has_only_risen(old migration, migration)
+
+    prove after Driver.change(changed, _, _) returned :lost | :timed_out | :canceled | :malformed {
+      Driver.read_history(changed, _) returned :history(_)
+    }
 
     make_moves(edit migration, customer, goal, patience)
     if migration.unanswered is none { return }
@@ -80,6 +111,13 @@ spec fn keeps_start(was: Position?, now: Position?) -> Bool {
     any Driver.read_history(_, _) returned :history(recorded) { recorded.size == position.start }
   } else {
     true
+  }
+}
+
+// Until there's a failure or an outcome, the version is the highest that the database has given.
+spec fn has_only_risen(was: Migration, now: Migration) -> Bool {
+  if now.is_going_up() {
+    was.is_going_up() and was.reached() <= now.reached() and no_answer_is_past(now.reached())
   }
 }
 
@@ -107,7 +145,28 @@ fn read_history(edit migration: Migration, customer: Str, goal: Goal, patience: 
 
 // Runs steps until there's an outcome, the database is busy or a reply is lost.
 fn make_moves(edit migration: Migration, customer: Str, goal: Goal, patience: Patience) {
+  claim before Driver.change(_, _, _) {
+    not Driver.change returned :lost | :timed_out | :canceled | :malformed
+  }
+
+  claim if Driver.change returned :other_history(_) { migration.outcome is not none }
+  claim if old migration.outcome is not none { migration.outcome is not none }
+  claim keeps_start(old migration.position, migration.position)
+  claim has_only_risen(old migration, migration)
+
   while migration.next_move(goal) is some(move) {
+    invariant not Driver.change returned :lost | :timed_out | :canceled | :malformed
+    invariant migration.position?.start == (old migration.position)?.start
+    invariant if migration.outcome is none and migration.position is some(now) {
+      if Driver.change called {
+        last_reply_gave(now.version)
+      } else {
+        now == old migration.position
+      }
+    }
+
+    invariant has_only_risen(old migration, migration)
+
     change = change_for(move, goal)
     timing = patience.timing()
     match tasks.limit_waits(patience.reply_timeout, () => Driver.change(customer, change, timing)) {

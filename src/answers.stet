@@ -1,6 +1,31 @@
 // What one database's answers say about it. These are terms for claims, and look only at the calls
 // of the driver, so they share nothing with the code that keeps a Migration up to date.
 import ./driver { Driver }
+import ./history { agrees }
+import ./plan { Step }
+
+pub spec fn has_read_history() -> Bool { Driver.read_history returned :history(_) }
+
+// A history isn't the official one, whether it was read or came with a refusal.
+pub spec fn has_seen_disagreement(steps: [Step]) -> Bool {
+  was_read = any Driver.read_history(_, _) returned :history(recorded) {
+    not agrees(recorded, steps)
+  }
+
+  was_read
+    or any Driver.change(_, _, _) returned :other_history(recorded) { not agrees(recorded, steps) }
+}
+
+pub spec fn has_lost_reply() -> Bool {
+  Driver.change returned :lost | :timed_out | :canceled | :malformed
+}
+
+// The history has been read since each lost reply.
+pub spec fn are_lost_replies_settled() -> Bool {
+  after Driver.change(changed, _, _) returned :lost | :timed_out | :canceled | :malformed {
+    Driver.read_history(changed, _) returned :history(_)
+  }
+}
 
 pub spec fn is_last_reply_lost() -> Bool {
   last Driver.change returned :lost | :timed_out | :canceled | :malformed
@@ -9,11 +34,8 @@ pub spec fn is_last_reply_lost() -> Bool {
 // The database's latest answer puts it at this version. If the reply to a change was lost, that's
 // the history that was read afterward.
 pub spec fn was_last_answer(version: Int) -> Bool {
-  if not Driver.change called or is_last_reply_lost() {
-    last Driver.read_history returned :history(recorded) and recorded.size == version
-  } else {
-    last_reply_gave(version)
-  }
+  was_read = last Driver.read_history returned :history(recorded) and recorded.size == version
+  last_reply_gave(version) or (was_read and (not Driver.change called or is_last_reply_lost()))
 }
 
 pub spec fn last_reply_gave(version: Int) -> Bool {

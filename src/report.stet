@@ -37,6 +37,13 @@ fn needs_repair(migration: Migration) -> Bool {
 }
 
 pub fn render(customers: [Customer], goal: Goal) -> Text {
+  // The report begins with a table, which has one row for each customer, with its final version.
+  claim any unicode.format_table(_, _) returned text { result.starts_with(text) }
+  claim before unicode.format_table(rows, _) {
+    rows.size == customers.size + 1
+      and every index, customer in customers { is_row_of(rows[index + 1], customer) }
+  }
+
   var rows: List<List<Text>> = [["CUSTOMER", "SERVER", "FROM", "NOW", "RESULT"]]
   for customer in customers { rows.push(row(customer, goal)) }
   var report = unicode.format_table(rows, [:left, :left, :right, :right])
@@ -54,6 +61,17 @@ pub fn render(customers: [Customer], goal: Goal) -> Text {
   report + "\nAt version {goal.target}: {arrived}. Hand repairs: {broken.size}.\n"
 }
 
+spec fn is_row_of(cells: [Text], customer: Customer) -> Bool {
+  cells is [name, server, _, now, _]
+    and name == customer.name
+    and server == customer.server
+    and if customer.migration.final_version() is some(version) {
+      now == signed_decimal(version)
+    } else {
+      now == "?"
+    }
+}
+
 // Says how a visit ended, while the run goes on.
 pub fn progress_line(customer: Customer, goal: Goal) -> Text {
   migration = customer.migration
@@ -62,6 +80,8 @@ pub fn progress_line(customer: Customer, goal: Goal) -> Text {
 }
 
 fn row(customer: Customer, goal: Goal) -> List<Text> {
+  claim is_row_of(result, customer)
+
   migration = customer.migration
   (from, now) = (version_text(migration.position?.start), version_text(migration.final_version()))
   [customer.name, customer.server, from, now, result_text(migration, goal)]

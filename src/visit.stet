@@ -1,6 +1,9 @@
 // One stretch of work on one customer's database.
 import tasks
-import ./answers { is_last_reply_lost, last_reply_gave, no_answer_is_past, was_last_answer }
+import ./answers {
+  are_lost_replies_settled, has_lost_reply, has_read_history, has_seen_disagreement,
+  is_last_reply_lost, last_reply_gave, no_answer_is_past, was_last_answer,
+}
 import ./driver { Change, Driver, Timing }
 import ./history { agrees }
 import ./migration { Goal, Migration, Move, Position, Tries }
@@ -58,11 +61,7 @@ pub fn visit(edit migration: Migration, customer: Str, goal: Goal, patience: Pat
   claim keeps_start(old migration.position, migration.position)
 
   // After a lost reply, nothing more is sent until the history has been read again.
-  claim before Driver.change(_, _, _) {
-    after Driver.change(changed, _, _) returned :lost | :timed_out | :canceled | :malformed {
-      Driver.read_history(changed, _) returned :history(_)
-    }
-  }
+  claim before Driver.change(_, _, _) { are_lost_replies_settled() }
 
   // Every request is for this customer.
   claim before Driver.read_history(asked, _) { asked == customer }
@@ -87,16 +86,31 @@ pub fn visit(edit migration: Migration, customer: Str, goal: Goal, patience: Pat
   // What this visit learned of that is kept for the next.
   claim has_only_risen(old migration, migration)
 
+  // The version for the report is the one that the database last gave, in this visit if it
+  // answered.
+  claim if migration.final_version() is some(version) {
+    (was_last_answer(version)
+        and are_lost_replies_settled()
+        and not has_seen_disagreement(goal.steps))
+      or (not has_read_history() and (old migration).final_version() == version)
+  }
+
+  // And it's missing only if the history couldn't be read, or disagrees.
+  claim migration.final_version() is not none
+    or not last Driver.read_history returned :history(_)
+    or has_seen_disagreement(goal.steps)
+
   while read_history(edit migration, customer, goal, patience) {
     invariant keeps_start(old migration.position, migration.position)
     invariant not has_seen_wrong_history(goal)
     invariant every Driver.change(changed, _, _) returned _ { changed == customer }
-    invariant not Driver.change called or is_last_reply_lost()
+    invariant (not Driver.change called
+        and not Driver.read_history called
+        and migration == old migration)
+      or (is_last_reply_lost() and migration.unanswered is not none)
     invariant has_only_risen(old migration, migration)
 
-    prove after Driver.change(changed, _, _) returned :lost | :timed_out | :canceled | :malformed {
-      Driver.read_history(changed, _) returned :history(_)
-    }
+    prove are_lost_replies_settled()
 
     make_moves(edit migration, customer, goal, patience)
     if migration.unanswered is none { return }
@@ -121,12 +135,24 @@ spec fn has_only_risen(was: Migration, now: Migration) -> Bool {
   }
 }
 
+// Where a run of changes leaves the version.
+spec fn has_noted_replies(was: Migration, now: Migration, goal: Goal) -> Bool {
+  is_untouched = not Driver.change called
+    and now.final_version() == was.final_version()
+    and now.unanswered == was.unanswered
+  is_in_doubt = is_last_reply_lost() and now.unanswered is not none and now.outcome is none
+  is_answered = now.final_version() is some(version)
+    and last_reply_gave(version)
+    and not has_lost_reply()
+    and not has_seen_disagreement(goal.steps)
+  is_refused =
+    now.final_version() is none and now.unanswered is none and has_seen_disagreement(goal.steps)
+  is_untouched or is_in_doubt or is_answered or is_refused
+}
+
 // A change was refused because of the history, or a history that was read disagrees.
 spec fn has_seen_wrong_history(goal: Goal) -> Bool {
-  Driver.change returned :other_history(_)
-    or any Driver.read_history(_, _) returned :history(recorded) {
-      not agrees(recorded, goal.steps)
-    }
+  Driver.change returned :other_history(_) or has_seen_disagreement(goal.steps)
 }
 
 // Returns false if the history couldn't be read.
@@ -145,17 +171,17 @@ fn read_history(edit migration: Migration, customer: Str, goal: Goal, patience: 
 
 // Runs steps until there's an outcome, the database is busy or a reply is lost.
 fn make_moves(edit migration: Migration, customer: Str, goal: Goal, patience: Patience) {
-  claim before Driver.change(_, _, _) {
-    not Driver.change returned :lost | :timed_out | :canceled | :malformed
-  }
+  claim before Driver.change(_, _, _) { not has_lost_reply() }
 
   claim if Driver.change returned :other_history(_) { migration.outcome is not none }
   claim if old migration.outcome is not none { migration.outcome is not none }
+  claim has_noted_replies(old migration, migration, goal)
   claim keeps_start(old migration.position, migration.position)
   claim has_only_risen(old migration, migration)
 
   while migration.next_move(goal) is some(move) {
-    invariant not Driver.change returned :lost | :timed_out | :canceled | :malformed
+    invariant not has_lost_reply()
+    invariant has_noted_replies(old migration, migration, goal)
     invariant migration.position?.start == (old migration.position)?.start
     invariant if migration.outcome is none and migration.position is some(now) {
       if Driver.change called {

@@ -1,6 +1,11 @@
 # Notes
 
 ## Open questions
+- **Does a database that the run never read need a hand repair?** One that was busy or silent at
+  every read, or that an interrupt came before, is shown with `?` and gives exit code 1. Rule 6, to
+  the letter, asks for a repair, since its version isn't known. The program asks for none, since it
+  sent that database no change, and one Ctrl-C would bury the real repairs under every customer that
+  was still waiting. It's the only case in which the two differ.
 - **How far back is "as far as their steps allow"?** Read literally, it could mean back to an empty
   database. We take the safer reading: a failed database goes back to the version at which this run
   found it, or stops sooner at a step that can't be undone. So after an interrupted run, the next

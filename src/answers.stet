@@ -58,3 +58,18 @@ pub spec fn no_answer_is_past(version: Int) -> Bool {
       if reply is :done { change.earlier.size < version }
     }
 }
+
+// The latest change can have left the database at this version.
+pub spec fn last_change_explains(version: Int) -> Bool {
+  last Driver.change(_, change, _) returned reply and match reply {
+    :done => version == change.version_after()
+    :busy | :failed(_) => version == change.version_before()
+    :other_history(_) => false
+    :lost | :timed_out | :canceled | :malformed =>
+      version == change.version_before() or version == change.version_after()
+  }
+}
+
+pub spec fn has_undo_failed() -> Bool {
+  any Driver.change(_, change, _) returned :failed(_) { change.direction is :undo }
+}

@@ -45,16 +45,24 @@ pub type Migration {
   setbacks: Int = 0,                          // How many there have been since a step last ran.
 }
   claim if @unanswered is some(move) { is_next(move, @position, @failure) }
+  claim if @outcome is none and @position is some(known) { known.start <= known.version }
 
 // The move starts from this position, and goes back just if a step has failed.
 pub spec fn is_next(move: Move, position: Position?, failure: StepFailure?) -> Bool {
   position is some(known) and match move.direction {
     :apply => failure is none and move.number == known.version + 1
-    :undo => failure is not none and move.number == known.version
+    :undo => failure is not none and move.number == known.version and known.version > known.start
   }
 }
 
 pub spec fn Migration.is_going_up(self) -> Bool { @outcome is none and @failure is none }
+
+pub spec fn Migration.may_be_at(self, version: Int) -> Bool {
+  @position is none
+    or @position?.version == version
+    or (@unanswered is some(move) and move.version_after() == version)
+}
+
 pub spec fn Migration.reached(self) -> Int { @position?.version else 0 }
 
 pub fn Migration.new() -> Migration { Migration {} }
@@ -63,6 +71,34 @@ pub fn Migration.new() -> Migration { Migration {} }
 pub fn Migration.final_version(self) -> Size? {
   if @unanswered is not none or @outcome is some(:disagrees(_) | :unreadable(_)) { return none }
   @position?.version
+}
+
+// `visit` has the claims that tie this to what the database answered.
+pub fn Migration.needs_repair(self) -> Bool {
+  // Nobody is left unaware of a step that may or may not have run, or of an unfinished rollback.
+  claim if @unanswered is not none { result }
+  claim if @failure is not none and @outcome is none | some(:gave_up(_)) { result }
+
+  // Nor of a rollback that can go no further, or a history that can't be trusted.
+  claim if @outcome is some(:blocked(_) | :undo_failed(_)) { result }
+  claim if @outcome is some(:disagrees(_) | :unreadable(_) | :changed_by_others) { result }
+
+  // There's no false alarm, either.
+  claim if @unanswered is none and @outcome is some(:at_target | :past_target | :rolled_back) {
+    not result
+  }
+
+  claim if @unanswered is none and @failure is none and @outcome is none | some(:gave_up(_)) {
+    not result
+  }
+
+  if @unanswered is not none { return true }
+  match @outcome {
+    some(:at_target | :past_target | :rolled_back) => false
+    some(:blocked(_) | :undo_failed(_) | :changed_by_others) => true
+    some(:disagrees(_) | :unreadable(_)) => true
+    some(:gave_up(_)) | none => @failure is not none
+  }
 }
 
 // Returns the step to run now. If the database can go no further, this records the outcome instead.
@@ -100,6 +136,14 @@ pub fn Migration.note_history(edit self, goal: Goal, recorded: [Entry], tries: T
     @outcome is some(:disagrees(_))
   }
 
+  claim if agrees(recorded, goal.steps) {
+    if (old self).may_be_at(recorded.size) {
+      @outcome == old @outcome or @outcome == :gave_up(:no_reply)
+    } else {
+      @outcome == :changed_by_others
+    }
+  }
+
   claim if @is_going_up() {
     (old self).is_going_up() and (old self).reached() <= @reached()
   }
@@ -124,8 +168,8 @@ fn Migration.check_history(edit self, goal: Goal, recorded: [Entry]) {
   }
 
   is_expected = if @position is some(position) { position.version == recorded.size } else { true }
-  @arrive(recorded.size)
   if not is_expected { @outcome = :changed_by_others }
+  @arrive(recorded.size)
 }
 
 // The database refused a move, because its history has changed since it was read.
@@ -150,7 +194,7 @@ pub fn Migration.note_setback(edit self, setback: Setback, tries: Tries) {
 }
 
 pub fn Migration.note_done(edit self, move: Move) {
-  proved require @unanswered is none
+  proved require @unanswered is none and is_next(move, @position, @failure)
 
   @setbacks = 0
   @arrive(move.version_after())
@@ -169,6 +213,7 @@ pub fn Migration.note_failure(edit self, move: Move, reason: Str) {
 
 fn Migration.arrive(edit self, version: Size) {
   proved require @unanswered is none
+  proved require @outcome is not none or (@position?.start else 0) <= version
 
   @position = Position { start: @position?.start else version, version }
 }

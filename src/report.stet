@@ -12,29 +12,17 @@ pub table Verdict | exit_code: u8 {
 }
 
 pub fn verdict(customers: [Customer]) -> Verdict {
-  claim (result is :repairs_needed) == customers.any(customer => needs_repair(customer.migration))
+  claim (result is :repairs_needed) == customers.any(customer => customer.migration.needs_repair())
+  claim (result is :all_at_target) == customers.all(
+    customer => customer.migration.outcome is some(:at_target)
+      and not customer.migration.needs_repair()
+  )
 
-  if customers.any(customer => needs_repair(customer.migration)) { return :repairs_needed }
+  if customers.any(customer => customer.migration.needs_repair()) { return :repairs_needed }
   if customers.all(is_at_target) { :all_at_target } else { :some_not_there }
 }
 
 fn is_at_target(customer: Customer) -> Bool { customer.migration.outcome is some(:at_target) }
-
-fn needs_repair(migration: Migration) -> Bool {
-  // Nobody is left unaware of a step that may or may not have run, or of an unfinished rollback.
-  claim if migration.unanswered is not none { result }
-  claim if migration.failure is not none and migration.outcome is none | some(:gave_up(_)) {
-    result
-  }
-
-  if migration.unanswered is not none { return true }
-  match migration.outcome {
-    some(:at_target | :past_target | :rolled_back) => false
-    some(:blocked(_) | :undo_failed(_) | :changed_by_others) => true
-    some(:disagrees(_) | :unreadable(_)) => true
-    some(:gave_up(_)) | none => migration.failure is not none
-  }
-}
 
 pub fn render(customers: [Customer], goal: Goal) -> Text {
   // The report begins with a table, which has one row for each customer, with its final version.
@@ -48,7 +36,7 @@ pub fn render(customers: [Customer], goal: Goal) -> Text {
   for customer in customers { rows.push(row(customer, goal)) }
   var report = unicode.format_table(rows, [:left, :left, :right, :right])
 
-  broken = customers.filter(customer => needs_repair(customer.migration))
+  broken = customers.filter(customer => customer.migration.needs_repair())
   if not broken.is_empty() { report.add("\nHand repairs\n") }
   for customer in broken {
     report.add("  {printf.replace_control_chars("{customer.name} on {customer.server}")}\n")

@@ -1,8 +1,8 @@
 // One stretch of work on one customer's database.
 import tasks
 import ./answers {
-  are_lost_replies_settled, has_lost_reply, has_read_history, has_seen_disagreement,
-  is_last_reply_lost, last_reply_gave, no_answer_is_past, was_last_answer,
+  has_undo_failed, last_change_explains, are_lost_replies_settled, has_lost_reply, has_read_history,
+  has_seen_disagreement, is_last_reply_lost, last_reply_gave, no_answer_is_past, was_last_answer,
 }
 import ./driver { Change, Driver, Timing }
 import ./history { agrees }
@@ -100,6 +100,33 @@ pub fn visit(edit migration: Migration, customer: Str, goal: Goal, patience: Pat
     or not last Driver.read_history returned :history(_)
     or has_seen_disagreement(goal.steps)
 
+  // A hand repair is asked for if a history disagrees or can't be read, a change is refused or an
+  // undo fails.
+  claim if has_seen_wrong_history(goal)
+      or Driver.read_history returned :unreadable(_)
+      or has_undo_failed() {
+    migration.outcome is not none and migration.needs_repair()
+  }
+
+  // So it is if the database is at a version that this run's changes don't explain. It then gets no
+  // more.
+  claim before Driver.change(_, change, _) { is_our_doing(change.version_before(), old migration) }
+  claim if migration.final_version() is some(version) {
+    is_our_doing(version, old migration)
+      or (migration.outcome is not none and migration.needs_repair())
+  }
+
+  // And if a step has failed, and the database isn't known to be back where it started.
+  claim (migration.failure is not none) == has_failed(old migration)
+  claim if migration.failure is not none and not migration.needs_repair() {
+    migration.position is some(position) and migration.final_version() == position.start
+  }
+
+  // And if its version isn't known, unless the run has never read it and so hasn't changed it.
+  claim if migration.final_version() is none and not migration.needs_repair() {
+    (old migration).position is none and not has_read_history() and not Driver.change called
+  }
+
   while read_history(edit migration, customer, goal, patience) {
     invariant keeps_start(old migration.position, migration.position)
     invariant not has_seen_wrong_history(goal)
@@ -107,8 +134,12 @@ pub fn visit(edit migration: Migration, customer: Str, goal: Goal, patience: Pat
     invariant (not Driver.change called
         and not Driver.read_history called
         and migration == old migration)
-      or (is_last_reply_lost() and migration.unanswered is not none)
+      or (is_last_reply_lost() and is_awaiting_last_change(migration))
     invariant has_only_risen(old migration, migration)
+    invariant migration.outcome is none
+    invariant not Driver.read_history returned :unreadable(_) and not has_undo_failed()
+    invariant (migration.failure is not none) == has_failed(old migration)
+    invariant migration.position is not none or not Driver.change called
 
     prove are_lost_replies_settled()
 
@@ -135,12 +166,43 @@ spec fn has_only_risen(was: Migration, now: Migration) -> Bool {
   }
 }
 
+spec fn has_failed(was: Migration) -> Bool {
+  was.failure is not none or Driver.change returned :failed(_)
+}
+
+// The database can be at this version without anyone else's help.
+spec fn is_our_doing(version: Int, was: Migration) -> Bool {
+  last_change_explains(version) or (not Driver.change called and was.may_be_at(version))
+}
+
+spec fn is_awaiting_last_change(now: Migration) -> Bool {
+  last Driver.change(_, change, _) returned _
+    and now.unanswered is some(move)
+    and move.direction == change.direction
+    and move.number == change.earlier.size + 1
+}
+
+spec fn has_noted_failures(was: Migration, now: Migration) -> Bool {
+  (now.failure is not none) == has_failed(was)
+    and (if has_undo_failed() { now.outcome is some(:undo_failed(_)) })
+    and (if Driver.change returned :other_history(_) {
+      now.outcome is some(:disagrees(_) | :changed_by_others)
+    })
+    and (if was.outcome is not none { now == was and not Driver.change called })
+    and (if was.outcome is none and now.failure is not none and not now.needs_repair() {
+      now.position is some(position) and now.final_version() == position.start
+    })
+    and (if was.outcome is none and now.final_version() is none and not now.needs_repair() {
+      was.position is none
+    })
+}
+
 // Where a run of changes leaves the version.
 spec fn has_noted_replies(was: Migration, now: Migration, goal: Goal) -> Bool {
   is_untouched = not Driver.change called
     and now.final_version() == was.final_version()
     and now.unanswered == was.unanswered
-  is_in_doubt = is_last_reply_lost() and now.unanswered is not none and now.outcome is none
+  is_in_doubt = is_last_reply_lost() and is_awaiting_last_change(now) and now.outcome is none
   is_answered = now.final_version() is some(version)
     and last_reply_gave(version)
     and not has_lost_reply()
@@ -173,14 +235,14 @@ fn read_history(edit migration: Migration, customer: Str, goal: Goal, patience: 
 fn make_moves(edit migration: Migration, customer: Str, goal: Goal, patience: Patience) {
   claim before Driver.change(_, _, _) { not has_lost_reply() }
 
-  claim if Driver.change returned :other_history(_) { migration.outcome is not none }
-  claim if old migration.outcome is not none { migration.outcome is not none }
+  claim has_noted_failures(old migration, migration)
   claim has_noted_replies(old migration, migration, goal)
   claim keeps_start(old migration.position, migration.position)
   claim has_only_risen(old migration, migration)
 
   while migration.next_move(goal) is some(move) {
     invariant not has_lost_reply()
+    invariant has_noted_failures(old migration, migration)
     invariant has_noted_replies(old migration, migration, goal)
     invariant migration.position?.start == (old migration.position)?.start
     invariant if migration.outcome is none and migration.position is some(now) {

@@ -73,3 +73,10 @@ pub spec fn last_change_explains(version: Int) -> Bool {
 pub spec fn has_undo_failed() -> Bool {
   any Driver.change(_, change, _) returned :failed(_) { change.direction is :undo }
 }
+
+// The latest read or the latest change was turned away as busy, or got no reply.
+pub spec fn has_had_setback() -> Bool {
+  last Driver.read_history returned :busy | :timed_out | :canceled | :malformed
+    or last Driver.change returned :busy
+    or is_last_reply_lost()
+}

@@ -1,8 +1,9 @@
 // One stretch of work on one customer's database.
 import tasks
 import ./answers {
-  has_undo_failed, last_change_explains, are_lost_replies_settled, has_lost_reply, has_read_history,
-  has_seen_disagreement, is_last_reply_lost, last_reply_gave, no_answer_is_past, was_last_answer,
+  has_had_setback, has_undo_failed, last_change_explains, are_lost_replies_settled, has_lost_reply,
+  has_read_history, has_seen_disagreement, is_last_reply_lost, last_reply_gave, no_answer_is_past,
+  was_last_answer,
 }
 import ./driver { Change, Driver, Timing }
 import ./history { agrees }
@@ -127,6 +128,15 @@ pub fn visit(edit migration: Migration, customer: Str, goal: Goal, patience: Pat
     (old migration).position is none and not has_read_history() and not Driver.change called
   }
 
+  // Steps are undone just when one has failed, so a step that fails isn't tried again.
+  claim before Driver.change(_, change, _) {
+    (change.direction is :undo) == has_failed(old migration) and not has_undo_failed()
+  }
+
+  // A visit ends only for a reason, and its outcome gives the true one. So a database that keeps
+  // answering reaches the target, or is walked back as far as it may be.
+  claim ended_rightly(migration, old migration, goal)
+
   while read_history(edit migration, customer, goal, patience) {
     invariant keeps_start(old migration.position, migration.position)
     invariant not has_seen_wrong_history(goal)
@@ -163,6 +173,27 @@ spec fn keeps_start(was: Position?, now: Position?) -> Bool {
 spec fn has_only_risen(was: Migration, now: Migration) -> Bool {
   if now.is_going_up() {
     was.is_going_up() and was.reached() <= now.reached() and no_answer_is_past(now.reached())
+  }
+}
+
+spec fn ended_rightly(now: Migration, was: Migration, goal: Goal) -> Bool {
+  version = now.final_version()
+  match now.outcome {
+    some(:at_target) => now.failure is none and version == goal.target
+    some(:past_target) => now.failure is none and version is some(known) and known > goal.target
+    some(:rolled_back) =>
+      now.failure is not none and version is not none and version == now.position?.start
+    some(:blocked(number)) => now.failure is not none
+      and version == number
+      and (now.position?.start else 0) < number
+      and goal.steps.get(number - 1) is some(step)
+      and step.is_irreversible
+    some(:undo_failed(_)) => has_undo_failed()
+    some(:disagrees(_)) => has_seen_disagreement(goal.steps)
+    some(:unreadable(_)) => Driver.read_history returned :unreadable(_)
+    some(:changed_by_others) => version is some(known) and not is_our_doing(known, was)
+    some(:gave_up(_)) | none =>
+      has_had_setback() or was.unanswered is not none and now.outcome is not none
   }
 }
 
@@ -236,12 +267,22 @@ fn make_moves(edit migration: Migration, customer: Str, goal: Goal, patience: Pa
   claim before Driver.change(_, _, _) { not has_lost_reply() }
 
   claim has_noted_failures(old migration, migration)
+  claim if (old migration).outcome is none
+      and (old migration).position is not none
+      and (old migration).unanswered is none {
+    ended_rightly(migration, old migration, goal)
+  }
+
   claim has_noted_replies(old migration, migration, goal)
   claim keeps_start(old migration.position, migration.position)
   claim has_only_risen(old migration, migration)
 
   while migration.next_move(goal) is some(move) {
     invariant not has_lost_reply()
+    invariant if (old migration).outcome is none and migration.outcome is not none {
+      ended_rightly(migration, old migration, goal)
+    }
+
     invariant has_noted_failures(old migration, migration)
     invariant has_noted_replies(old migration, migration, goal)
     invariant migration.position?.start == (old migration.position)?.start

@@ -28,7 +28,15 @@ pub fn migrate(
   var schedule = Schedule(servers.map(server => server.slots), pace.revisit_after)
   var customers = List<Customer>()
   for index, server in servers {
+    invariant every number: Size {
+      if number >= customers.size { schedule.turns_of(number) == 0 }
+    }
+
     for name in server.customers {
+      invariant every number: Size {
+        if number >= customers.size { schedule.turns_of(number) == 0 }
+      }
+
       schedule.add(Turn { customer: customers.size, server: index })
       customers.push(Customer { name, server: server.name })
     }

@@ -27,14 +27,40 @@ pub type Schedule {
         == @ready.count(turn => turn.server == index) + @running.count(turn => turn.server == index)
   }
 
+  // A customer has one turn at most, and so never two that are running.
+  claim every customer: Size { @turns_of(customer) <= 1 }
+
+  // Nobody waits in line for a server that has a free slot.
+  claim every server in @servers { server.line.is_empty() or server.taken == server.slots }
+
+  // Every turn is on one of these servers.
+  claim every turn in @ready { turn.server < @servers.size }
+  claim every turn in @running { turn.server < @servers.size }
+  claim every revisit in @set_aside { revisit.turn.server < @servers.size }
+
+// How many times the customer is in a line, ready, running or set aside.
+pub spec fn Schedule.turns_of(self, customer: Int) -> Int {
+  @servers.sum(server => server.line.count(waiting => waiting == customer))
+    + @ready.count(turn => turn.customer == customer)
+    + @running.count(turn => turn.customer == customer)
+    + @set_aside.count(revisit => revisit.turn.customer == customer)
+}
+
 pub type Next = start(Turn) | wait(Duration) | done
 
 // `pause` is how long a customer stays set aside.
 pub fn Schedule.new(slots: [Slots], pause: Duration) -> Schedule {
+  claim every customer: Size { result.turns_of(customer) == 0 }
+
   Schedule { pause, servers: slots.map(count => Server { slots: count }) }
 }
 
 pub fn Schedule.add(edit self, turn: Turn) {
+  proved require @turns_of(turn.customer) == 0
+  claim every customer: Size {
+    @turns_of(customer) == if customer == turn.customer { 1 } else { (old self).turns_of(customer) }
+  }
+
   edit server = @servers[turn.server]
   if server.taken < server.slots {
     server.taken += 1
@@ -49,11 +75,25 @@ pub fn Schedule.next(edit self, now: MonotonicTime) -> Next {
   // A turn that's handed out counts as running.
   claim @running == if result is :start(turn) { old @running + [turn] } else { old @running }
 
-  while @set_aside.first() is some(revisit) and revisit.due <= now {
-    @add(revisit.turn)
-    @set_aside.pop_front()
+  // Nobody is dropped, and the schedule is done just when nobody is left.
+  claim every customer: Size { @turns_of(customer) == (old self).turns_of(customer) }
+  claim (result is :done) == every customer: Size { @turns_of(customer) == 0 }
+
+  // A turn is for a customer who hasn't finished, and who has no other turn running.
+  claim if result is :start(turn) {
+    @turns_of(turn.customer) == 1 and @running.count(other => other.customer == turn.customer) == 1
   }
 
+  while @set_aside.first() is some(revisit) and revisit.due <= now {
+    invariant every customer: Size { @turns_of(customer) == (old self).turns_of(customer) }
+
+    turn = revisit.turn
+    @set_aside.pop_front()
+    @add(turn)
+  }
+
+  prove if @set_aside.first() is some(revisit) { @turns_of(revisit.turn.customer) > 0 }
+  prove if @running.first() is some(turn) { @turns_of(turn.customer) > 0 }
   if @ready.pop_front() is some(turn) {
     @running.push(turn)
     return :start(turn)
@@ -65,6 +105,10 @@ pub fn Schedule.next(edit self, now: MonotonicTime) -> Next {
 
 // Ends a running turn, and passes its slot to the next in line.
 pub fn Schedule.finish(edit self, turn: Turn) {
+  claim every customer: Size {
+    @turns_of(customer) == if customer == turn.customer { 0 } else { (old self).turns_of(customer) }
+  }
+
   @running.swap_remove(@running.find(turn) else panic("only a running turn can end"))
   edit server = @servers[turn.server]
   if server.line.pop_front() is some(customer) {
@@ -76,6 +120,9 @@ pub fn Schedule.finish(edit self, turn: Turn) {
 
 // Ends a running turn, and gives the customer another after the pause.
 pub fn Schedule.revisit_later(edit self, turn: Turn, now: MonotonicTime) {
+  claim every customer: Size { @turns_of(customer) == (old self).turns_of(customer) }
+  claim @set_aside.last()?.turn == turn
+
   @finish(turn)
   @set_aside.push_back(Revisit { turn, due: now + @pause })
 }

@@ -25,25 +25,8 @@ pub fn migrate(
   // So the claims of `visit` cover every change.
   claim never uses Driver except [visit]
 
-  var schedule = Schedule(servers.map(server => server.slots), pace.revisit_after)
-  var customers = List<Customer>()
-  for index, server in servers {
-    invariant every number: Size {
-      if number >= customers.size { schedule.turns_of(number) == 0 }
-    }
-
-    for name in server.customers {
-      invariant every number: Size {
-        if number >= customers.size { schedule.turns_of(number) == 0 }
-      }
-
-      schedule.add(Turn { customer: customers.size, server: index })
-      customers.push(Customer { name, server: server.name })
-    }
-  }
-
   usable_slots = servers.sum(server => min(server.slots, server.customers.size))
-  with Board = State { schedule, customers } {
+  with Board = State(servers, pace.revisit_after) {
     tasks.cancel_when(
       () => tasks.each_index(
         min(pace.jobs, usable_slots),
@@ -65,13 +48,38 @@ fn watch_for_interrupts(wait_for_interrupt: fn() -> Bool) {
 }
 
 fn take_turns(goal: Goal, patience: Patience, after_visit: fn(Customer)) {
+  // A visit is for the turn that this task was given, and starts from that customer's progress.
+  claim before Board.customer(turn) { last Board.next returned :start(given) and given == turn }
+  claim before visit(migration, name, _, _) {
+    last Board.customer(_) returned customer
+      and customer.name == name
+      and customer.migration == migration
+  }
+
+  // What the visit left is handed back, under the same turn.
+  claim before Board.end_turn(turn, migration) {
+    last Board.next returned :start(given)
+      and given == turn
+      and last visit(visited, _, _, _) returned _
+      and visited == migration
+  }
+
+  // Each turn has one visit, and is ended before the next is asked for.
+  claim before Board.next() {
+    after Board.next() returned :start(_) {
+      Board.customer called and visit called and Board.end_turn called
+    }
+  }
+
+  claim before visit(_, _, _, _) { visit.visit.calls.size == Board.end_turn.calls.size }
+
   loop {
     match Board.next() {
       :start(turn) => {
         var customer = Board.customer(turn)
         visit(edit customer.migration, customer.name, goal, patience)
         after_visit(customer)
-        Board.end_turn(turn, customer)
+        Board.end_turn(turn, customer.migration)
       }
       :wait(time) => if board_changed.wait(time) is :canceled { return }
       :done => return
@@ -83,24 +91,86 @@ fn take_turns(goal: Goal, patience: Patience, after_visit: fn(Customer)) {
 shared port Board = State { next, customer, end_turn, stop, all_customers }
 
 type State { schedule: Schedule, customers: List<Customer>, is_stopping: Bool = false }
+  // A customer is in the schedule just until it has an outcome.
+  claim every number: Size {
+    @schedule.turns_of(number) == if is_unfinished(@customers, number) { 1 } else { 0 }
+  }
+
+  // Nobody is added, dropped or renamed.
+  claim every method {
+    @customers.size == old @customers.size and every index, customer in @customers {
+      customer.name == (old @customers)[index].name
+        and customer.server == (old @customers)[index].server
+    }
+  }
+
+spec fn is_unfinished(customers: [Customer], number: Int) -> Bool {
+  customers.get(number) is some(customer) and customer.migration.outcome is none
+}
+
+fn State.new(servers: [Server], pause: Duration) -> State {
+  claim result.customers.map(customer => customer.name)
+    == servers.flat_map(server => server.customers)
+
+  var schedule = Schedule(servers.map(server => server.slots), pause)
+  var customers = List<Customer>()
+  for index, server in servers {
+    invariant every number: Size {
+      schedule.turns_of(number) == if number < customers.size { 1 } else { 0 }
+    }
+
+    invariant every customer in customers { customer.migration.outcome is none }
+    invariant customers.map(customer => customer.name)
+      == servers[..index].flat_map(earlier => earlier.customers)
+
+    for at, name in server.customers {
+      invariant every number: Size {
+        schedule.turns_of(number) == if number < customers.size { 1 } else { 0 }
+      }
+
+      invariant every customer in customers { customer.migration.outcome is none }
+      invariant customers.map(customer => customer.name)
+        == servers[..index].flat_map(earlier => earlier.customers) + server.customers[..at]
+
+      schedule.add(Turn { customer: customers.size, server: index })
+      customers.push(Customer { name, server: server.name })
+    }
+  }
+
+  State { schedule, customers }
+}
 
 const board_changed = tasks.Notify.new()
 
 fn State.next(edit self) -> Next {
+  // Only an unfinished customer gets a turn, and only an interrupt ends the run while there is one.
+  claim if result is :start(turn) { is_unfinished(@customers, turn.customer) }
+  claim if result is :done and not @is_stopping {
+    every number in 0..@customers.size { not is_unfinished(@customers, number) }
+  }
+
+  claim identical(@customers, old @customers)
+
   if @is_stopping { :done } else { @schedule.next(Clock.monotonic()) }
 }
 
 fn State.customer(self, turn: Turn) -> Customer { @customers[turn.customer] }
 fn State.all_customers(self) -> List<Customer> { @customers }
 
-fn State.end_turn(edit self, turn: Turn, take customer: Customer) {
-  if customer.migration.outcome is none {
+fn State.end_turn(edit self, turn: Turn, take migration: Migration) {
+  // That customer's progress is kept, and nobody else's changes.
+  claim every index, customer in @customers {
+    customer.migration
+      == if index == turn.customer { migration } else { (old @customers)[index].migration }
+  }
+
+  if migration.outcome is none {
     @schedule.revisit_later(turn, Clock.monotonic())
   } else {
     @schedule.finish(turn)
   }
 
-  @customers[turn.customer] = customer
+  @customers[turn.customer].migration = migration
   board_changed.wake_all()
 }
 

@@ -39,6 +39,17 @@ const could_not_start: u8 = 2
 const report_lost: u8 = 4
 
 fn main() -> u8 {
+  // Only the fleet talks to the databases, and the report and the exit code are about its result.
+  claim never uses Driver except [fleet.migrate]
+  claim fleet.migrate.calls.size <= 1
+  claim before report.render(customers, _) {
+    last fleet.migrate returned found and found == customers
+  }
+
+  claim result == report_lost or every fleet.migrate(_, _, _, _, _) returned customers {
+    result == report.verdict(customers).exit_code
+  }
+
   options = cli.read<Options>("migrate") catch e { return cli.report(e) }
   source = io.read(options.plan.path()) catch e { return refuse("{e}") }
   official = plan.parse(source) catch e { return refuse("{options.plan}: {e}") }

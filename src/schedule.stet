@@ -109,6 +109,8 @@ pub fn Schedule.finish(edit self, turn: Turn) {
     @turns_of(customer) == if customer == turn.customer { 0 } else { (old self).turns_of(customer) }
   }
 
+  claim (old self).turns_of(turn.customer) == 1
+
   @running.swap_remove(@running.find(turn) else panic("only a running turn can end"))
   edit server = @servers[turn.server]
   if server.line.pop_front() is some(customer) {
@@ -121,7 +123,7 @@ pub fn Schedule.finish(edit self, turn: Turn) {
 // Ends a running turn, and gives the customer another after the pause.
 pub fn Schedule.revisit_later(edit self, turn: Turn, now: MonotonicTime) {
   claim every customer: Size { @turns_of(customer) == (old self).turns_of(customer) }
-  claim @set_aside.last()?.turn == turn
+  claim @turns_of(turn.customer) == 1 and @set_aside.last()?.turn == turn
 
   @finish(turn)
   @set_aside.push_back(Revisit { turn, due: now + @pause })

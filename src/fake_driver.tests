@@ -25,22 +25,32 @@ pub fn database_at(
 pub shared type FakeDriver {
   pub databases: Map<Text, FakeDatabase>,
   pub requests: List<Text> = [],
+  pub reads: List<Span> = [],
   pub changes: List<Span> = [],
 }
 
-// When a change kept its server occupied.
+// When a request kept its server occupied.
 pub data Span { customer: Text, from: MonotonicTime, until: MonotonicTime }
 
-const change_time = 1s
+const request_time = 1s
 
-// The most changes that these customers' databases were ever running at once.
-pub fn most_at_once(changes: [Span], customers: [Text]) -> Int {
-  theirs = changes.filter(span => customers.has(span.customer))
+// Takes as long as a request does. Returns none if the request came too late, and was dropped.
+fn occupy(customer: Str, timing: Timing) -> Span? {
+  now = Clock.monotonic()
+  if now >= timing.deadline { return none }
+  Sim.delay(request_time.ms())
+  Span { customer, from: now, until: min(now + request_time, timing.deadline) }
+}
+
+// The most of these requests that these customers' databases were ever running at once.
+pub fn most_at_once(spans: [Span], customers: [Text]) -> Int {
+  theirs = spans.filter(span => customers.has(span.customer))
   theirs.map(span => theirs.count(other => other.from <= span.from < other.until)).max() else 0
 }
 
 pub FakeDriver is Driver {
-  fn read_history(edit self, customer: Str, _timing: Timing) -> Driver.read_history {
+  fn read_history(edit self, customer: Str, timing: Timing) -> Driver.read_history {
+    @reads.push(occupy(customer, timing) else return :canceled)
     @requests.push("read")
     edit database = @databases.get(customer) else return :unreadable("no such database")
     if database.is_locked("read") { return :busy }
@@ -48,11 +58,7 @@ pub FakeDriver is Driver {
   }
 
   fn change(edit self, customer: Str, change: Change, timing: Timing) -> Driver.change {
-    now = Clock.monotonic()
-    if now >= timing.deadline { return :lost }
-    @changes.push(Span { customer, from: now, until: min(now + change_time, timing.deadline) })
-    Sim.delay(change_time.ms())
-
+    @changes.push(occupy(customer, timing) else return :lost)
     request = "{change.direction.name} {change.step.name}"
     @requests.push(request)
     edit database = @databases.get(customer) else panic("a missing database was changed")

@@ -1,6 +1,6 @@
 import sim
 import tasks
-import ./fake_driver { FakeDatabase, FakeDriver, database_at, most_at_once }
+import ./fake_driver { FakeDatabase, FakeDriver, Span, database_at, most_at_once }
 import ./history { Entry }
 import ./migration { Outcome }
 import ./plan { Name }
@@ -29,15 +29,25 @@ fn driver_of(databases: [FakeDatabase]) -> FakeDriver {
   driver
 }
 
+// No server has more requests at once than it has slots, and no database has two.
+fn expect_within_slots(spans: [Span], servers: [Server]) {
+  for server in servers {
+    expect most_at_once(spans, server.customers) <= server.slots
+    expect server.customers.all(name => most_at_once(spans, [name]) <= 1)
+  }
+}
+
 test "several customers advance at once, within the slots and the jobs"
     with Driver = driver_of(List.filled(6, database_at(0))) {
   jobs: Jobs = each(1, 2, 3, 100)
   customers = run(two_servers, Goal { steps: sample_steps(2), target: 2 }, pace(jobs))
   expect customers.map(customer => customer.name) == everyone
   expect customers.all(customer => customer.migration.outcome == :at_target)
-  expect most_at_once(Driver.changes, everyone) == min(jobs, 3)
-  expect most_at_once(Driver.changes, two_servers[0].customers) == min(jobs, 2)
-  expect most_at_once(Driver.changes, two_servers[1].customers) == 1
+  for spans in [Driver.reads, Driver.changes, Driver.reads + Driver.changes] {
+    expect most_at_once(spans, everyone) == min(jobs, 3)
+    expect most_at_once(spans, two_servers[0].customers) == min(jobs, 2)
+    expect most_at_once(spans, two_servers[1].customers) == 1
+  }
 }
 
 test "others go ahead while a busy database is set aside"
@@ -73,9 +83,7 @@ test "whatever is lost or late, the rules hold and the results are true"
 
   expect customers.map(customer => customer.name) == everyone
   expect Driver.databases["di"].history == patched
-  for server in two_servers {
-    expect most_at_once(Driver.changes, server.customers) <= server.slots
-  }
+  expect_within_slots(Driver.reads + Driver.changes, two_servers)
 
   for index, customer in customers {
     migration = customer.migration
@@ -153,5 +161,7 @@ test "the final versions agree with a model" (cases: Cases, target: Version, mar
       expect version == model_version(cases[index], target, irreversible)
       expect customer.migration.position?.version == version
     }
+
+    expect_within_slots(Driver.reads + Driver.changes, servers)
   }
 }

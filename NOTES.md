@@ -33,8 +33,9 @@
 - A plan is refused if it lists a step, a server or a customer twice, or has an unknown field.
 - A database is given up on after `--tries` busy or lost requests with no step running in between.
   It keeps the steps that it got, and isn't rolled back, since none of them failed.
-- After a lost reply to a step, the worker keeps the server's slot until `--reply-timeout` has run
-  out, and then reads the history. A driver has to finish or drop a request by that deadline.
+- After a lost reply, even to a read, the worker keeps the server's slot until `--reply-timeout` has
+  run out. If it was to a step, it then reads the history. A driver has to finish or drop a request
+  by that deadline.
 - A step that takes longer than `--reply-timeout` counts as lost, and not as failed.
 - A database that was set aside joins the back of its server's line after `--revisit-after`. If it
   was being rolled back, the rollback goes on.

@@ -34,11 +34,10 @@ pub data Span { customer: Text, from: MonotonicTime, until: MonotonicTime }
 
 const request_time = 1s
 
-// Takes as long as a request does. Returns none if the request came too late, and was dropped.
+// Returns none if the request came too late, and was dropped.
 fn occupy(customer: Str, timing: Timing) -> Span? {
   now = Clock.monotonic()
   if now >= timing.deadline { return none }
-  Sim.delay(request_time.ms())
   Span { customer, from: now, until: min(now + request_time, timing.deadline) }
 }
 
@@ -51,6 +50,9 @@ pub fn most_at_once(spans: [Span], customers: [Text]) -> Int {
 pub FakeDriver is Driver {
   fn read_history(edit self, customer: Str, timing: Timing) -> Driver.read_history {
     @reads.push(occupy(customer, timing) else return :canceled)
+    if sim.should_fail("the connection breaks while the read runs") { return :malformed }
+    Sim.delay(request_time.ms())
+
     @requests.push("read")
     edit database = @databases.get(customer) else return :unreadable("no such database")
     if database.is_locked("read") { return :busy }
@@ -59,6 +61,8 @@ pub FakeDriver is Driver {
 
   fn change(edit self, customer: Str, change: Change, timing: Timing) -> Driver.change {
     @changes.push(occupy(customer, timing) else return :lost)
+    Sim.delay(request_time.ms())
+
     request = "{change.direction.name} {change.step.name}"
     @requests.push(request)
     edit database = @databases.get(customer) else panic("a missing database was changed")

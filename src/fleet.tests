@@ -59,6 +59,19 @@ test "others go ahead while a busy database is set aside"
   expect Driver.changes[2].from - Driver.changes[0].until >= 10s
 }
 
+test "a read that breaks keeps its slot until its deadline"
+    with Driver = driver_of([database_at(0), database_at(0)]) {
+  servers = [Server { name: "east", customers: ["ann", "bo"] }]
+  customers = simulate(
+    replay: "error(the_connection_breaks_while_the_read_runs, 1)",
+    () => run(servers, Goal { steps: sample_steps(1), target: 1 }, pace(4)),
+  )
+
+  expect customers.all(customer => customer.migration.outcome == :at_target)
+  expect Driver.reads.map(span => span.customer) == ["ann", "bo", "ann"]
+  expect Driver.reads[1].from - Driver.reads[0].from >= 30s
+}
+
 test "a plan with no customers is done at once" with Driver = driver_of([]) {
   expect run([], Goal { steps: [], target: 0 }, pace(4)).is_empty()
 }

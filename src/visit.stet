@@ -256,7 +256,10 @@ fn read_history(edit migration: Migration, customer: Str, goal: Goal, patience: 
     :history(recorded) => migration.note_history(goal, recorded, patience.tries)
     :unreadable(reason) => migration.note_unreadable(reason)
     :busy => migration.note_setback(:busy, patience.tries)
-    :timed_out | :canceled | :malformed => migration.note_setback(:no_reply, patience.tries)
+    :timed_out | :canceled | :malformed => {
+      wait_out(timing)
+      migration.note_setback(:no_reply, patience.tries)
+    }
   }
 
   reply is :history(_)
@@ -304,14 +307,16 @@ fn make_moves(edit migration: Migration, customer: Str, goal: Goal, patience: Pa
       :failed(reason) => migration.note_failure(move, reason)
       :other_history(recorded) => migration.note_other_history(goal, recorded)
       :lost | :timed_out | :canceled | :malformed => {
-        // The step may still be on its way, or running. Until its deadline, the history can't show
-        // that it won't happen, and the server's slot isn't really free.
-        _ = tasks.sleep(timing.deadline - Clock.monotonic())
+        wait_out(timing)
         return migration.note_lost_reply(move)
       }
     }
   }
 }
+
+// A request whose reply was lost may still be on its way, or running. Until its deadline, the
+// server's slot isn't really free, and the history can't show that a step won't happen.
+fn wait_out(timing: Timing) { _ = tasks.sleep(timing.deadline - Clock.monotonic()) }
 
 fn change_for(move: Move, goal: Goal) -> Change {
   index = move.number - 1

@@ -189,3 +189,15 @@ test "a step stays in doubt while the history can't be read" with Driver = only(
   expect migration.unanswered == Move { direction: :apply, number: 1 }
   expect Driver.change.calls.size == 1
 }
+
+test "a step stays in doubt if the wait for its deadline is cut short"
+    with Driver = only(database_at(0)) {
+  Driver.change.answer_next(:lost)
+  var migration = Migration()
+  tasks.cancel_when(
+    () => visit(edit migration, "ann", Goal { steps: sample_steps(1), target: 1 }, patience),
+    () => { _ = tasks.sleep(10s) },
+  )
+  expect Driver.requests == ["read"]
+  expect migration.final_version() is none and migration.needs_repair()
+}

@@ -1,0 +1,108 @@
+// These tests hold the real lock on a database's file, with no script of troubles.
+import system { FakeDisk }
+import ./fleet { Pace }
+import ./migration { Goal }
+import ./plan { Server, Step }
+import ./samples { history_at, sample_steps }
+import ./visit { Patience }
+
+fn contents_at(version: Size) -> List<u8> {
+  json.encode(Database { history: history_at(version) }).into_bytes()
+}
+
+// Ann and Bo are at version 1.
+fn two_databases() -> FakeDisk {
+  var disk = FakeDisk.new()
+  for name in ["ann", "bo"] { disk.files["db/{name}.json"] = contents_at(1) }
+  disk
+}
+
+with Fs, Disk, FileInfo, FileControl = two_databases(),
+  DiskTurns = disk_turns(),
+  Driver = StandIn { folder: "db" }
+
+const steps: List<Step> = sample_steps(3)
+
+// Runs `work` while someone else has Ann's file locked for `time`, and then leaves it at `version`.
+fn while_locked<T>(time: Duration, version: Size, work: concurrent fn() -> T) -> T {
+  (_, result) = tasks.all(
+    () => io.update("db/ann.json", _ => {
+      _ = tasks.sleep(time)
+      contents_at(version)
+    }),
+    () => {
+      _ = tasks.sleep(100ms)
+      work()
+    },
+  )
+
+  result
+}
+
+// Applies or undoes Ann's next step, with two seconds to get the lock.
+fn request(direction: driver.Direction, reply_timeout: Duration = 30s) -> Driver.change {
+  index = if direction is :apply { 1 } else { 0 }
+  change = Change { direction, step: steps[index], earlier: steps[..index] }
+  timing = Timing { lock_timeout: 2s, deadline: Clock.monotonic() + reply_timeout }
+  tasks.limit_waits(reply_timeout, () => Driver.change("ann", change, timing))
+}
+
+fn has_version(customer: Str, version: Size) -> Bool {
+  json.decode_strict<Database>(io.read("db/{customer}.json")).history == history_at(version)
+}
+
+test "a file that stays locked is busy once the lock timeout has passed, and isn't changed" {
+  direction: driver.Direction = each(:apply, :undo)
+  while_locked(10s, 1, () => {
+    began = Clock.monotonic()
+    expect request(direction) == :busy
+    expect 2s <= Clock.monotonic() - began < 2100ms
+    expect io.read("db/ann.json") == contents_at(1)
+  })
+
+  expect has_version("ann", 1)
+  expect request(direction) == :done
+}
+
+test "a lock that's released in time is waited for" {
+  expect while_locked(1s, 1, () => request(:apply)) == :done
+  expect has_version("ann", 2)
+}
+
+test "a change is checked against the history that the lock's holder left" {
+  expect while_locked(1s, 2, () => request(:apply)) == :other_history(history_at(2))
+  expect has_version("ann", 2)
+}
+
+test "a request whose deadline comes while it waits for the lock is dropped for good" {
+  expect while_locked(1500ms, 1, () => request(:apply, reply_timeout: 1s)) == :lost
+  expect has_version("ann", 1)
+}
+
+test "of three requests at once for the same step, one runs it" {
+  replies = simulate(only: [], () => tasks.map_index(3, _ => request(:apply)))
+  expect replies.count(reply => reply is :done) == 1
+  expect has_version("ann", 2)
+}
+
+test "a locked database is set aside and revisited, or given up on, and isn't rolled back" {
+  is_released = each(true, false)
+  servers = [Server { name: "east", customers: ["ann", "bo"] }]
+  patience = Patience { lock_timeout: 2s, reply_timeout: 30s, tries: 3 }
+  pace = Pace { jobs: 2, revisit_after: 5s, patience }
+  customers = while_locked(if is_released { 12s } else { 60s }, 1, () => {
+    fleet.migrate(
+      servers,
+      Goal { steps, target: 3 },
+      pace,
+      () => tasks.sleep(forever) is :woke,
+      _ => {},
+    )
+  })
+
+  expect Driver.change.calls.map(call => call.args.customer)[..5]
+    == ["ann", "bo", "bo", "ann", "ann"]
+  expect customers[0].migration.outcome == if is_released { :at_target } else { :gave_up(:busy) }
+  expect customers[0].migration.failure is none
+  expect has_version("ann", if is_released { 3 } else { 1 }) and has_version("bo", 3)
+}

@@ -6,7 +6,15 @@ import ./samples { history_at }
 
 // `failing` lists the requests that always fail, such as "apply s3". Each item of `busy` makes one
 // such request, or one "read", find the database locked.
-pub data FakeDatabase { history: List<Entry>, failing: List<Text> = [], busy: List<Text> = [] }
+pub data FakeDatabase {
+  history: List<Entry>,
+  failing: List<Text> = [],
+  busy: List<Text> = [],
+  outside_edit: OutsideEdit? = none,
+}
+
+// Someone else replaces the history, just before this request arrives.
+pub data OutsideEdit { request: Text, history: List<Entry> }
 
 fn FakeDatabase.is_locked(edit self, request: Str) -> Bool {
   index = @busy.find(request) else return false
@@ -67,7 +75,12 @@ pub FakeDriver is Driver {
     @requests.push(request)
     edit database = @databases.get(customer) else panic("a missing database was changed")
 
-    // Nobody else changes these databases, so the worker always has to pick the right step.
+    if database.outside_edit is some(outside) and outside.request == request {
+      database.history = outside.history
+      return :other_history(database.history)
+    }
+
+    // Apart from that, nobody else changes a database, so the worker has to pick the right step.
     version = database.history.size
     expect database.history == history_at(version)
     expect change.fits(database.history)

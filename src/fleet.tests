@@ -1,9 +1,10 @@
 import sim
 import tasks
-import ./fake_driver { FakeDatabase, FakeDriver, Span, database_at, most_at_once }
+import ./fake_driver { FakeDatabase, FakeDriver, OutsideEdit, Span, database_at, most_at_once }
 import ./history { Entry }
 import ./migration { Outcome }
 import ./plan { Name }
+import ./report
 import ./samples { history_at, sample_steps }
 
 fn pace(jobs: Jobs) -> Pace {
@@ -77,6 +78,35 @@ test "a plan with no customers is done at once" with Driver = driver_of([]) {
 }
 
 const patched: List<Entry> = [Entry { name: "s1", sql: "patched" }]
+
+// The report's rows, as "name server from now", and the names under its hand repairs.
+fn read_report(customers: [Customer], goal: Goal) -> (List<Text>, List<Text>) {
+  lines = report.render(customers, goal).lines().map(line => line.words().map(word => "{word}"))
+  rows = lines[1..].split_where(words => words.is_empty())
+  (
+    rows[0].map(words => words[..4].join(" ")),
+    lines.filter(words => words is [_, "on", _]).map(words => words[0]),
+  )
+}
+
+test "a database that's missing, or edited by someone else, is reported and holds nobody up" {
+  // The edit comes on the way up, or in the rollback.
+  request = each("apply s2", "undo s2")
+  databases = [history_at(0), patched].map(history => FakeDatabase {
+    history: [],
+    failing: ["apply s3"],
+    outside_edit: OutsideEdit { request, history },
+  })
+
+  servers = [Server { name: "east", customers: ["ann", "bo", "gone", "cy"] }]
+  goal = Goal { steps: sample_steps(3), target: 3 }
+  with Driver = driver_of(databases + [database_at(1)]) {
+    (rows, repairs) = read_report(run(servers, goal, pace(4)), goal)
+    expect rows == ["ann east 0 0", "bo east 0 ?", "gone east ? ?", "cy east 1 3"]
+    expect repairs == ["ann", "bo", "gone"]
+    expect Driver.databases["ann"].history == [] and Driver.databases["bo"].history == patched
+  }
+}
 
 fn mixed_fleet() -> FakeDriver {
   driver_of([
@@ -164,15 +194,27 @@ fn database_for(case: Case) -> FakeDatabase {
   database
 }
 
-test "the final versions agree with a model" (cases: Cases, target: Version, marked: List<Number>) {
+test "the final versions and the report agree with a model" (
+  cases: Cases,
+  target: Version,
+  marked: List<Number>,
+) {
   irreversible = marked.map(number => Int(number))
   servers = [Server { name: "east", slots: 2, customers: everyone[..cases.size] }]
   with Driver = driver_of(cases.map(case => database_for(case))) {
     goal = Goal { steps: sample_steps(4, irreversible), target }
-    for index, customer in run(servers, goal, pace(4)) {
+    customers = run(servers, goal, pace(4))
+    (rows, repairs) = read_report(customers, goal)
+    expect customers.size == cases.size and rows.size == cases.size
+    for index, customer in customers {
       version = Driver.databases[customer.name].history.size
       expect version == model_version(cases[index], target, irreversible)
       expect customer.migration.position?.version == version
+
+      start = cases[index].start
+      expect rows[index] == "{everyone[index]} east {start} {version}"
+      expect repairs.count(name => name == customer.name)
+        == if start < version < target { 1 } else { 0 }
     }
 
     expect_within_slots(Driver.reads + Driver.changes, servers)

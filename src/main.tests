@@ -197,6 +197,18 @@ fn start_slow_run() -> HostProcess {
   process
 }
 
+test "a second run is refused for as long as the first is going" with scenarios {
+  with_tool(() => {
+    process = start_slow_run()
+    expect run_command("plan.json db")
+      == CommandResult { exit_code: 2, stderr: "migrate: another run is using these databases\n" }
+
+    expect version_of("ann") == 1 and version_of("bo") == 1
+    expect process.wait_for_exit(1m) == 0
+    expect run_command("plan.json db").exit_code == 0
+  })
+}
+
 test "an interrupt lets the database that's under way finish, and starts no other" with scenarios {
   with_tool(() => {
     process = start_slow_run()

@@ -27,6 +27,11 @@ RepeatedName is Shown {
 // A customer that was listed twice would be worked on by two tasks at once, and a server that was
 // would get twice its slots.
 pub fn parse(source: [u8]) -> Plan {
+  claim if succeeds {
+    are_distinct(result.servers.map(server => server.name))
+      and are_distinct(result.servers.flat_map(server => server.customers))
+  }
+
   plan = json.decode_strict<Plan>(source)
   refuse_repeats(:step, plan.steps.map(step => step.name))
   refuse_repeats(:server, plan.servers.map(server => server.name))
@@ -34,9 +39,22 @@ pub fn parse(source: [u8]) -> Plan {
   plan
 }
 
+spec fn are_distinct(names: [Name]) -> Bool {
+  every later in 0..names.size {
+    every earlier in 0..later { names[earlier] != names[later] }
+  }
+}
+
 fn refuse_repeats(kind: Kind, names: [Name]) {
+  claim succeeds == are_distinct(names)
+
   var seen = Set<Text>()
-  for name in names {
+  for index, name in names {
+    invariant are_distinct(names[..index])
+    invariant every other: Text {
+      seen.has(other) == any at in 0..index { names[at] == other }
+    }
+
     if not seen.add(name) { fail RepeatedName { kind, name } }
   }
 }

@@ -101,6 +101,11 @@ pub fn visit(edit migration: Migration, customer: Str, goal: Goal, patience: Pat
     or not last Driver.read_history returned :history(_)
     or has_seen_disagreement(goal.steps)
 
+  // A step that's still in doubt is remembered for the next visit.
+  claim migration.unanswered is none
+    or is_awaiting_last_change(migration)
+    or (not Driver.change called and migration.unanswered == old migration.unanswered)
+
   // A hand repair is asked for if a history disagrees or can't be read, a change is refused or an
   // undo fails.
   claim if has_seen_wrong_history(goal)

@@ -115,10 +115,6 @@ fn State.new(servers: [Server], pause: Duration) -> State {
   var schedule = Schedule(servers.map(server => server.slots), pause)
   var customers = List<Customer>()
   for index, server in servers {
-    invariant every number: Size {
-      schedule.turns_of(number) == if number < customers.size { 1 } else { 0 }
-    }
-
     invariant every customer in customers { customer.migration.outcome is none }
     invariant customers.map(customer => customer.name)
       == servers[..index].flat_map(earlier => earlier.customers)
@@ -128,7 +124,6 @@ fn State.new(servers: [Server], pause: Duration) -> State {
         schedule.turns_of(number) == if number < customers.size { 1 } else { 0 }
       }
 
-      invariant every customer in customers { customer.migration.outcome is none }
       invariant customers.map(customer => customer.name)
         == servers[..index].flat_map(earlier => earlier.customers) + server.customers[..at]
 

@@ -50,7 +50,6 @@ fn refuse_repeats(kind: Kind, names: [Name]) {
 
   var seen = Set<Text>()
   for index, name in names {
-    invariant are_distinct(names[..index])
     invariant every other: Text {
       seen.has(other) == any at in 0..index { names[at] == other }
     }

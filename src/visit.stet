@@ -156,8 +156,6 @@ pub fn visit(edit migration: Migration, customer: Str, goal: Goal, patience: Pat
     invariant (migration.failure is not none) == has_failed(old migration)
     invariant migration.position is not none or not Driver.change called
 
-    prove are_lost_replies_settled()
-
     make_moves(edit migration, customer, goal, patience)
     if migration.unanswered is none { return }
   }

@@ -51,27 +51,61 @@ demo/ has one of each.
   `{"slow": milliseconds}`. The first one that fits a request is used.
 
 ## What's proved
-About the requests that the worker sends to any driver:
+About the requests that the worker sends, whatever a driver answers:
 - No change is sent to a database unless the history last read from it agrees with the official
-  steps.
+  steps. Once a history has disagreed, or a change has been refused because of the history, no
+  change is sent to that database again.
 - After a lost reply, no change is sent to that database until its history has been read again.
-- No irreversible step is undone, and no step past the target is applied.
-- A rollback doesn't go below the starting version, which is taken from a history that was read and
-  doesn't change from one visit to the next.
+- Each change starts from the version that the database last gave, which after a lost reply is that
+  of the history. So no step is skipped, and no step is applied that a reply or a history has shown
+  as done.
 - Each change is an official step, and names exactly the steps that must come before it.
+- No irreversible step is undone, and no step past the target is applied.
+- Steps are undone only after one has failed, and none is applied after that. A rollback doesn't go
+  below the starting version, which is taken from a history that was read and doesn't change from
+  one visit to the next.
+- No change is sent to a database that's at a version which this run's changes don't explain.
+- A visit goes on until the database is at or past the target, or back at its starting version or an
+  irreversible step. It ends sooner only at a busy or lost request, a failed undo, or a history that
+  disagrees, can't be read or was changed by someone else.
 
-About the schedule and the exit code:
+About the report and the exit code:
+- The report's table has one row for each customer that the fleet returns. Its version is the one
+  that the database last gave. It's `?` just if the history hasn't been read, disagrees or couldn't
+  be read, or a step is in doubt.
+- The exit code asks for a hand repair if a step is in doubt, an undo failed, a failed database
+  isn't back at its starting version, or a history disagrees, can't be read or is at a version that
+  this run doesn't explain. A database that the run never read has `?` and no repair (see NOTES.md).
+- The exit code is 0 only if every one of those customers is at the target, by its last answer.
+
+About the schedule:
+- A plan that lists a server or a customer twice is refused.
 - The schedule never has more turns running on a server than it has slots, and only a turn that's
   ready or running holds a slot.
-- The exit code asks for a hand repair if a step is recorded as in doubt, or a rollback as given up
-  on or interrupted. Recording those is only tested.
+- It starts with every customer in the plan, and keeps each until that customer has an outcome. It
+  doesn't say that it's done before then, unless there's an interrupt.
+- A customer never has two turns at once, and gets none after its outcome.
+- Each turn has one visit, which starts from that customer's saved progress, and what it leaves is
+  saved for that customer alone.
+
+## Where the proofs stop
+- They're about what the driver answers. That a database really is at that version rests on the
+  promises in src/driver.stet, and on nobody changing it after its last answer. An edit by someone
+  else that leaves an official history of an expected length can't be noticed.
+- They cover one run, and don't say that it ends.
+- A visit, a task's turns, the state that the tasks share and the report are each proved separately.
+  The prover doesn't follow that state from one task to another, so the joins are only tested.
+
+## What's checked at run time
+- A visit to a database that has its outcome, or the end of a turn that isn't running, is a panic.
+- On every change, the stand-in checks that the history is the one that the worker expects.
 
 ## What's only tested
-- That steps aren't skipped or applied twice, that databases reach the target, and that a rollback
-  goes as far as it may. These are compared with a model, and simulated with lost, late and slow
-  requests.
-- That the worker runs just the turns that the schedule gives it, each on the customer's own server,
-  and carries each customer's progress from one visit to the next.
-- That the report lists every customer, with the right version and repairs.
-- Reading the files, interrupts, and the stand-in, including crashes and disk errors. On every
-  change, the stand-in also checks at run time that the history is the one that the worker expects.
+- The whole run: it ends, it returns every customer, and the report matches the databases. This is
+  compared with a model, and simulated with lost, late and slow requests.
+- That each turn is counted against the customer's own server, and that a request whose reply was
+  lost keeps its slot until its deadline. The tests count reads as well as changes.
+- The number of tries, the pause before a revisit and the limit on jobs.
+- The report's other columns, the layout of its table, and its list of hand repairs.
+- Reading the files, interrupts, the refusal of a second run, and the stand-in, including its file
+  lock, crashes and disk errors.

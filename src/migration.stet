@@ -57,6 +57,7 @@ pub spec fn is_next(move: Move, position: Position?, failure: StepFailure?) -> B
 
 pub spec fn Migration.is_going_up(self) -> Bool { @outcome is none and @failure is none }
 
+// What's known so far allows this version.
 pub spec fn Migration.may_be_at(self, version: Int) -> Bool {
   @position is none
     or @position?.version == version

@@ -1,13 +1,15 @@
 // One stretch of work on one customer's database.
 import tasks
 import ./answers {
-  has_had_setback, has_undo_failed, last_change_explains, are_lost_replies_settled, has_lost_reply,
-  has_read_history, has_seen_disagreement, is_last_reply_lost, last_reply_gave, no_answer_is_past,
-  was_last_answer,
+  are_lost_replies_settled, has_had_setback, has_lost_reply, has_read_history,
+  has_seen_disagreement, has_undo_failed, is_last_reply_lost, last_change_explains, last_reply_gave,
+  no_answer_is_past, was_last_answer,
 }
 import ./driver { Change, Driver, Timing }
 import ./history { agrees }
 import ./migration { Goal, Migration, Move, Position, Tries }
+
+part visit_terms
 
 pub data Patience { lock_timeout: Duration, reply_timeout: Duration, tries: Tries }
 
@@ -84,11 +86,10 @@ pub fn visit(edit migration: Migration, customer: Str, goal: Goal, patience: Pat
     }
   }
 
-  // What this visit learned of that is kept for the next.
+  // The next visit is told how far the database has got.
   claim has_only_risen(old migration, migration)
 
-  // The version for the report is the one that the database last gave, in this visit if it
-  // answered.
+  // The version for the report is the one that the database last gave, in this visit or before.
   claim if migration.final_version() is some(version) {
     (was_last_answer(version)
         and are_lost_replies_settled()
@@ -114,21 +115,21 @@ pub fn visit(edit migration: Migration, customer: Str, goal: Goal, patience: Pat
     migration.outcome is not none and migration.needs_repair()
   }
 
-  // So it is if the database is at a version that this run's changes don't explain. It then gets no
-  // more.
+  // At a version that this run's changes don't explain, it gets no more of them, and needs a
+  // repair.
   claim before Driver.change(_, change, _) { is_our_doing(change.version_before(), old migration) }
   claim if migration.final_version() is some(version) {
     is_our_doing(version, old migration)
       or (migration.outcome is not none and migration.needs_repair())
   }
 
-  // And if a step has failed, and the database isn't known to be back where it started.
+  // After a step has failed, it needs a repair unless it's known to be back where it started.
   claim (migration.failure is not none) == has_failed(old migration)
   claim if migration.failure is not none and not migration.needs_repair() {
     migration.position is some(position) and migration.final_version() == position.start
   }
 
-  // And if its version isn't known, unless the run has never read it and so hasn't changed it.
+  // It needs one if its version isn't known, unless the run has never read it or changed it.
   claim if migration.final_version() is none and not migration.needs_repair() {
     (old migration).position is none and not has_read_history() and not Driver.change called
   }
@@ -159,96 +160,6 @@ pub fn visit(edit migration: Migration, customer: Str, goal: Goal, patience: Pat
     make_moves(edit migration, customer, goal, patience)
     if migration.unanswered is none { return }
   }
-}
-
-// The starting version comes from a history that was read, and then never changes.
-spec fn keeps_start(was: Position?, now: Position?) -> Bool {
-  if was is some(first) {
-    now?.start == first.start
-  } else if now is some(position) {
-    any Driver.read_history(_, _) returned :history(recorded) { recorded.size == position.start }
-  } else {
-    true
-  }
-}
-
-// Until there's a failure or an outcome, the version is the highest that the database has given.
-spec fn has_only_risen(was: Migration, now: Migration) -> Bool {
-  if now.is_going_up() {
-    was.is_going_up() and was.reached() <= now.reached() and no_answer_is_past(now.reached())
-  }
-}
-
-spec fn ended_rightly(now: Migration, was: Migration, goal: Goal) -> Bool {
-  version = now.final_version()
-  match now.outcome {
-    some(:at_target) => now.failure is none and version == goal.target
-    some(:past_target) => now.failure is none and version is some(known) and known > goal.target
-    some(:rolled_back) =>
-      now.failure is not none and version is not none and version == now.position?.start
-    some(:blocked(number)) => now.failure is not none
-      and version == number
-      and (now.position?.start else 0) < number
-      and goal.steps.get(number - 1) is some(step)
-      and step.is_irreversible
-    some(:undo_failed(_)) => has_undo_failed()
-    some(:disagrees(_)) => has_seen_disagreement(goal.steps)
-    some(:unreadable(_)) => Driver.read_history returned :unreadable(_)
-    some(:changed_by_others) => version is some(known) and not is_our_doing(known, was)
-    some(:gave_up(_)) | none =>
-      has_had_setback() or was.unanswered is not none and now.outcome is not none
-  }
-}
-
-spec fn has_failed(was: Migration) -> Bool {
-  was.failure is not none or Driver.change returned :failed(_)
-}
-
-// The database can be at this version without anyone else's help.
-spec fn is_our_doing(version: Int, was: Migration) -> Bool {
-  last_change_explains(version) or (not Driver.change called and was.may_be_at(version))
-}
-
-spec fn is_awaiting_last_change(now: Migration) -> Bool {
-  last Driver.change(_, change, _) returned _
-    and now.unanswered is some(move)
-    and move.direction == change.direction
-    and move.number == change.earlier.size + 1
-}
-
-spec fn has_noted_failures(was: Migration, now: Migration) -> Bool {
-  (now.failure is not none) == has_failed(was)
-    and (if has_undo_failed() { now.outcome is some(:undo_failed(_)) })
-    and (if Driver.change returned :other_history(_) {
-      now.outcome is some(:disagrees(_) | :changed_by_others)
-    })
-    and (if was.outcome is not none { now == was and not Driver.change called })
-    and (if was.outcome is none and now.failure is not none and not now.needs_repair() {
-      now.position is some(position) and now.final_version() == position.start
-    })
-    and (if was.outcome is none and now.final_version() is none and not now.needs_repair() {
-      was.position is none
-    })
-}
-
-// Where a run of changes leaves the version.
-spec fn has_noted_replies(was: Migration, now: Migration, goal: Goal) -> Bool {
-  is_untouched = not Driver.change called
-    and now.final_version() == was.final_version()
-    and now.unanswered == was.unanswered
-  is_in_doubt = is_last_reply_lost() and is_awaiting_last_change(now) and now.outcome is none
-  is_answered = now.final_version() is some(version)
-    and last_reply_gave(version)
-    and not has_lost_reply()
-    and not has_seen_disagreement(goal.steps)
-  is_refused =
-    now.final_version() is none and now.unanswered is none and has_seen_disagreement(goal.steps)
-  is_untouched or is_in_doubt or is_answered or is_refused
-}
-
-// A change was refused because of the history, or a history that was read disagrees.
-spec fn has_seen_wrong_history(goal: Goal) -> Bool {
-  Driver.change returned :other_history(_) or has_seen_disagreement(goal.steps)
 }
 
 // Returns false if the history couldn't be read.

@@ -69,7 +69,7 @@ About the requests that the worker sends, whatever a driver answers:
   irreversible step. It ends sooner only at a busy or lost request, a failed undo, or a history that
   disagrees, can't be read or was changed by someone else.
 
-About the report and the exit code:
+About the report, and the exit code of a run that could print it:
 - The report's table has one row for each customer that the fleet returns. Its version is the one
   that the database last gave. It's `?` just if the history hasn't been read, disagrees or couldn't
   be read, or a step is in doubt.
@@ -83,7 +83,7 @@ About the schedule:
 - The schedule never has more turns running on a server than it has slots, and only a turn that's
   ready or running holds a slot.
 - It starts with every customer in the plan, and keeps each until that customer has an outcome. It
-  doesn't say that it's done before then, unless there's an interrupt.
+  doesn't say that it's done before then, unless it's told to stop.
 - A customer never has two turns at once, and gets none after its outcome.
 - Each turn has one visit, which starts from that customer's saved progress, and what it leaves is
   saved for that customer alone.
@@ -106,6 +106,6 @@ About the schedule:
 - That each turn is counted against the customer's own server, and that a request whose reply was
   lost keeps its slot until its deadline. The tests count reads as well as changes.
 - The number of tries, the pause before a revisit and the limit on jobs.
-- The report's other columns, the layout of its table, and its list of hand repairs.
+- The report's other columns, the layout of its table, its list of hand repairs, and printing it.
 - Reading the files, interrupts, the refusal of a second run, and the stand-in, including its file
   lock, crashes and disk errors.

@@ -109,6 +109,7 @@ spec fn is_unfinished(customers: [Customer], number: Int) -> Bool {
 }
 
 fn State.new(servers: [Server], pause: Duration) -> State {
+  claim not result.is_stopping
   claim result.customers.map(customer => customer.name)
     == servers.flat_map(server => server.customers)
 
@@ -144,7 +145,7 @@ fn State.next(edit self) -> Next {
     every number in 0..@customers.size { not is_unfinished(@customers, number) }
   }
 
-  claim identical(@customers, old @customers)
+  claim identical(@customers, old @customers) and @is_stopping == old @is_stopping
 
   if @is_stopping { :done } else { @schedule.next(Clock.monotonic()) }
 }
@@ -158,6 +159,8 @@ fn State.end_turn(edit self, turn: Turn, take migration: Migration) {
     customer.migration
       == if index == turn.customer { migration } else { (old @customers)[index].migration }
   }
+
+  claim @is_stopping == old @is_stopping
 
   if migration.outcome is none {
     @schedule.revisit_later(turn, Clock.monotonic())

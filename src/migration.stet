@@ -44,6 +44,7 @@ pub type Migration {
   pub readonly outcome: Outcome? = none,      // None while there's work left.
   setbacks: Int = 0,                          // How many there have been since a step last ran.
 }
+  // A move in doubt is the one that was due, and the work never goes on below the start.
   claim if @unanswered is some(move) { is_next(move, @position, @failure) }
   claim if @outcome is none and @position is some(known) { known.start <= known.version }
 
@@ -56,6 +57,7 @@ pub spec fn is_next(move: Move, position: Position?, failure: StepFailure?) -> B
 }
 
 pub spec fn Migration.is_going_up(self) -> Bool { @outcome is none and @failure is none }
+pub spec fn Migration.reached(self) -> Int { @position?.version else 0 }
 
 // What's known so far allows this version.
 pub spec fn Migration.may_be_at(self, version: Int) -> Bool {
@@ -63,8 +65,6 @@ pub spec fn Migration.may_be_at(self, version: Int) -> Bool {
     or @position?.version == version
     or (@unanswered is some(move) and move.version_after() == version)
 }
-
-pub spec fn Migration.reached(self) -> Int { @position?.version else 0 }
 
 pub fn Migration.new() -> Migration { Migration {} }
 

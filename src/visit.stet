@@ -97,7 +97,12 @@ pub fn visit(edit migration: Migration, customer: Str, goal: Goal, patience: Pat
       or (not has_read_history() and (old migration).final_version() == version)
   }
 
-  // And it's missing only if the history couldn't be read, or disagrees.
+  // And it's missing just if no history could be read or trusted, or a step is in doubt.
+  claim (migration.final_version() is none)
+    == (migration.position is none
+      or migration.unanswered is not none
+      or Driver.read_history returned :unreadable(_)
+      or has_seen_disagreement(goal.steps))
   claim migration.final_version() is not none
     or not last Driver.read_history returned :history(_)
     or has_seen_disagreement(goal.steps)

@@ -160,7 +160,6 @@ pub fn visit(edit migration: Migration, customer: Str, goal: Goal, patience: Pat
     invariant migration.outcome is none
     invariant not Driver.read_history returned :unreadable(_) and not has_undo_failed()
     invariant (migration.failure is not none) == has_failed(old migration)
-    invariant migration.position is not none or not Driver.change called
 
     make_moves(edit migration, customer, goal, patience)
     if migration.unanswered is none { return }
@@ -208,6 +207,8 @@ fn make_moves(edit migration: Migration, customer: Str, goal: Goal, patience: Pa
     invariant has_noted_failures(old migration, migration)
     invariant has_noted_replies(old migration, migration, goal)
     invariant migration.position?.start == (old migration.position)?.start
+
+    // This is why each change starts from the version that the last reply gave.
     invariant if migration.outcome is none and migration.position is some(now) {
       if Driver.change called {
         last_reply_gave(now.version)

@@ -2,7 +2,7 @@
 import system { FakeDisk }
 import ./fleet { Pace }
 import ./migration { Goal }
-import ./plan { Server, Step }
+import ./plan { Name, Server, Step }
 import ./samples { history_at, sample_steps }
 import ./visit { Patience }
 
@@ -105,4 +105,51 @@ test "a locked database is set aside and revisited, or given up on, and isn't ro
   expect customers[0].migration.outcome == if is_released { :at_target } else { :gave_up(:busy) }
   expect customers[0].migration.failure is none
   expect has_version("ann", if is_released { 3 } else { 1 }) and has_version("bo", 3)
+}
+
+// Makes these databases at version 1, and runs `work` while someone else has them all locked.
+fn while_all_locked<T>(names: [Name], work: fn() -> T) -> T {
+  for name in names { io.save("db/{name}.json", contents_at(1)) }
+  tasks.cancel_when(
+    () => {
+      _ = tasks.sleep(100ms)
+      work()
+    },
+    () => _ = tasks.map(names, name => keep_locked(name)),
+  )
+}
+
+// Holds the database's lock until this task is canceled.
+fn keep_locked(name: Str) {
+  io.update("db/{name}.json", _ => {
+    _ = tasks.sleep(forever)
+    contents_at(1)
+  }) catch _ {
+    expect tasks.is_canceled()
+  }
+}
+
+fn crowd(size: Size) -> List<Name> { List.filled_by(size, index => "c{index}") }
+
+test "a server full of locked databases doesn't hold up another server" {
+  locked = crowd(40)
+  servers = [
+    Server { name: "east", slots: 40, customers: locked },
+    Server { name: "west", customers: ["ann"] },
+  ]
+
+  patience = Patience { lock_timeout: 2s, reply_timeout: 3s, tries: 2 }
+  customers = while_all_locked(locked, () => {
+    began = Clock.monotonic()
+    fleet.migrate(
+      servers,
+      Goal { steps, target: 3 },
+      Pace { jobs: 41, revisit_after: 5s, patience },
+      () => tasks.sleep(forever) is :woke,
+      customer => if customer.name == "ann" { expect Clock.monotonic() - began < 1s },
+    )
+  })
+
+  expect customers[..40].all(customer => customer.migration.outcome == :gave_up(:busy))
+  expect customers[40].migration.outcome == :at_target and has_version("ann", 3)
 }

@@ -1,5 +1,6 @@
 // The stand-in driver. A customer's database is the file NAME.json, which holds only its history.
 // No SQL is run.
+import backoff
 import io
 import json { Json }
 import semaphore { Semaphore, with_permit }
@@ -30,7 +31,7 @@ pub StandIn is Driver {
   }
 
   fn change(self, customer: Str, change: Change, timing: Timing) -> Driver.change {
-    with_permit(DiskTurns, () => @commit(customer, change, timing.lock_timeout)) catch e {
+    @commit_when_unlocked(customer, change, timing.lock_timeout) catch e {
       if tasks.is_canceled() { return :lost }
       return match e {
         OtherHistory(other) => :other_history(other.recorded)
@@ -58,9 +59,28 @@ fn StandIn.load_committed(self, customer: Str) -> List<Entry> {
 
 data OtherHistory { recorded: List<Entry> }
 
-fn StandIn.commit(self, customer: Str, change: Change, lock_timeout: Duration) {
+// Waits for the lock without a turn on the disk, or locked databases would hold up all the others.
+fn StandIn.commit_when_unlocked(self, customer: Str, change: Change, lock_timeout: Duration) {
+  give_up_at = Clock.monotonic() + lock_timeout
+  var attempts = 0
+  loop {
+    with_permit(DiskTurns, () => @commit(customer, change)) catch io.Error(error) {
+      time_left = give_up_at - Clock.monotonic()
+      if error.reason is not :busy or time_left <= 0s { fail error }
+      attempts += 1
+      pause = min(backoff.delay_after(attempts, 10ms, 250ms), time_left)
+      if tasks.sleep(pause) is not :woke { fail error }
+      continue
+    }
+
+    return
+  }
+}
+
+// Fails with `busy` at once if the database is locked.
+fn StandIn.commit(self, customer: Str, change: Change) {
   file = @file(customer)
-  io.update(file, wait: lock_timeout, contents => {
+  io.update(file, wait: 0s, contents => {
     var database = json.decode_strict<Database>(contents else fail io.error(file, :missing))
     if not change.fits(database.history) { fail OtherHistory { recorded: database.history } }
     match change.direction {

@@ -50,6 +50,13 @@ fn main() -> u8 {
     result == report.verdict(customers).exit_code
   }
 
+  // A print that blocks would stop every task, even in the middle of a step, and keep interrupts
+  // out. So those are left to the messages with which the program ends. The two that wait for a
+  // lock would log only if their wait had no end.
+  claim never uses Stderr except [cli.report, io.report]
+  claim never uses Log except [cli.report, io.report, io.lock, io.update]
+  claim never uses Console except [cli.read, cli.report, io.write_stdout]
+
   options = cli.read<Options>("migrate") catch e { return cli.report(e) }
   source = io.read(options.plan.path()) catch e { return refuse("{e}") }
   official = plan.parse(source) catch e { return refuse("{options.plan}: {e}") }

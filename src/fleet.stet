@@ -20,6 +20,7 @@ pub fn migrate(
   goal: Goal,
   pace: Pace,
   wait_for_interrupt: concurrent fn() -> Bool,
+  after_first_interrupt: concurrent fn(),
   after_visit: concurrent fn(Customer),
 ) -> List<Customer> {
   // So the claims of `visit` cover every change.
@@ -32,7 +33,7 @@ pub fn migrate(
         min(pace.jobs, usable_slots),
         _ => take_turns(goal, pace.patience, after_visit),
       ),
-      () => watch_for_interrupts(wait_for_interrupt),
+      () => watch_for_interrupts(wait_for_interrupt, after_first_interrupt),
     )
     Board.all_customers()
   }
@@ -40,10 +41,10 @@ pub fn migrate(
 
 // The first interrupt lets the visits that are under way finish. This returns at the second, which
 // cancels them.
-fn watch_for_interrupts(wait_for_interrupt: fn() -> Bool) {
+fn watch_for_interrupts(wait_for_interrupt: fn() -> Bool, after_first: fn()) {
   if not wait_for_interrupt() { return }
   Board.stop()
-  Log.line("finishing the databases that are under way; interrupt again to stop at once")
+  after_first()
   _ = wait_for_interrupt()
 }
 

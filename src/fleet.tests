@@ -14,7 +14,7 @@ fn pace(jobs: Jobs) -> Pace {
 
 // Migrates with no interrupt.
 fn run(servers: [Server], goal: Goal, speed: Pace) -> List<Customer> {
-  migrate(servers, goal, speed, () => tasks.sleep(forever) is :woke, _ => {})
+  migrate(servers, goal, speed, () => tasks.sleep(forever) is :woke, () => {}, _ => {})
 }
 
 const two_servers: List<Server> = [

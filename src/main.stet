@@ -6,6 +6,7 @@ import ./driver { Driver }
 import ./fleet { Jobs, Pace }
 import ./migration { Goal, Tries }
 import ./plan
+import ./progress
 import ./report
 import ./stand_in { DiskTurns, StandIn }
 import ./troubles { Script, Troubled, Troubles }
@@ -46,15 +47,15 @@ fn main() -> u8 {
     last fleet.migrate returned found and found == customers
   }
 
-  claim result == report_lost or every fleet.migrate(_, _, _, _, _) returned customers {
+  claim result == report_lost or every fleet.migrate(_, _, _, _, _, _) returned customers {
     result == report.verdict(customers).exit_code
   }
 
   // A print that blocks would stop every task, even in the middle of a step, and keep interrupts
-  // out. So those are left to the messages with which the program ends. The two that wait for a
-  // lock would log only if their wait had no end.
-  claim never uses Stderr except [cli.report, io.report]
-  claim never uses Log except [cli.report, io.report, io.lock, io.update]
+  // out. So it's only for the messages with which the program ends, and as `progress.print`'s last
+  // resort. The two that take a lock would log only if their wait had no end.
+  claim never uses Stderr except [cli.report, io.report, progress.print]
+  claim never uses Log except [cli.report, io.report, progress.print, io.lock, io.update]
   claim never uses Console except [cli.read, cli.report, io.write_stdout]
 
   options = cli.read<Options>("migrate") catch e { return cli.report(e) }
@@ -83,12 +84,15 @@ fn main() -> u8 {
       Troubles = script,
       Driver = Troubled {} {
     customers = sockets.receive_signals([:int, :term, :hup], signals => {
-      fleet.migrate(
-        official.servers,
-        goal,
-        options.pace(),
-        () => signals.next() is not none,
-        customer => io.print_error(report.progress_line(customer, goal)),
+      progress.print_during(
+        say => fleet.migrate(
+          official.servers,
+          goal,
+          options.pace(),
+          () => signals.next() is not none,
+          () => say("finishing the databases that are under way; interrupt again to stop at once"),
+          customer => say(report.progress_line(customer, goal)),
+        )
       )
     })
 

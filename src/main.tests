@@ -216,6 +216,10 @@ test "an interrupt lets the database that's under way finish, and starts no othe
     expect process.wait_for_exit(1m) == 1
     expect process.stdout().lines()[1..3]
       == ["ann       east       0    3  upgraded", "bo        east       ?    ?  interrupted"]
+    expect process.stderr().lines() == [
+      "finishing the databases that are under way; interrupt again to stop at once",
+      "ann: upgraded",
+    ]
     expect version_of("ann") == 3 and version_of("bo") == 1
   })
 }

@@ -96,6 +96,7 @@ test "a locked database is set aside and revisited, or given up on, and isn't ro
       Goal { steps, target: 3 },
       pace,
       () => tasks.sleep(forever) is :woke,
+      () => {},
       _ => {},
     )
   })
@@ -146,6 +147,7 @@ test "a server full of locked databases doesn't hold up another server" {
       Goal { steps, target: 3 },
       Pace { jobs: 41, revisit_after: 5s, patience },
       () => tasks.sleep(forever) is :woke,
+      () => {},
       customer => if customer.name == "ann" { expect Clock.monotonic() - began < 1s },
     )
   })

@@ -10,6 +10,16 @@
   database. We take the safer reading: a failed database goes back to the version at which this run
   found it, or stops sooner at a step that can't be undone. So after an interrupted run, the next
   run won't undo the steps that the first one applied.
+- **Should a hand repair be remembered from one run to the next?** Today it isn't. If a rollback
+  stops partway, or the run is killed during it, and the step fails again in the next run, that run
+  says "rolled back" and asks for no repair. Remembering would take a record kept between runs.
+- **Should a blank `down` be refused?** Today `"down": ""` counts as a way back, since some steps
+  need no undoing. So a rollback crosses a step whose `down` was left blank by mistake.
+- **Should a database that isn't in the plan be reported?** Today the plan is the list of customers,
+  and other files in the folder are ignored. A customer left out of it isn't mentioned.
+- **What if someone else applies the very step whose request was lost?** The history doesn't say who
+  ran a step, so the run takes it for its own, and a rollback may undo it, against rule 2. Telling
+  them apart would take a mark of the run in each entry.
 - **Should a database that is past the target be brought down to it?** The spec speaks only of
   upgrade steps, so it's left as it is, and reported.
 - **Does a step that fails leave half of its work behind?** We assume not: the driver runs a step
@@ -32,7 +42,8 @@
 - A missing or damaged database needs a hand repair. It's never taken for an empty one.
 - A plan is refused if it lists a step, a server or a customer twice, or has an unknown field.
 - A database is given up on after `--tries` busy or lost requests with no step running in between.
-  It keeps the steps that it got, and isn't rolled back, since none of them failed.
+  A lost step counts once the history has shown that it didn't run. The database keeps the steps
+  that it got, and isn't rolled back, since none of them failed.
 - After a lost reply, even to a read, the worker keeps the server's slot until `--reply-timeout` has
   run out. If it was to a step, it then reads the history. A driver has to finish or drop a request
   by that deadline.
@@ -43,5 +54,10 @@
   customers go on.
 - If someone else changes a history during the run, that database is left as it is, and needs a
   hand repair.
+- A locked database holds up only its own slot and job.
+- A stand-in database can't be a symbolic link. One that leads out of the folder can't be read, and
+  with one that stays inside, the first step fails.
+- The run doesn't wait for whatever reads its progress, unless standard error can't be opened as a
+  stream. Lines that are still unread 2 s after the work ends are dropped.
 - A second run on the same folder of databases is refused while the first is going.
 - SIGTERM and SIGHUP act as Ctrl-C does.

@@ -103,8 +103,11 @@ About the schedule:
 ## What's only tested
 - The whole run: it ends, it returns every customer, and the report matches the databases. This is
   compared with a model, and simulated with lost, late and slow requests.
-- That each turn is counted against the customer's own server, and that a request whose reply was
-  lost keeps its slot until its deadline. The tests count reads as well as changes.
+- That the starting version comes from the first history that's read, and not from a later one.
+- That each server gets the plan's number of slots, that each turn is counted against the customer's
+  own server, and that a request whose reply was lost keeps its slot until its deadline. The tests
+  count reads as well as changes.
+- That neither locked databases nor unread progress hold up the rest of the run.
 - The number of tries, the pause before a revisit and the limit on jobs.
 - The report's other columns, the layout of its table, its list of hand repairs, and printing it.
 - Reading the files, interrupts, the refusal of a second run, and the stand-in, including its file

@@ -5,7 +5,8 @@ import server/scenarios {
   CommandResult, HostProcess, read_file, run_command, start_command, wait, write_file,
 }
 import ./history { Entry }
-import ./samples { history_at, sample_steps }
+import ./plan { Plan, Server, Step }
+import ./samples { history_at, invoice_steps, sample_steps }
 
 fn database(recorded: [Entry]) -> Text { `{"history":` + json.encode(recorded) + "}" }
 
@@ -19,8 +20,8 @@ fn version_of(customer: Str) -> Int {
 
 // There are three steps, of which the first is irreversible. Ann is at version 0, and Bo at 1.
 fn with_tool(scene: fn()) {
-  servers = [plan.Server { name: "east", slots: 2, customers: ["ann", "bo"] }]
-  official = json.encode(plan.Plan { steps: sample_steps(3, irreversible: [1]), servers })
+  servers = [Server { name: "east", slots: 2, customers: ["ann", "bo"] }]
+  official = json.encode(Plan { steps: sample_steps(3, irreversible: [1]), servers })
   scenarios.run(main, autostart: false, () => {
     write_file("plan.json", official)
     write_file("db/ann.json", database([]))
@@ -255,5 +256,45 @@ test "a history that's edited during a step isn't overwritten" with scenarios {
     expect process.wait_for_exit(1m) == 3
     expect process.stdout().contains("history entry 1 (s1) ran other SQL than the official step")
     expect read_file("db/ann.json") == edited
+  })
+}
+
+fn invoices_at(version: Size) -> Text {
+  database(invoice_steps[..version].map(step => Entry.of(step)))
+}
+
+const west = Server { name: "west", customers: ["ember"] }
+
+test "a plan with a blank down is refused, and the step is named" with scenarios {
+  official = json.encode(Plan { steps: invoice_steps, servers: [west] })
+  scenarios.run(main, autostart: false, () => {
+    write_file("plan.json", official.replace(`"irreversible":true`, `"down":" \t"`))
+    write_file("db/ember.json", invoices_at(1))
+    result = run_command("plan.json db")
+    expect result.exit_code == 2 and result.stdout == ""
+    expect result.stderr.starts_with("migrate: plan.json: the step drop_total has a blank down")
+    expect read_file("db/ember.json") == invoices_at(1)
+  })
+}
+
+test "a rollback crosses a step whose down is only a comment" with scenarios {
+  analyze = Step { name: "analyze", up: "ANALYZE invoices", down: "-- nothing to undo" }
+  official = Plan { steps: [invoice_steps[0], analyze, invoice_steps[1]], servers: [west] }
+  scenarios.run(main, autostart: false, () => {
+    write_file("plan.json", json.encode(official))
+    write_file("db/ember.json", invoices_at(1))
+    write_file(
+      "fails.json",
+      `{"ember": [{"on": "apply", "step": "add_cents", "effect": {"error": "disk full"}}]}`,
+    )
+    result = run_command("plan.json db --troubles fails.json")
+    expect result.exit_code == 1
+    expect result.stdout == """
+      CUSTOMER  SERVER  FROM  NOW  RESULT
+      ember     west       1    1  rolled back: step 3 (add_cents) failed: disk full
+
+      At version 3: 0 of 1. Hand repairs: 0.
+
+      """
   })
 }

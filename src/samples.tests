@@ -18,3 +18,28 @@ pub fn sample_steps(count: Size, irreversible: [Int] = []) -> List<Step> {
 pub fn history_at(version: Size) -> List<Entry> {
   List.filled_by(version, index => Entry { name: "s{index + 1}", sql: "up {index + 1}" })
 }
+
+// The steps of the demo.
+pub const invoice_steps: List<Step> = [
+  Step {
+    name: "create_invoices",
+    up: "CREATE TABLE invoices (id int, total real)",
+    down: "DROP TABLE invoices",
+  },
+  Step {
+    name: "add_cents",
+    up: "ALTER TABLE invoices ADD cents int",
+    down: "ALTER TABLE invoices DROP cents",
+  },
+  Step { name: "drop_total", up: "ALTER TABLE invoices DROP total", is_irreversible: true },
+  Step {
+    name: "add_number",
+    up: "ALTER TABLE invoices ADD number text",
+    down: "ALTER TABLE invoices DROP number",
+  },
+  Step {
+    name: "unique_number",
+    up: "CREATE UNIQUE INDEX by_number ON invoices (number)",
+    down: "DROP INDEX by_number",
+  },
+]

@@ -48,6 +48,11 @@ pub fn visit(edit migration: Migration, customer: Str, goal: Goal, patience: Pat
     }
   }
 
+  // Every undo has a down that isn't blank.
+  claim before Driver.change(_, change, _) {
+    if change.direction is :undo { change.step.down is some(sql) and not sql.is_blank() }
+  }
+
   // No step is undone that the database had when its history was first read.
   claim before Driver.change(_, change, _) {
     if change.direction is :undo {

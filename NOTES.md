@@ -13,8 +13,6 @@
 - **Should a hand repair be remembered from one run to the next?** Today it isn't. If a rollback
   stops partway, or the run is killed during it, and the step fails again in the next run, that run
   says "rolled back" and asks for no repair. Remembering would take a record kept between runs.
-- **Should a blank `down` be refused?** Today `"down": ""` counts as a way back, since some steps
-  need no undoing. So a rollback crosses a step whose `down` was left blank by mistake.
 - **Should a database that isn't in the plan be reported?** Today the plan is the list of customers,
   and other files in the folder are ignored. A customer left out of it isn't mentioned.
 - **What if someone else applies the very step whose request was lost?** The history doesn't say who
@@ -35,6 +33,7 @@
    no slot while it's set aside.
 6. Every customer is in the report once, with the version that its database really has. If that
    isn't known, or a rollback didn't finish, the report asks for a hand repair.
+7. No step is ever undone by a blank `down`.
 
 ## Other rules
 - A history agrees only if it's exactly the first so many official steps, by name and by `up` SQL.

@@ -41,6 +41,8 @@ databases that are under way finish, and a second one stops them. Either way you
 demo/ has one of each.
 - **The plan** lists the official `steps` in order. Version N means that the first N have been
   applied. A step has a `name`, its `up` SQL, and either its `down` SQL or `"irreversible": true`.
+  A plan with a `down` that's empty or only white space is refused. If a step needs no undoing, say
+  so with a comment: `{"name": "analyze", "up": "ANALYZE invoices", "down": "-- nothing to undo"}`.
   Each of the `servers` has a `name`, its `customers`, and `slots`, which is how many of its
   databases may be worked on at once (1 by default).
 - **A stand-in database** is CUSTOMER.json. Its `history` has the `name` and `sql` of each step that
@@ -61,6 +63,7 @@ About the requests that the worker sends, whatever a driver answers:
   as done.
 - Each change is an official step, and names exactly the steps that must come before it.
 - No irreversible step is undone, and no step past the target is applied.
+- No step is undone by a blank `down`.
 - Steps are undone only after one has failed, and none is applied after that. A rollback doesn't go
   below the starting version, which is taken from a history that was read and doesn't change from
   one visit to the next.

@@ -3,8 +3,11 @@ import json { Json }
 
 pub type Name = Text where not it.is_blank(), "can't be blank"
 
+// A blank one would count as a way back, and undo nothing.
+pub type Down = Text where not it.is_blank(), "can't be blank"
+
 // The step at index i takes a database from version i to version i + 1.
-pub data Step { name: Name, up: Text, down: Text? = none, is_irreversible: Bool = false }
+pub data Step { name: Name, up: Text, down: Down? = none, is_irreversible: Bool = false }
   where is_irreversible == (down is none), "needs either a down or the mark irreversible, not both"
 
 pub type Slots = Int where it >= 1
@@ -24,6 +27,14 @@ RepeatedName is Shown {
   fn text(self) -> LogLine { "the {@kind.name} {@name} is listed twice" }
 }
 
+pub data BlankDown { step: Text }
+
+BlankDown is Shown {
+  fn text(self) -> LogLine {
+    "the step {@step} has a blank down; if it needs no undoing, write \"-- nothing to undo\""
+  }
+}
+
 // A customer that was listed twice would be worked on by two tasks at once, and a server that was
 // would get twice its slots.
 pub fn parse(source: [u8]) -> Plan {
@@ -32,11 +43,25 @@ pub fn parse(source: [u8]) -> Plan {
       and are_distinct(result.servers.flat_map(server => server.customers))
   }
 
-  plan = json.decode_strict<Plan>(source)
+  plan = json.decode_strict<Plan>(source) catch e {
+    if find_blank_down(source) is some(blank) { fail blank }
+    fail e
+  }
+
   refuse_repeats(:step, plan.steps.map(step => step.name))
   refuse_repeats(:server, plan.servers.map(server => server.name))
   refuse_repeats(:customer, plan.servers.flat_map(server => server.customers))
   plan
+}
+
+// Enough of a plan to name a step that can't be read as a Step. JSON's error has only its index.
+data Outline is Json { steps: List<StepOutline> }
+data StepOutline { name: Text, down: Text? = none }
+
+fn find_blank_down(source: [u8]) -> BlankDown? {
+  outline = json.decode<Outline>(source) catch _ { return none }
+  blank = try outline.steps.first_where(step => step.down is some(sql) and sql.is_blank())
+  BlankDown { step: blank.name }
 }
 
 spec fn are_distinct(names: [Name]) -> Bool {

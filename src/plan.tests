@@ -13,6 +13,17 @@ test "a step has a way down, or is marked irreversible" {
   ) fails json.Error { .. }
 }
 
+test "the first step with a blank down is named, even if it's marked irreversible" {
+  blank = each(`""`, `" "`, `"\t\r\n"`, `"\u00a0\u3000"`) + each("", `, "irreversible": true`)
+  steps = [
+    `{"name": "a", "up": "x", "down": " -- nothing to undo"}`,
+    `{"name": "b", "up": "x", "down": BLANK}`,
+    `{"name": "c", "up": "x", "down": ""}`,
+  ]
+
+  expect with_steps(steps.join(", ").replace("BLANK", blank)) fails BlankDown { step: "b" }
+}
+
 test "a misspelled mark isn't ignored" {
   expect with_steps(
     `{"name": "a", "up": "x", "down": "y", "irreversable": true}`

@@ -20,6 +20,14 @@ pub fn Move.version_after(self) -> Size {
 
 pub data StepFailure { number: Size, reason: Text }
 
+pub fn step_text(number: Size, goal: Goal) -> Text {
+  "step {number} ({goal.steps[number - 1].name})"
+}
+
+pub fn failure_text(failure: StepFailure, goal: Goal) -> Text {
+  "{step_text(failure.number, goal)} failed: {failure.reason}"
+}
+
 // Something that may well not happen on another try.
 pub type Setback = busy | no_reply
 

@@ -3,7 +3,7 @@ import printf
 import unicode
 import ./fleet { Customer }
 import ./history { Disagreement }
-import ./migration { Goal, Migration, Move, Outcome, StepFailure }
+import ./migration { Goal, Migration, Move, Outcome, failure_text, step_text }
 
 pub table Verdict | exit_code: u8 {
   all_at_target   | 0
@@ -110,12 +110,6 @@ fn repair_lines(migration: Migration, goal: Goal) -> List<Text> {
 
   lines.push(advice(migration))
   lines
-}
-
-fn step_text(number: Size, goal: Goal) -> Text { "step {number} ({goal.steps[number - 1].name})" }
-
-fn failure_text(failure: StepFailure, goal: Goal) -> Text {
-  "{step_text(failure.number, goal)} failed: {failure.reason}"
 }
 
 fn doubt_text(move: Move, goal: Goal) -> Text {

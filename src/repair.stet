@@ -1,8 +1,12 @@
 // When an unfinished rollback opens a repair, and when that closes. Nothing here touches a file.
+import json { Json }
 import ./migration { Goal, Migration, StepFailure, failure_text }
 
 // `failure` is as the report worded it, since a later plan may not have that step.
 pub data Repair { failed_step: Size, failure: Text, restore: Size }
+  where restore < failed_step, "the version to restore has to be below the failed step"
+
+pub Repair is Json { is_saved = true }
 
 fn Repair.of(failure: StepFailure, restore: Size, goal: Goal) -> Repair {
   Repair { failed_step: failure.number, failure: failure_text(failure, goal), restore }

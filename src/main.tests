@@ -277,6 +277,12 @@ test "a plan with a blank down is refused, and the step is named" with scenarios
   })
 }
 
+fn report_of(arguments: Str, exit_code: Int) -> Text {
+  result = run_command(arguments)
+  expect result.exit_code == exit_code
+  result.stdout
+}
+
 test "a rollback crosses a step whose down is only a comment" with scenarios {
   analyze = Step { name: "analyze", up: "ANALYZE invoices", down: "-- nothing to undo" }
   official = Plan { steps: [invoice_steps[0], analyze, invoice_steps[1]], servers: [west] }
@@ -287,14 +293,186 @@ test "a rollback crosses a step whose down is only a comment" with scenarios {
       "fails.json",
       `{"ember": [{"on": "apply", "step": "add_cents", "effect": {"error": "disk full"}}]}`,
     )
-    result = run_command("plan.json db --troubles fails.json")
-    expect result.exit_code == 1
-    expect result.stdout == """
+    expect report_of("plan.json db --troubles fails.json", 1) == """
       CUSTOMER  SERVER  FROM  NOW  RESULT
       ember     west       1    1  rolled back: step 3 (add_cents) failed: disk full
 
       At version 3: 0 of 1. Hand repairs: 0.
 
       """
+  })
+}
+
+fn error_on(request: Str, step: Str, reason: Str) -> Text {
+  """
+    \{"on": "{request}", "step": "{step}", "effect": \{"error": "{reason}"}}
+    """
+}
+
+fn write_troubles(file: Str, by_customer: [(Text, List<Text>)]) {
+  members = by_customer.map(((name, list)) => "{json.quote(name)}: [{list.join(", ")}]")
+  write_file(file, "\{{members.join(", ")}}")
+}
+
+test "an unfinished rollback is in every later report, until its repair closes" with scenarios {
+  servers = [Server { name: "east", customers: ["birch", "cobalt"] }, west]
+  duplicate = error_on("apply", "unique_number", "duplicate key")
+  scenarios.run(main, autostart: false, () => {
+    write_file("plan.json", json.encode(Plan { steps: invoice_steps, servers }))
+    write_file("four_steps.json", json.encode(Plan { steps: invoice_steps[..4], servers }))
+    write_file("db/birch.json", invoices_at(3))
+    write_file("db/cobalt.json", invoices_at(3))
+    write_file("db/ember.json", invoices_at(1))
+    write_file("busy.json", `{"ember": [{"on": "read", "effect": "busy"}]}`)
+    write_troubles("fails.json", [
+      ("birch", [duplicate, error_on("undo", "add_number", "column in use")]),
+      ("cobalt", [duplicate]),
+      ("ember", [duplicate]),
+    ])
+    write_troubles("other.json", [
+      ("birch", [duplicate]),
+      ("ember", [error_on("apply", "add_number", "disk full")]),
+    ])
+
+    // Two rollbacks don't finish, and one does.
+    expect report_of("plan.json db --troubles fails.json", 3) == """
+      CUSTOMER  SERVER  FROM  NOW  RESULT
+      birch     east       3    4  rollback failed
+      cobalt    east       3    3  rolled back: step 5 (unique_number) failed: duplicate key
+      ember     west       1    3  rollback stopped at an irreversible step
+
+      Hand repairs
+        birch on east
+          step 5 (unique_number) failed: duplicate key
+          undoing step 4 (add_number) failed: column in use
+          to do: fix the failure and run again, or restore version 3 by hand
+        ember on west
+          step 5 (unique_number) failed: duplicate key
+          step 3 (drop_total) is irreversible
+          to do: fix the failure and run again, or restore version 1 by hand
+
+      At version 5: 0 of 3. Hand repairs: 2.
+
+      """
+
+    // The same failure comes again.
+    expect report_of("plan.json db --troubles fails.json", 3) == """
+      CUSTOMER  SERVER  FROM  NOW  RESULT
+      birch     east       4    4  rolled back: step 5 (unique_number) failed: duplicate key
+      cobalt    east       3    3  rolled back: step 5 (unique_number) failed: duplicate key
+      ember     west       3    3  rolled back: step 5 (unique_number) failed: duplicate key
+
+      Hand repairs
+        birch on east
+          an earlier run didn't finish its rollback
+          step 5 (unique_number) failed: duplicate key
+          to do: fix the failure and run again, or restore version 3 by hand
+        ember on west
+          an earlier run didn't finish its rollback
+          step 5 (unique_number) failed: duplicate key
+          to do: fix the failure and run again, or restore version 1 by hand
+
+      At version 5: 0 of 3. Hand repairs: 2.
+
+      """
+
+    // Birch is at this run's target. Ember isn't read, and this plan lacks the step that failed.
+    expect report_of("four_steps.json db --troubles busy.json --tries 1 --lock-timeout 10ms", 3)
+      == """
+        CUSTOMER  SERVER  FROM  NOW  RESULT
+        birch     east       4    4  already at the target
+        cobalt    east       3    4  upgraded
+        ember     west       ?    ?  gave up: still busy
+
+        Hand repairs
+          ember on west
+            an earlier run didn't finish its rollback
+            step 5 (unique_number) failed: duplicate key
+            to do: fix the failure and run again, or restore version 1 by hand
+
+        At version 4: 2 of 3. Hand repairs: 1.
+
+        """
+
+    // Birch's repair stays closed, and Ember's gets a new failure.
+    expect report_of("plan.json db --troubles other.json", 3) == """
+      CUSTOMER  SERVER  FROM  NOW  RESULT
+      birch     east       4    4  rolled back: step 5 (unique_number) failed: duplicate key
+      cobalt    east       4    5  upgraded
+      ember     west       3    3  rolled back: step 4 (add_number) failed: disk full
+
+      Hand repairs
+        ember on west
+          an earlier run didn't finish its rollback
+          step 4 (add_number) failed: disk full
+          to do: fix the failure and run again, or restore version 1 by hand
+
+      At version 5: 1 of 3. Hand repairs: 1.
+
+      """
+
+    // Being past the target closes nothing.
+    expect report_of("plan.json db --target 0", 3) == """
+      CUSTOMER  SERVER  FROM  NOW  RESULT
+      birch     east       4    4  past the target, left alone
+      cobalt    east       5    5  past the target, left alone
+      ember     west       3    3  past the target, left alone
+
+      Hand repairs
+        ember on west
+          an earlier run didn't finish its rollback
+          step 4 (add_number) failed: disk full
+          to do: fix the failure and run again, or restore version 1 by hand
+
+      At version 0: 0 of 3. Hand repairs: 1.
+
+      """
+
+    // The failure has been fixed.
+    expect report_of("plan.json db", 0) == """
+      CUSTOMER  SERVER  FROM  NOW  RESULT
+      birch     east       4    5  upgraded
+      cobalt    east       5    5  already at the target
+      ember     west       3    5  upgraded
+
+      At version 5: 3 of 3. Hand repairs: 0.
+
+      """
+  })
+}
+
+const slow_undo = `{"on": "undo", "effect": {"slow": 20000}}`
+
+// Returns while the first undo of Bo's rollback is under way.
+fn start_slow_rollback() -> HostProcess {
+  write_troubles("t.json", [("bo", [error_on("apply", "s3", "bad SQL"), slow_undo])])
+  process = start_command("plan.json db --troubles t.json")
+  wait(10s)
+  process
+}
+
+const earlier_repair_of_bo = """
+  Hand repairs
+    bo on east
+      an earlier run didn't finish its rollback
+      step 3 (s3) failed: bad SQL
+      to do: fix the failure and run again, or restore version 1 by hand
+  """
+
+test "a repair outlasts a run that's stopped during the rollback" with scenarios {
+  with_tool(() => {
+    process = start_slow_rollback()
+    match each("kill", "power cut", "two interrupts") {
+      "kill" => process.signal(:kill)
+      "power cut" => scenarios.power_loss()
+      else => for _ in 0..2 {
+        process.signal(:int)
+        wait(1s)
+      }
+    }
+
+    wait(1s)
+    expect report_of("plan.json db --troubles t.json", 3).contains(earlier_repair_of_bo)
+    expect version_of("bo") == 2
   })
 }

@@ -476,3 +476,111 @@ test "a repair outlasts a run that's stopped during the rollback" with scenarios
     expect version_of("bo") == 2
   })
 }
+
+type Version = Size where it <= 5
+
+// What happens to a run besides its failing step. Steps that it doesn't reach do no harm.
+type Mishap =
+  | nothing
+  | set_by_hand(Version)
+  | target(Version)
+  | not_in_plan
+  | never_read
+  | undo_fails
+  | killed_in_undo
+  | killed_in_step(StepName)
+
+type StepName = s1 | s2 | s3 | s4 | s5
+data Run { failing: StepName, mishap: Mishap }
+data OpenRepair { step: Int, restore: Int, failure: Text }
+
+// Gives Ann and Bo the same troubles. Returns none if the run was killed.
+fn perform(run: Run, target: Int, reason: Str) -> CommandResult? {
+  first: List<Text> = match run.mishap {
+    :never_read => [`{"on": "read", "effect": "busy"}`]
+    :undo_fails => [`{"on": "undo", "effect": {"error": "in use"}}`]
+    :killed_in_undo => [slow_undo]
+    :killed_in_step(step) => [
+      `{"on": "apply", "effect": {"slow": 20000}, "step": "` + step.name + `"}`,
+    ]
+    :nothing | :set_by_hand(_) | :target(_) | :not_in_plan => []
+  }
+
+  script = first + [error_on("apply", run.failing.name, reason)]
+  write_troubles("t.json", [("ann", script), ("bo", script)])
+  process = start_command("plan.json db --troubles t.json --tries 1 --target {target}")
+  wait(10s)
+  if process.stdout().is_empty() {
+    process.signal(:kill)
+    return none
+  }
+
+  CommandResult {
+    exit_code: process.wait_for_exit(1s) else panic("it has reported"),
+    stdout: process.stdout(),
+  }
+}
+
+test "over several runs, the repairs agree with a model" (start: Version, runs: [Run; 6])
+    with scenarios {
+  steps = sample_steps(5, irreversible: [2])
+  servers = [Server { name: "east", slots: 2, customers: ["ann", "bo"] }]
+  scenarios.run(main, autostart: false, () => {
+    write_file("plan.json", json.encode(Plan { steps, servers }))
+    write_file("nobody.json", json.encode(Plan { steps, servers: [] }))
+    for name in ["ann", "bo"] { write_file("db/{name}.json", database(history_at(start))) }
+
+    var open: OpenRepair? = none
+    for index, run in runs {
+      if run.mishap is :not_in_plan {
+        expect not report_of("nobody.json db", 0).contains("ann")
+        continue
+      }
+
+      if run.mishap is :set_by_hand(version) {
+        for name in ["ann", "bo"] { write_file("db/{name}.json", database(history_at(version))) }
+      }
+
+      // Bo's repair is dismissed before every run, and that makes no difference to the work.
+      if read_file("db/open-repairs/bo.json") is not none {
+        scenarios.remove_file("db/open-repairs/bo.json")
+      }
+
+      from = version_of("ann")
+      target: Int = if run.mishap is :target(version) { version } else { 5 }
+      result = perform(run, target, "error {index}")
+      now = version_of("ann")
+      expect version_of("bo") == now
+
+      step = Int(run.failing) + 1
+      was_read = run.mishap is not :never_read
+      was_cut_off = run.mishap is :killed_in_step(_) and result is none
+      if was_read and closes(open, from, target) { open = none }
+      is_earlier = open is not none
+      if was_read and not was_cut_off and from < step <= target and (is_earlier or now != from) {
+        open = OpenRepair {
+          step,
+          restore: open?.restore else from,
+          failure: "step {step} (s{step}) failed: error {index}",
+        }
+      }
+
+      CommandResult { exit_code, stdout, .. } = result else continue
+      if was_read and is_earlier and closes(open, now, target) { open = none }
+      expect (exit_code == 3) == (open is not none)
+      expect stdout.count("ann on east") == if open is none { 0 } else { 1 }
+      expect stdout.count("an earlier run") == if is_earlier and open is not none { 1 } else { 0 }
+      if open is some(repair) {
+        heading = if is_earlier { "    an earlier run didn't finish its rollback\n" } else { "" }
+        of_ann = stdout.cut_text("bo on east").0
+        expect of_ann.contains("  ann on east\n{heading}    {repair.failure}\n")
+        expect of_ann.contains("or restore version {repair.restore} by hand\n")
+      }
+    }
+  })
+}
+
+fn closes(open: OpenRepair?, version: Int, target: Int) -> Bool {
+  open is some(repair)
+    and (version == target or version >= repair.step or version <= repair.restore)
+}

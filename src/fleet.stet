@@ -14,13 +14,15 @@ pub data Pace { jobs: Jobs, revisit_after: Duration, patience: Patience }
 pub data Customer { name: Text, server: Text, migration: Migration = Migration() }
 
 // Returns the customers in the order that the servers list them. After an interrupt, some may have
-// no outcome. `wait_for_interrupt` returns false if it's canceled.
+// no outcome. `wait_for_interrupt` returns false if it's canceled. `checkpoint` is given a
+// customer's name and progress before each change and after each visit.
 pub fn migrate(
   servers: [Server],
   goal: Goal,
   pace: Pace,
   wait_for_interrupt: concurrent fn() -> Bool,
   after_first_interrupt: concurrent fn(),
+  checkpoint: concurrent fn(Str, Migration),
   after_visit: concurrent fn(Customer),
 ) -> List<Customer> {
   // So the claims of `visit` cover every change.
@@ -31,7 +33,7 @@ pub fn migrate(
     tasks.cancel_when(
       () => tasks.each_index(
         min(pace.jobs, usable_slots),
-        _ => take_turns(goal, pace.patience, after_visit),
+        _ => take_turns(goal, pace.patience, checkpoint, after_visit),
       ),
       () => watch_for_interrupts(wait_for_interrupt, after_first_interrupt),
     )
@@ -48,10 +50,15 @@ fn watch_for_interrupts(wait_for_interrupt: fn() -> Bool, after_first: fn()) {
   _ = wait_for_interrupt()
 }
 
-fn take_turns(goal: Goal, patience: Patience, after_visit: fn(Customer)) {
+fn take_turns(
+  goal: Goal,
+  patience: Patience,
+  checkpoint: fn(Str, Migration),
+  after_visit: fn(Customer),
+) {
   // A visit is for the turn that this task was given, and starts from that customer's progress.
   claim before Board.customer(turn) { last Board.next returned :start(given) and given == turn }
-  claim before visit(migration, name, _, _) {
+  claim before visit(migration, name, _, _, _) {
     last Board.customer(_) returned customer
       and customer.name == name
       and customer.migration == migration
@@ -61,7 +68,7 @@ fn take_turns(goal: Goal, patience: Patience, after_visit: fn(Customer)) {
   claim before Board.end_turn(turn, migration) {
     last Board.next returned :start(given)
       and given == turn
-      and last visit(visited, _, _, _) returned _
+      and last visit(visited, _, _, _, _) returned _
       and visited == migration
   }
 
@@ -72,13 +79,15 @@ fn take_turns(goal: Goal, patience: Patience, after_visit: fn(Customer)) {
     }
   }
 
-  claim before visit(_, _, _, _) { visit.visit.calls.size == Board.end_turn.calls.size }
+  claim before visit(_, _, _, _, _) { visit.visit.calls.size == Board.end_turn.calls.size }
 
   loop {
     match Board.next() {
       :start(turn) => {
         var customer = Board.customer(turn)
-        visit(edit customer.migration, customer.name, goal, patience)
+        name = customer.name
+        visit(edit customer.migration, name, goal, patience, so_far => checkpoint(name, so_far))
+        checkpoint(name, customer.migration)
         after_visit(customer)
         Board.end_turn(turn, customer.migration)
       }

@@ -14,7 +14,15 @@ fn pace(jobs: Jobs) -> Pace {
 
 // Migrates with no interrupt.
 fn run(servers: [Server], goal: Goal, speed: Pace) -> List<Customer> {
-  migrate(servers, goal, speed, () => tasks.sleep(forever) is :woke, () => {}, _ => {})
+  migrate(
+    servers,
+    goal,
+    speed,
+    () => tasks.sleep(forever) is :woke,
+    () => {},
+    (_, _) => {},
+    _ => {},
+  )
 }
 
 const two_servers: List<Server> = [
@@ -81,7 +89,8 @@ const patched: List<Entry> = [Entry { name: "s1", sql: "patched" }]
 
 // The report's rows, as "name server from now", and the names under its hand repairs.
 fn read_report(customers: [Customer], goal: Goal) -> (List<Text>, List<Text>) {
-  lines = report.render(customers, goal).lines().map(line => line.words().map(word => "{word}"))
+  lines =
+    report.render(customers, Map(), goal).lines().map(line => line.words().map(word => "{word}"))
   rows = lines[1..].split_where(words => words.is_empty())
   (
     rows[0].map(words => words[..4].join(" ")),

@@ -3,10 +3,12 @@ import cli
 import io
 import sockets
 import ./driver { Driver }
-import ./fleet { Jobs, Pace }
+import ./fleet { Customer, Jobs, Pace }
 import ./migration { Goal, Tries }
 import ./plan
 import ./progress
+import ./record { Record, SaveTurns }
+import ./repair { Repair }
 import ./report
 import ./stand_in { DiskTurns, StandIn }
 import ./troubles { Script, Troubled, Troubles }
@@ -39,17 +41,24 @@ fn Options.pace(self) -> Pace {
 const could_not_start: u8 = 2
 const report_lost: u8 = 4
 
+// These are the fleet's goal and result, and the repairs that the record held before it.
+spec fn is_this_run(customers: [Customer], repairs: Map<Text, Repair>, goal: Goal) -> Bool {
+  last fleet.migrate(_, given, _, _, _, _, _) returned found
+    and given == goal
+    and found == customers
+    and last record.load returned loaded
+    and identical(loaded, repairs)
+}
+
 fn main() -> u8 {
   // Only the fleet talks to the databases, and the report and the exit code are about its result.
   claim never uses Driver except [fleet.migrate]
   claim fleet.migrate.calls.size <= 1
-  claim before report.render(customers, _) {
-    last fleet.migrate returned found and found == customers
-  }
-
-  claim result == report_lost or every fleet.migrate(_, _, _, _, _, _) returned customers {
-    result == report.verdict(customers).exit_code
-  }
+  claim before report.render(customers, repairs, goal) { is_this_run(customers, repairs, goal) }
+  claim before report.verdict(customers, repairs, goal) { is_this_run(customers, repairs, goal) }
+  claim result == report_lost
+    or not fleet.migrate called
+    or (last report.verdict returned verdict and result == verdict.exit_code)
 
   // A print that blocks would stop every task, even in the middle of a step, and keep interrupts
   // out. So it's only for the messages with which the program ends, and as `progress.print`'s last
@@ -78,29 +87,43 @@ fn main() -> u8 {
     return refuse(if e.reason is :busy { "another run is using these databases" } else { "{e}" })
   }
 
+  earlier = record.load(folder) catch e { return refuse("{e}") }
   goal = Goal { steps: official.steps, target }
   with DiskTurns = stand_in.disk_turns(),
       Driver = StandIn { folder },
       Troubles = script,
-      Driver = Troubled {} {
+      Driver = Troubled {},
+      Record = record.Contents(earlier),
+      SaveTurns = record.save_turns() {
     customers = sockets.receive_signals([:int, :term, :hup], signals => {
-      progress.print_during(
-        say => fleet.migrate(
+      progress.print_during(say => {
+        results = fleet.migrate(
           official.servers,
           goal,
           options.pace(),
           () => signals.next() is not none,
           () => say("finishing the databases that are under way; interrupt again to stop at once"),
+          (name, migration) => {
+            record.keep(folder, name, repair.open_so_far(earlier.get(name), migration, goal), say)
+          },
           customer => say(report.progress_line(customer, goal)),
         )
-      )
+
+        // Only now is it known where an interrupt left each database. Failed saves are retried too.
+        for customer in results {
+          open = repair.left_open(earlier.get(customer.name), customer.migration, goal)
+          record.keep(folder, customer.name, open, say)
+        }
+
+        results
+      })
     })
 
-    io.write_stdout(report.render(customers, goal)) catch e {
+    io.write_stdout(report.render(customers, earlier, goal)) catch e {
       return io.report(report_lost, "migrate: the report was lost: {e}")
     }
 
-    report.verdict(customers).exit_code
+    report.verdict(customers, earlier, goal).exit_code
   }
 }
 

@@ -3,6 +3,7 @@
 import file_trees
 import io
 import json
+import printf
 import semaphore { Semaphore, with_permit }
 import tasks
 import ./repair { Repair }
@@ -37,12 +38,15 @@ pub fn load(databases: Path) -> Map<Text, Repair> {
 
 // Makes the record hold this repair for the customer, or none. If that fails, the next call tries
 // again, but only the first failure in a row is passed to `warn`.
-pub fn keep(databases: Path, customer: Str, repair: Repair?, warn: fn(io.Error)) {
+pub fn keep(databases: Path, customer: Str, repair: Repair?, warn: fn(Str)) {
   if Record.holds(customer, repair) { return }
 
   // A second interrupt mustn't stop the save.
   as_cleanup(() => save(databases, customer, repair)) catch e {
-    if Record.note_failure(customer) { warn(e) }
+    if Record.note_failure(customer) {
+      warn(printf.replace_control_chars("{customer}: the repair record couldn't be saved: {e}"))
+    }
+
     return
   }
 

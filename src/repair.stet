@@ -30,9 +30,8 @@ fn inherited(earlier: Repair?, migration: Migration, goal: Goal) -> Repair? {
   if repair.closes_at(migration.position?.start, goal) { none } else { repair }
 }
 
-// The repair that's open while the work on a database may still go on. `earlier` is the one that
-// was open when the run began.
-pub fn open_so_far(earlier: Repair?, migration: Migration, goal: Goal) -> Repair? {
+// The repair that's open, leaving aside whether NOW closes it.
+fn with_new_failure(earlier: Repair?, migration: Migration, goal: Goal) -> Repair? {
   kept = inherited(earlier, migration, goal)
   failure = migration.failure else return kept
   if kept is some(repair) { return Repair.of(failure, repair.restore, goal) }
@@ -41,7 +40,8 @@ pub fn open_so_far(earlier: Repair?, migration: Migration, goal: Goal) -> Repair
   if migration.final_version() == start { none } else { Repair.of(failure, start, goal) }
 }
 
-// The repair that's open if the run leaves the database where it is.
+// The repair that's open if the run leaves the database where it is. `earlier` is the one that was
+// open when the run began.
 pub fn left_open(earlier: Repair?, migration: Migration, goal: Goal) -> Repair? {
   spec from = migration.position?.start
   spec now = migration.final_version()
@@ -66,9 +66,22 @@ pub fn left_open(earlier: Repair?, migration: Migration, goal: Goal) -> Repair? 
     }
   }
 
-  repair = try open_so_far(earlier, migration, goal)
+  repair = try with_new_failure(earlier, migration, goal)
   is_inherited = inherited(earlier, migration, goal) is not none
   if is_inherited and repair.closes_at(migration.final_version(), goal) { none } else { repair }
+}
+
+// What the next run has to find if this one is killed. A version that's only on the way isn't NOW.
+pub fn open_so_far(earlier: Repair?, migration: Migration, goal: Goal) -> Repair? {
+  // A rollback that's under way always has a repair.
+  claim if migration.outcome is none
+      and migration.failure is some(failure)
+      and migration.final_version() != migration.position?.start {
+    result?.failed_step == failure.number
+  }
+
+  if migration.outcome is none { return with_new_failure(earlier, migration, goal) }
+  left_open(earlier, migration, goal)
 }
 
 // The repair that's left open, if an earlier run opened it.

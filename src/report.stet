@@ -4,6 +4,7 @@ import unicode
 import ./fleet { Customer }
 import ./history { Disagreement }
 import ./migration { Goal, Migration, Move, Outcome, failure_text, step_text }
+import ./repair { Repair, carried_over }
 
 pub table Verdict | exit_code: u8 {
   all_at_target   | 0
@@ -11,20 +12,31 @@ pub table Verdict | exit_code: u8 {
   repairs_needed  | 3
 }
 
-pub fn verdict(customers: [Customer]) -> Verdict {
-  claim (result is :repairs_needed) == customers.any(customer => customer.migration.needs_repair())
+// `earlier` holds the repairs that were open when the run began, by customer.
+pub fn verdict(customers: [Customer], earlier: Map<Text, Repair>, goal: Goal) -> Verdict {
+  claim (result is :repairs_needed)
+    == customers.any(customer => needs_repair(customer, earlier, goal))
   claim (result is :all_at_target) == customers.all(
     customer => customer.migration.outcome is some(:at_target)
-      and not customer.migration.needs_repair()
+      and not needs_repair(customer, earlier, goal)
   )
 
-  if customers.any(customer => customer.migration.needs_repair()) { return :repairs_needed }
+  if customers.any(customer => needs_repair(customer, earlier, goal)) { return :repairs_needed }
   if customers.all(is_at_target) { :all_at_target } else { :some_not_there }
+}
+
+fn needs_repair(customer: Customer, earlier: Map<Text, Repair>, goal: Goal) -> Bool {
+  claim result
+    == (customer.migration.needs_repair()
+      or carried_over(earlier.get(customer.name), customer.migration, goal) is not none)
+
+  customer.migration.needs_repair()
+    or carried_over(earlier.get(customer.name), customer.migration, goal) is not none
 }
 
 fn is_at_target(customer: Customer) -> Bool { customer.migration.outcome is some(:at_target) }
 
-pub fn render(customers: [Customer], goal: Goal) -> Text {
+pub fn render(customers: [Customer], earlier: Map<Text, Repair>, goal: Goal) -> Text {
   // The report begins with a table, which has one row for each customer, with its final version.
   claim any unicode.format_table(_, _) returned text { result.starts_with(text) }
   claim before unicode.format_table(rows, _) {
@@ -36,11 +48,11 @@ pub fn render(customers: [Customer], goal: Goal) -> Text {
   for customer in customers { rows.push(row(customer, goal)) }
   var report = unicode.format_table(rows, [:left, :left, :right, :right])
 
-  broken = customers.filter(customer => customer.migration.needs_repair())
+  broken = customers.filter(customer => needs_repair(customer, earlier, goal))
   if not broken.is_empty() { report.add("\nHand repairs\n") }
   for customer in broken {
     report.add("  {printf.replace_control_chars("{customer.name} on {customer.server}")}\n")
-    for line in repair_lines(customer.migration, goal) {
+    for line in repair_lines(customer.migration, earlier.get(customer.name), goal) {
       report.add("    {printf.replace_control_chars(line)}\n")
     }
   }
@@ -100,15 +112,22 @@ fn result_text(migration: Migration, goal: Goal) -> Text {
 }
 
 // What happened, in order, and what's left to do.
-fn repair_lines(migration: Migration, goal: Goal) -> List<Text> {
+fn repair_lines(migration: Migration, earlier: Repair?, goal: Goal) -> List<Text> {
   var lines = List<Text>()
-  if migration.failure is some(failure) { lines.push(failure_text(failure, goal)) }
+  remembered = carried_over(earlier, migration, goal)
+  if remembered is some(open) {
+    lines.push("an earlier run didn't finish its rollback")
+    lines.push(open.failure)
+  } else if migration.failure is some(failure) {
+    lines.push(failure_text(failure, goal))
+  }
+
   if migration.unanswered is some(move) { lines.push(doubt_text(move, goal)) }
   if migration.outcome is some(outcome) and obstacle_text(outcome, goal) is some(obstacle) {
     lines.push(obstacle)
   }
 
-  lines.push(advice(migration))
+  lines.push(advice(migration, remembered))
   lines
 }
 
@@ -141,13 +160,15 @@ fn disagreement_text(disagreement: Disagreement) -> Text {
   }
 }
 
-fn advice(migration: Migration) -> Text {
+fn advice(migration: Migration, remembered: Repair?) -> Text {
   if migration.outcome is some(:disagrees(_)) {
     "to do: bring the schema and its history in line with the official steps, and run again"
   } else if migration.outcome is some(:changed_by_others) {
     "to do: find out who, check the database, and run again"
-  } else if migration.failure is not none {
-    start = migration.position?.start else panic("a step runs only after the history is read")
+  } else if remembered is not none or migration.failure is not none {
+    start = remembered?.restore
+      else migration.position?.start
+      else panic("a step runs only after the history is read")
     "to do: fix the failure and run again, or restore version {start} by hand"
   } else {
     "to do: check the database and its history, and run again"

@@ -35,7 +35,7 @@ test "results that need no repair take a line each" {
     customer("ed", busy),
   ]
 
-  expect render(customers, goal) == """
+  expect render(customers, Map(), goal) == """
     CUSTOMER  SERVER  FROM  NOW  RESULT
     ann       east       1    3  upgraded
     bo        east       3    3  already at the target
@@ -46,8 +46,8 @@ test "results that need no repair take a line each" {
     At version 3: 2 of 5. Hand repairs: 0.
 
     """
-  expect verdict(customers[..2]) == :all_at_target
-  expect verdict([customers[each(2, 3, 4)]]) == :some_not_there
+  expect verdict(customers[..2], Map(), goal) == :all_at_target
+  expect verdict([customers[each(2, 3, 4)]], Map(), goal) == :some_not_there
 }
 
 test "each repair says what happened and what to do" {
@@ -70,7 +70,7 @@ test "each repair says what happened and what to do" {
     customer("flo", after([Entry { name: "hot\nfix", sql: "" }])),
   ]
 
-  expect render(customers, goal) == """
+  expect render(customers, Map(), goal) == """
     CUSTOMER  SERVER  FROM  NOW  RESULT
     ann       east       0    2  rollback stopped at an irreversible step
     bo        east       0    1  rollback failed
@@ -104,11 +104,61 @@ test "each repair says what happened and what to do" {
     At version 3: 0 of 6. Hand repairs: 6.
 
     """
-  expect customers.all(each_customer => verdict([each_customer]) == :repairs_needed)
+  expect customers.all(each_customer => verdict([each_customer], Map(), goal) == :repairs_needed)
 }
 
 test "a history that stops being official has no version" {
   var migration = after(history_at(1))
   migration.note_other_history(goal, each(history_at(5), [Entry { name: "s1", sql: "patched" }]))
   expect row(customer("ann", migration), goal)[2..4] == ["1", "?"]
+}
+
+test "an earlier repair comes first, and this run's lines follow" {
+  var in_doubt = after(history_at(1))
+  in_doubt.note_lost_reply(next(edit in_doubt))
+  var changed = after(history_at(1))
+  changed.note_other_history(goal, history_at(2))
+  var unreadable = Migration()
+  unreadable.note_unreadable("gone")
+
+  customers = [
+    customer("ann", failed(1, moves: 1)),
+    customer("bo", in_doubt),
+    customer("cy", unreadable),
+    customer("di", changed),
+    customer("ed", after([Entry { name: "hotfix", sql: "" }])),
+  ]
+
+  stranded = Repair { failed_step: 9, failure: "step 9 (old) failed: long\nago", restore: 0 }
+  earlier = Map.of(customers, each_customer => (each_customer.name, stranded))
+  expect render(customers, earlier, goal).cut_text("Hand repairs\n").1 == """
+      ann on east
+        an earlier run didn't finish its rollback
+        step 3 (s3) failed: bad SQL
+        step 2 (s2) is irreversible
+        to do: fix the failure and run again, or restore version 0 by hand
+      bo on east
+        an earlier run didn't finish its rollback
+        step 9 (old) failed: long�ago
+        a reply was lost, so step 2 (s2) may or may not have been applied
+        to do: fix the failure and run again, or restore version 0 by hand
+      cy on east
+        an earlier run didn't finish its rollback
+        step 9 (old) failed: long�ago
+        the history can't be read: gone
+        to do: fix the failure and run again, or restore version 0 by hand
+      di on east
+        an earlier run didn't finish its rollback
+        step 9 (old) failed: long�ago
+        someone else changed the history during this run
+        to do: find out who, check the database, and run again
+      ed on east
+        an earlier run didn't finish its rollback
+        step 9 (old) failed: long�ago
+        history entry 1 (hotfix) should be s1
+        to do: bring the schema and its history in line with the official steps, and run again
+
+    At version 3: 0 of 5. Hand repairs: 5.
+
+    """
 }

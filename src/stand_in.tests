@@ -97,6 +97,7 @@ test "a locked database is set aside and revisited, or given up on, and isn't ro
       pace,
       () => tasks.sleep(forever) is :woke,
       () => {},
+      (_, _) => {},
       _ => {},
     )
   })
@@ -148,6 +149,7 @@ test "a server full of locked databases doesn't hold up another server" {
       Pace { jobs: 41, revisit_after: 5s, patience },
       () => tasks.sleep(forever) is :woke,
       () => {},
+      (_, _) => {},
       customer => if customer.name == "ann" { expect Clock.monotonic() - began < 1s },
     )
   })

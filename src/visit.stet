@@ -18,7 +18,13 @@ fn Patience.timing(self) -> Timing {
 }
 
 // If the migration has no outcome afterward, the database has to be visited again later.
-pub fn visit(edit migration: Migration, customer: Str, goal: Goal, patience: Patience) {
+pub fn visit(
+  edit migration: Migration,
+  customer: Str,
+  goal: Goal,
+  patience: Patience,
+  before_change: fn(Migration),
+) {
   // A database that has its outcome is never visited again.
   require migration.outcome is none
 
@@ -166,7 +172,7 @@ pub fn visit(edit migration: Migration, customer: Str, goal: Goal, patience: Pat
     invariant not Driver.read_history returned :unreadable(_) and not has_undo_failed()
     invariant (migration.failure is not none) == has_failed(old migration)
 
-    make_moves(edit migration, customer, goal, patience)
+    make_moves(edit migration, customer, goal, patience, before_change)
     if migration.unanswered is none { return }
   }
 }
@@ -189,7 +195,13 @@ fn read_history(edit migration: Migration, customer: Str, goal: Goal, patience: 
 }
 
 // Runs steps until there's an outcome, the database is busy or a reply is lost.
-fn make_moves(edit migration: Migration, customer: Str, goal: Goal, patience: Patience) {
+fn make_moves(
+  edit migration: Migration,
+  customer: Str,
+  goal: Goal,
+  patience: Patience,
+  before_change: fn(Migration),
+) {
   claim before Driver.change(_, _, _) { not has_lost_reply() }
 
   claim has_noted_failures(old migration, migration)
@@ -224,6 +236,7 @@ fn make_moves(edit migration: Migration, customer: Str, goal: Goal, patience: Pa
 
     invariant has_only_risen(old migration, migration)
 
+    before_change(migration)  // This may wait, so it comes before the request's time starts.
     change = change_for(move, goal)
     timing = patience.timing()
     match tasks.limit_waits(patience.reply_timeout, () => Driver.change(customer, change, timing)) {

@@ -11,13 +11,19 @@ const patience = Patience { lock_timeout: 2s, reply_timeout: 30s, tries: 3 }
 
 fn first_visit(target: Size, irreversible: [Int] = []) -> Migration {
   var migration = Migration()
-  visit(edit migration, "ann", Goal { steps: sample_steps(5, irreversible), target }, patience)
+  visit(
+    edit migration,
+    "ann",
+    Goal { steps: sample_steps(5, irreversible), target },
+    patience,
+    _ => {},
+  )
   migration
 }
 
 fn revisit(edit migration: Migration, target: Size) {
   expect migration.outcome is none
-  visit(edit migration, "ann", Goal { steps: sample_steps(5), target }, patience)
+  visit(edit migration, "ann", Goal { steps: sample_steps(5), target }, patience, _ => {})
 }
 
 test "the missing steps are applied in order, up to the target" with Driver = only(database_at(1)) {
@@ -195,7 +201,13 @@ test "a step stays in doubt if the wait for its deadline is cut short"
   Driver.change.answer_next(:lost)
   var migration = Migration()
   tasks.cancel_when(
-    () => visit(edit migration, "ann", Goal { steps: sample_steps(1), target: 1 }, patience),
+    () => visit(
+      edit migration,
+      "ann",
+      Goal { steps: sample_steps(1), target: 1 },
+      patience,
+      _ => {},
+    ),
     () => { _ = tasks.sleep(10s) },
   )
   expect Driver.requests == ["read"]

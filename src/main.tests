@@ -477,6 +477,92 @@ test "a repair outlasts a run that's stopped during the rollback" with scenarios
   })
 }
 
+fn strand_bo() {
+  write_troubles("t.json", [
+    ("bo", [error_on("apply", "s3", "bad SQL"), error_on("undo", "s2", "in use")]),
+  ])
+  expect report_of("plan.json db --troubles t.json", 3).contains("rollback failed")
+}
+
+// A run that reads no database closes nothing, so it shows what the record holds.
+fn blind_report(exit_code: Int) -> Text {
+  busy = `{"on": "read", "effect": "busy"}`
+  write_troubles("busy.json", [("ann", [busy]), ("bo", [busy])])
+  report_of("plan.json db --troubles busy.json --tries 1", exit_code)
+}
+
+test "a repair that FROM closes stays closed, even if that run is killed" with scenarios {
+  with_tool(() => {
+    strand_bo()
+    expect blind_report(3).contains(earlier_repair_of_bo)
+    write_file("db/bo.json", database(history_at(1)))
+    write_file("t.json", `{"bo": [{"on": "apply", "step": "s3", "effect": {"slow": 20000}}]}`)
+    process = start_command("plan.json db --troubles t.json")
+    wait(10s)
+    process.signal(:kill)
+    expect version_of("bo") == 2 and blind_report(1).contains("Hand repairs: 0.")
+  })
+}
+
+test "a rollback that finished leaves no repair, even if the run is then killed" with scenarios {
+  with_tool(() => {
+    slow = `{"on": "apply", "effect": {"slow": 20000}}`
+    write_troubles("t.json", [("ann", [slow]), ("bo", [error_on("apply", "s3", "bad SQL")])])
+    process = start_command("plan.json db --troubles t.json")
+    wait(10s)
+    process.signal(:kill)
+    expect version_of("bo") == 1 and blind_report(1).contains("Hand repairs: 0.")
+  })
+}
+
+test "a repair closes where an interrupt leaves a database that's set aside" with scenarios {
+  with_tool(() => {
+    write_file("db/open-repairs/bo.json", `{"failed_step": 2, "failure": "x", "restore": 0}`)
+    write_file("t.json", `{"bo": [{"on": "apply", "step": "s3", "effect": "busy"}]}`)
+    process = start_command("plan.json db --troubles t.json --revisit-after 1h")
+    wait(10s)
+    process.signal(:int)
+    expect process.wait_for_exit(1s) == 1
+    expect version_of("bo") == 2 and blind_report(1).contains("Hand repairs: 0.")
+  })
+}
+
+test "a record that's damaged or can't be read stops the start" with scenarios {
+  with_tool(() => {
+    (file, named) = each(
+      ("db/open-repairs/bo.json", "open-repairs/bo.json"),
+      ("db/open-repairs/not_in_plan.json", "open-repairs/not_in_plan.json"),
+      ("db/open-repairs/bo.json/inside", "open-repairs/bo.json"),
+      ("db/open-repairs", "db/open-repairs"),
+    )
+
+    write_file(file, "\{")
+    expect refusal("plan.json db").contains(named) and read_file(file) == "\{"
+  })
+}
+
+test "if the record can't be saved, the rollback goes on and says so" with scenarios {
+  with_tool(() => {
+    slow = `{"on": "read", "effect": {"slow": 20000}}`
+    write_troubles("t.json", [("bo", [slow, error_on("apply", "s3", "bad SQL")])])
+    process = start_command("plan.json db --troubles t.json")
+    wait(10s)
+    write_file("db/open-repairs", "in the way")
+    expect process.wait_for_exit(1m) == 1
+    expect process.stderr().count("bo: the repair record couldn't be saved: ") == 1
+    expect version_of("ann") == 3 and version_of("bo") == 1
+  })
+}
+
+test "no crash or disk error loses a repair whose failure is being replaced" with scenarios {
+  with_tool(() => {
+    strand_bo()
+    write_troubles("t.json", [("bo", [error_on("apply", "s3", "worse SQL")])])
+    _ = simulate(() => run_command("plan.json db --troubles t.json"))
+    expect blind_report(3).replace("worse", "bad").contains(earlier_repair_of_bo)
+  })
+}
+
 type Version = Size where it <= 5
 
 // What happens to a run besides its failing step. Steps that it doesn't reach do no harm.

@@ -155,6 +155,16 @@ pub fn visit(
     (change.direction is :undo) == has_failed(old migration) and not has_undo_failed()
   }
 
+  // Before each undo, the caller is shown that a rollback is under way, so that it can save that.
+  claim before Driver.change(_, change, _) {
+    if change.direction is :undo {
+      last show_progress(shown, _) returned _
+        and shown.outcome is none
+        and shown.failure is not none
+        and shown.final_version() != shown.position?.start
+    }
+  }
+
   // A visit ends only for a reason, and its outcome gives the true one. So a database that keeps
   // answering reaches the target, or is walked back as far as it may be.
   claim ended_rightly(migration, old migration, goal)
@@ -236,7 +246,8 @@ fn make_moves(
 
     invariant has_only_risen(old migration, migration)
 
-    before_change(migration)  // This may wait, so it comes before the request's time starts.
+    // This may wait, so it comes before the request's time starts.
+    show_progress(migration, before_change)
     change = change_for(move, goal)
     timing = patience.timing()
     match tasks.limit_waits(patience.reply_timeout, () => Driver.change(customer, change, timing)) {
@@ -255,6 +266,9 @@ fn make_moves(
 // A request whose reply was lost may still be on its way, or running. Until its deadline, the
 // server's slot isn't really free, and the history can't show that a step won't happen.
 fn wait_out(timing: Timing) { _ = tasks.sleep(timing.deadline - Clock.monotonic()) }
+
+// A claim can name this call, and not a closure's.
+fn show_progress(migration: Migration, to: fn(Migration)) { to(migration) }
 
 fn change_for(move: Move, goal: Goal) -> Change {
   index = move.number - 1

@@ -25,3 +25,24 @@ ulimit -n 256
 "$PROGRAM" plan.json databases --jobs 2000 > report 2> progress
 grep -qF 'At version 2: 3000 of 3000. Hand repairs: 0.' report
 [ "$(grep -l '"s2"' databases/*.json | wc -l)" -eq 3000 ]
+
+# A third step is irreversible, and a fourth fails everywhere, so every customer gets a repair.
+more='{"name": "s3", "up": "up", "irreversible": true}, {"name": "s4", "up": "up", "down": "down"}'
+sed "s/], \"servers\"/, $more&/" plan.json > longer.json
+failure='[{"on": "apply", "step": "s4", "effect": {"error": "no"}}]'
+echo "{$(ls databases | sed "s/\(.*\)\.json/\"\1\": $failure/" | paste -sd, -)}" > fails.json
+
+expect_all_repairs() {
+  code=0
+  "$PROGRAM" longer.json databases --jobs 2000 "$@" > report 2> progress || code=$?
+  [ "$code" = 3 ]
+  grep -qF 'Hand repairs: 3000.' report
+  [ "$(grep -c "couldn't be saved" progress)" -eq 0 ]
+}
+
+expect_all_repairs --troubles fails.json
+expect_all_repairs --target 0
+[ "$(grep -c 'an earlier run' report)" -eq 3000 ]
+
+"$PROGRAM" longer.json databases --jobs 2000 --target 3 > report 2> progress
+[ -z "$(ls databases/open-repairs)" ]

@@ -13,7 +13,15 @@ diff "$demo/report.txt" report
 grep -q 'acme: set aside' progress
 cmp "$demo/databases/grove.json" databases/grove.json
 
-# Once the troubles are over, a second run finishes all but the database that disagrees.
+# With the same troubles, ember's repair is still asked for.
+code=0
+"$PROGRAM" "$demo/plan.json" databases --troubles "$demo/troubles.json" > report 2> progress || code=$?
+[ "$code" = 3 ]
+grep -qF "an earlier run didn't finish its rollback" report
+grep -qF 'or restore version 1 by hand' report
+grep -qF 'At version 5: 4 of 7. Hand repairs: 2.' report
+
+# Once the troubles are over, a third run finishes all but the database that disagrees.
 code=0
 "$PROGRAM" "$demo/plan.json" databases > report 2> progress || code=$?
 [ "$code" = 3 ]

@@ -20,11 +20,8 @@ fn file_of(databases: Path, customer: Str) -> Path { "{folder_in(databases)}/{cu
 // Returns the open repairs, by customer.
 pub fn load(databases: Path) -> Map<Text, Repair> {
   var repairs = Map<Text, Repair>()
-  names = io.list_names(folder_in(databases)) catch io.Error { reason: :missing, .. } {
-    return repairs
-  }
-
-  for name in names {
+  if not io.exists(folder_in(databases)) { return repairs }
+  for name in io.list_names(folder_in(databases)) {
     if file_trees.is_unfinished(name) { continue }
     customer = name.strip_suffix(".json") else continue
     file = file_of(databases, customer)

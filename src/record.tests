@@ -1,3 +1,4 @@
+import file_details
 import system { FakeDisk }
 
 with Fs, Disk, FileInfo, FileControl = FakeDisk.new(),
@@ -34,6 +35,12 @@ test "a damaged file isn't taken for a closed repair" {
     `{"failed_step": 1, "failure": "x", "restore": 1}`,
   ).bytes
   expect load("db") fails Damaged { .. }
+}
+
+test "a link that leads nowhere isn't taken for an empty record" {
+  io.make_folders("db")
+  file_details.make_symlink("gone", "db/open-repairs")
+  expect load("db") fails io.Error { reason: :missing, .. }
 }
 
 test "a save that fails is reported once, and tried again" {

@@ -10,9 +10,6 @@
   database. We take the safer reading: a failed database goes back to the version at which this run
   found it, or stops sooner at a step that can't be undone. So after an interrupted run, the next
   run won't undo the steps that the first one applied.
-- **Should a hand repair be remembered from one run to the next?** Today it isn't. If a rollback
-  stops partway, or the run is killed during it, and the step fails again in the next run, that run
-  says "rolled back" and asks for no repair. Remembering would take a record kept between runs.
 - **Should a database that isn't in the plan be reported?** Today the plan is the list of customers,
   and other files in the folder are ignored. A customer left out of it isn't mentioned.
 - **What if someone else applies the very step whose request was lost?** The history doesn't say who
@@ -34,6 +31,9 @@
 6. Every customer is in the report once, with the version that its database really has. If that
    isn't known, or a rollback didn't finish, the report asks for a hand repair.
 7. No step is ever undone by a blank `down`.
+8. A rollback that didn't finish is in every later report on that customer, until its repair closes.
+   One that finished opens no repair.
+9. A remembered repair never changes what is sent to a database.
 
 ## Other rules
 - A history agrees only if it's exactly the first so many official steps, by name and by `up` SQL.
@@ -53,6 +53,15 @@
   customers go on.
 - If someone else changes a history during the run, that database is left as it is, and needs a
   hand repair.
+- FROM is compared with a repair's old failure, and NOW with its latest. So getting past the old step
+  and failing at a later one leaves the repair open. After FROM has closed a repair, a failure can
+  only open a new one.
+- A repair knows its step by number, even if the plan's steps have changed since.
+- A run that's killed just after its last undo leaves a repair, which the next read closes.
+- A damaged repair file stops the start even if its customer isn't in the plan. In open-repairs/,
+  a file whose name doesn't end in .json is ignored.
+- A repair that can't be saved is tried again before that database's next change, after its visit
+  and at the end of the run. The warning is a line of progress, and doesn't change the exit code.
 - A locked database holds up only its own slot and job.
 - A stand-in database can't be a symbolic link. One that leads out of the folder can't be read, and
   with one that stays inside, the first step fails.

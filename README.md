@@ -52,6 +52,25 @@ demo/ has one of each.
   `times`. Its `effect` is `"busy"`, `"lost_request"`, `"lost_reply"`, `{"error": "message"}` or
   `{"slow": milliseconds}`. The first one that fits a request is used.
 
+## Open repairs
+When a step fails and the database isn't known to be back at FROM, a repair is open. It holds that
+failure, and FROM as the version to restore. Every later report on that customer lists it, under
+`an earlier run didn't finish its rollback`, and gives exit code 3. A newly failed step replaces its
+failure, and the version to restore stays. The work on the database is the same either way.
+
+It closes for good when a later run finds (FROM) or leaves (NOW) the database at that run's target,
+at or past the step that failed, or at or below the version to restore. A `?` closes nothing, and
+the repair of a customer who isn't in the plan is kept but not shown.
+
+Each repair is the file open-repairs/CUSTOMER.json, in the folder of databases. **To dismiss one by
+hand,** delete its file between runs:
+
+    rm tmp/databases/open-repairs/ember.json
+
+A repair is saved before the first undo, so it outlasts a run that's killed in the rollback. A kill
+in the moment between the failure and that save leaves none. A record that's damaged or can't be
+read stops the start. If it can't be saved, the run goes on, and standard error says so.
+
 ## What's proved
 About the requests that the worker sends, whatever a driver answers:
 - No change is sent to a database unless the history last read from it agrees with the official
@@ -78,8 +97,16 @@ About the report, and the exit code of a run that could print it:
   be read, or a step is in doubt.
 - The exit code asks for a hand repair if a step is in doubt, an undo failed, a failed database
   isn't back at its starting version, or a history disagrees, can't be read or is at a version that
-  this run doesn't explain. A database that the run never read has `?` and no repair (see NOTES.md).
+  this run doesn't explain. A database that the run never read has `?`, and no repair unless one is
+  open.
+- It also asks for one if a repair that was read from the record is still open.
 - The exit code is 0 only if every one of those customers is at the target, by its last answer.
+
+About the repair that a run works out for a customer:
+- An earlier repair stays open, with its version to restore, until FROM or NOW closes it as above.
+- Otherwise one is left open just if a step failed and NOW isn't FROM.
+- Before each undo, a visit hands over its progress, and for that progress a repair is open. Saving
+  it is only tested.
 
 About the schedule:
 - A plan that lists a server or a customer twice is refused.
@@ -101,12 +128,17 @@ About the schedule:
 
 ## What's checked at run time
 - A visit to a database that has its outcome, or the end of a turn that isn't running, is a panic.
+- A repair's version to restore is below its failed step. A file that says otherwise is damaged.
 - On every change, the stand-in checks that the history is the one that the worker expects.
 
 ## What's only tested
 - The whole run: it ends, it returns every customer, and the report matches the databases. This is
   compared with a model, and simulated with lost, late and slow requests.
-- That the starting version comes from the first history that's read, and not from a later one.
+- That repairs are saved, read back and listed from one run to the next, through kills, power cuts
+  and disk errors. Several runs in a row are compared with a model.
+- That a remembered repair doesn't change the work. The code that picks the steps is never given
+  one, and in the tests a database ends at the same version with or without it.
+ from the first history that's read, and not from a later one.
 - That each server gets the plan's number of slots, that each turn is counted against the customer's
   own server, and that a request whose reply was lost keeps its slot until its deadline. The tests
   count reads as well as changes.

@@ -1,41 +1,33 @@
 # Notes
 
 ## Open questions
-- **Does a database that the run never read need a hand repair?** One that was busy or silent at
-  every read, or that an interrupt came before, is shown with `?` and gives exit code 1. Rule 6, to
-  the letter, asks for a repair, since its version isn't known. The program asks for none, since it
-  sent that database no change, and one Ctrl-C would bury the real repairs under every customer that
-  was still waiting. It's the only case in which the two differ.
-- **How far back is "as far as their steps allow"?** Read literally, it could mean back to an empty
-  database. We take the safer reading: a failed database goes back to the version at which this run
-  found it, or stops sooner at a step that can't be undone. So after an interrupted run, the next
-  run won't undo the steps that the first one applied.
-- **Should a database that isn't in the plan be reported?** Today the plan is the list of customers,
-  and other files in the folder are ignored. A customer left out of it isn't mentioned.
-- **What if someone else applies the very step whose request was lost?** The history doesn't say who
-  ran a step, so the run takes it for its own, and a rollback may undo it, against rule 2. Telling
-  them apart would take a mark of the run in each entry.
-- **Should a database that is past the target be brought down to it?** The spec speaks only of
-  upgrade steps, so it's left as it is, and reported.
-- **Does a step that fails leave half of its work behind?** We assume not: the driver runs a step
-  and records it in the history in one transaction.
+- **Should a lower `--target` close a repair?** A repair closes at "that run's target", so a run
+  with `--target 3` closes the repair of a database that's stranded at version 3, though nobody has
+  fixed its failure. The program follows the ticket's words.
 
 ## Rules that must always hold
 1. A database whose history disagrees with the official step list is left untouched.
-2. A rollback never undoes a step that is marked irreversible, or one that this run didn't apply.
+2. A rollback never undoes a step that is marked irreversible, or one that this run didn't apply. A
+   step whose request was lost, and which the history then shows, counts as this run's.
 3. After a lost reply, the recorded history is read before anything else is tried on that database.
 4. Steps are applied in the official order, none is skipped or applied twice, and none is past the
    target.
 5. A server never has more databases being worked on than it has slots, and a busy database holds
    no slot while it's set aside.
 6. Every customer is in the report once, with the version that its database really has. If that
-   isn't known, or a rollback didn't finish, the report asks for a hand repair.
+   isn't known, or a rollback didn't finish, the report asks for a hand repair. But a database that
+   the run never read has `?`, and no repair unless one is open.
 7. No step is ever undone by a blank `down`.
 8. A rollback that didn't finish is in every later report on that customer, until its repair closes.
    One that finished opens no repair.
 9. A remembered repair never changes what is sent to a database.
 
 ## Other rules
+- A rollback goes back to where this run found the database, so it never undoes an earlier run's
+  steps.
+- A database past the target is left alone.
+- A step and its history entry are one transaction.
+- The plan is the list of customers, and other databases are ignored.
 - A history agrees only if it's exactly the first so many official steps, by name and by `up` SQL.
   All of it is compared, even the part past the target.
 - A missing or damaged database needs a hand repair. It's never taken for an empty one.
@@ -53,9 +45,9 @@
   customers go on.
 - If someone else changes a history during the run, that database is left as it is, and needs a
   hand repair.
-- FROM is compared with a repair's old failure, and NOW with its latest. So getting past the old step
-  and failing at a later one leaves the repair open. After FROM has closed a repair, a failure can
-  only open a new one.
+- FROM is compared with a repair's old failure, and NOW with its latest. So getting past the old
+  step and failing at a later one leaves the repair open. After FROM has closed a repair, a failure
+  can only open a new one.
 - A repair knows its step by number, even if the plan's steps have changed since.
 - A run that's killed just after its last undo leaves a repair, which the next read closes.
 - A damaged repair file stops the start even if its customer isn't in the plan. In open-repairs/,

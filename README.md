@@ -44,7 +44,8 @@ demo/ has one of each.
   A plan with a `down` that's empty or only white space is refused. If a step needs no undoing, say
   so with a comment: `{"name": "analyze", "up": "ANALYZE invoices", "down": "-- nothing to undo"}`.
   Each of the `servers` has a `name`, its `customers`, and `slots`, which is how many of its
-  databases may be worked on at once (1 by default).
+  databases may be worked on at once (1 by default). The plan is the list of customers, and other
+  databases in the folder are ignored.
 - **A stand-in database** is CUSTOMER.json. Its `history` has the `name` and `sql` of each step that
   it has had.
 - **The troubles** are optional, and list what goes wrong for each customer. A trouble is `on` a
@@ -122,6 +123,8 @@ About the schedule:
 - They're about what the driver answers. That a database really is at that version rests on the
   promises in src/driver.stet, and on nobody changing it after its last answer. An edit by someone
   else that leaves an official history of an expected length can't be noticed.
+- A history doesn't say who ran a step. So a step whose request was lost, and which the history then
+  shows, counts as this run's. If someone else applied it just then, a rollback may undo their step.
 - They cover one run, and don't say that it ends.
 - A visit, a task's turns, the state that the tasks share and the report are each proved separately.
   The prover doesn't follow that state from one task to another, so the joins are only tested.

@@ -14,8 +14,11 @@ pub table Verdict | exit_code: u8 {
 
 // `earlier` holds the repairs that were open when the run began, by customer.
 pub fn verdict(customers: [Customer], earlier: Map<Text, Repair>, goal: Goal) -> Verdict {
-  claim (result is :repairs_needed)
-    == customers.any(customer => needs_repair(customer, earlier, goal))
+  claim (result is :repairs_needed) == customers.any(
+    customer => customer.migration.needs_repair()
+      or carried_over(earlier.get(customer.name), customer.migration, goal) is not none
+  )
+
   claim (result is :all_at_target) == customers.all(
     customer => customer.migration.outcome is some(:at_target)
       and not needs_repair(customer, earlier, goal)
@@ -26,10 +29,6 @@ pub fn verdict(customers: [Customer], earlier: Map<Text, Repair>, goal: Goal) ->
 }
 
 fn needs_repair(customer: Customer, earlier: Map<Text, Repair>, goal: Goal) -> Bool {
-  claim result
-    == (customer.migration.needs_repair()
-      or carried_over(earlier.get(customer.name), customer.migration, goal) is not none)
-
   customer.migration.needs_repair()
     or carried_over(earlier.get(customer.name), customer.migration, goal) is not none
 }

@@ -1,9 +1,7 @@
 # Notes
 
 ## Open questions
-- **Should a lower `--target` close a repair?** A repair closes at "that run's target", so a run
-  with `--target 3` closes the repair of a database that's stranded at version 3, though nobody has
-  fixed its failure. The program follows the ticket's words.
+None.
 
 ## Rules that must always hold
 1. A database whose history disagrees with the official step list is left untouched.
@@ -21,6 +19,10 @@
 8. A rollback that didn't finish is in every later report on that customer, until its repair closes.
    One that finished opens no repair.
 9. A remembered repair never changes what is sent to a database.
+10. No step is applied to a customer until every earlier wave has ended within its `may_miss`.
+11. Once the run has halted, no request to apply a step is sent.
+12. A halt never cuts a rollback short, or leaves a lost reply unsettled that would otherwise have
+    been settled.
 
 ## Other rules
 - A rollback goes back to where this run found the database, so it never undoes an earlier run's
@@ -42,12 +44,13 @@
 - A database that was set aside joins the back of its server's line after `--revisit-after`. If it
   was being rolled back, the rollback goes on.
 - A step that fails isn't tried again in that run, and an undo that fails ends the rollback. Other
-  customers go on.
+  customers go on, unless the run halts.
 - If someone else changes a history during the run, that database is left as it is, and needs a
   hand repair.
 - FROM is compared with a repair's old failure, and NOW with its latest. So getting past the old
   step and failing at a later one leaves the repair open. After FROM has closed a repair, a failure
   can only open a new one.
+- A lower `--target` closes the repair of a database at that version, since the owner then chose it.
 - A repair knows its step by number, even if the plan's steps have changed since.
 - A run that's killed just after its last undo leaves a repair, which the next read closes.
 - A damaged repair file stops the start even if its customer isn't in the plan. In open-repairs/,
@@ -61,3 +64,12 @@
   stream. Lines that are still unread 2 s after the work ends are dropped.
 - A second run on the same folder of databases is refused while the first is going.
 - SIGTERM and SIGHUP act as Ctrl-C does.
+- Within a wave, a server's customers go in the server's order, and not in the wave's.
+- The customers in no wave aren't judged. The last listed wave is, even if nobody comes after it.
+- A halt that holds nobody back is on standard error, but not in the report. That message is a line
+  of progress.
+- After a halt, the remaining customers are still read wave by wave.
+- A database that's set aside when the run halts is read again before it's held back. One that runs
+  out of tries first is given up on.
+- After an interrupt, no wave is judged or begun. The brake still counts, and can hold back the
+  databases that are under way.

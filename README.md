@@ -141,7 +141,7 @@ About the schedule:
   and disk errors. Several runs in a row are compared with a model.
 - That a remembered repair doesn't change the work. The code that picks the steps is never given
   one, and in the tests a database ends at the same version with or without it.
- from the first history that's read, and not from a later one.
+- That the starting version comes from the first history that's read, and not from a later one.
 - That each server gets the plan's number of slots, that each turn is counted against the customer's
   own server, and that a request whose reply was lost keeps its slot until its deadline. The tests
   count reads as well as changes.

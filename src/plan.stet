@@ -1,4 +1,4 @@
-// The plan file: the official steps, the shared servers, and the customers on each.
+// The plan file: the official steps, the shared servers, the customers on each, and the waves.
 import json { Json }
 
 pub type Name = Text where not it.is_blank(), "can't be blank"
@@ -15,16 +15,37 @@ pub type Slots = Int where it >= 1
 // `slots` is how many of the server's databases may be worked on at once.
 pub data Server { name: Name, slots: Slots = 1, customers: List<Name> }
 
-pub data Plan { steps: List<Step>, servers: List<Server> }
+pub type Misses = Int where it >= 0, "can't be negative"
+
+// If more than `may_miss` of a wave's customers miss the target, the run halts.
+pub data Wave { name: Name, customers: List<Name>, may_miss: Misses = 0 }
+  where not customers.is_empty(), "a wave needs at least one customer",
+    may_miss < customers.size, "may_miss has to be less than the number of customers"
+
+pub data Plan { steps: List<Step>, servers: List<Server>, waves: List<Wave> = [] }
 
 pub Step is Json { is_irreversible as "irreversible" }
 pub Plan is Json
 
 pub data RepeatedName { kind: Kind, name: Text }
-pub type Kind = step | server | customer
+pub type Kind = step | server | customer | wave
 
 RepeatedName is Shown {
   fn text(self) -> LogLine { "the {@kind.name} {@name} is listed twice" }
+}
+
+pub data RepeatedInWaves { customer: Text }
+
+RepeatedInWaves is Shown {
+  fn text(self) -> LogLine { "the customer {@customer} is listed twice in the waves" }
+}
+
+pub data OnNoServer { wave: Text, customer: Text }
+
+OnNoServer is Shown {
+  fn text(self) -> LogLine {
+    "the customer {@customer} of the wave {@wave} is on no server"
+  }
 }
 
 pub data BlankDown { step: Text }
@@ -51,7 +72,22 @@ pub fn parse(source: [u8]) -> Plan {
   refuse_repeats(:step, plan.steps.map(step => step.name))
   refuse_repeats(:server, plan.servers.map(server => server.name))
   refuse_repeats(:customer, plan.servers.flat_map(server => server.customers))
+  check_waves(plan)
   plan
+}
+
+fn check_waves(plan: Plan) {
+  refuse_repeats(:wave, plan.waves.map(wave => wave.name))
+  refuse_repeats(:customer, plan.waves.flat_map(wave => wave.customers)) catch repeated {
+    fail RepeatedInWaves { customer: repeated.name }
+  }
+
+  known = Set.of(plan.servers.flat_map(server => server.customers))
+  for wave in plan.waves {
+    for customer in wave.customers {
+      if not known.has(customer) { fail OnNoServer { wave: wave.name, customer } }
+    }
+  }
 }
 
 // Enough of a plan to name a step that can't be read as a Step. JSON's error has only its index.

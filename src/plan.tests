@@ -47,3 +47,41 @@ test "no name is listed twice" {
     name: "ann",
   }
 }
+
+fn with_waves(waves: Str) -> Plan {
+  servers = `[{"name": "s", "customers": ["ann", "bo"]}, {"name": "t", "customers": ["cy"]}]`
+  parse(`{"steps": [], "servers": ` + servers + `, "waves": [` + waves + "]}")
+}
+
+const canaries = `{"name": "canaries", "customers": ["ann"]}`
+
+test "waves are optional, and nobody may miss unless the wave says so" {
+  expect with_servers("").waves.is_empty() and with_waves("").waves.is_empty()
+  expect with_waves(canaries + `, {"name": "b", "customers": ["cy", "bo"], "may_miss": 1}`).waves
+    == [
+      Wave { name: "canaries", customers: ["ann"], may_miss: 0 },
+      Wave { name: "b", customers: ["cy", "bo"], may_miss: 1 },
+    ]
+}
+
+table BadWave   | fields: Str                                        | message: Str {
+  blank_name    | `"name": " ", "customers": ["bo"]`                 | `"waves[1].name": can't be blank`
+  repeated_name | `"name": "canaries", "customers": ["bo"]`          | "the wave canaries is listed twice"
+  empty         | `"name": "b", "customers": []`                     | `"waves[1]": a wave needs at least one customer`
+  negative      | `"name": "b", "customers": ["bo"], "may_miss": -1` | `"waves[1].may_miss": can't be negative`
+  all_may_miss  | `"name": "b", "customers": ["bo"], "may_miss": 1`  | `"waves[1]": may_miss has to be less`
+  stranger      | `"name": "b", "customers": ["bo", "di"]`           | "the customer di of the wave b is on no server"
+  twice_in_one  | `"name": "b", "customers": ["bo", "bo"]`           | "the customer bo is listed twice in the waves"
+  in_two        | `"name": "b", "customers": ["ann"]`                | "the customer ann is listed twice in the waves"
+  misspelled    | `"name": "b", "customers": ["bo"], "may_mis": 0`   | "may_mis"
+}
+
+test "a bad wave is refused, and the message names or locates it" {
+  case = each(BadWave.all)
+  _ = with_waves("{canaries}, \{{case.fields}}") catch e {
+    expect "{e}".contains(case.message)
+    return
+  }
+
+  panic("the plan was accepted")
+}

@@ -58,7 +58,7 @@ fn take_turns(
 ) {
   // A visit is for the turn that this task was given, and starts from that customer's progress.
   claim before Board.customer(turn) { last Board.next returned :start(given) and given == turn }
-  claim before visit(migration, name, _, _, _) {
+  claim before visit(migration, name, _, _, _, _, _) {
     last Board.customer(_) returned customer
       and customer.name == name
       and customer.migration == migration
@@ -68,7 +68,7 @@ fn take_turns(
   claim before Board.end_turn(turn, migration) {
     last Board.next returned :start(given)
       and given == turn
-      and last visit(visited, _, _, _, _) returned _
+      and last visit(visited, _, _, _, _, _, _) returned _
       and visited == migration
   }
 
@@ -79,14 +79,22 @@ fn take_turns(
     }
   }
 
-  claim before visit(_, _, _, _, _) { visit.visit.calls.size == Board.end_turn.calls.size }
+  claim before visit(_, _, _, _, _, _, _) { visit.visit.calls.size == Board.end_turn.calls.size }
 
   loop {
     match Board.next() {
       :start(turn) => {
         var customer = Board.customer(turn)
         name = customer.name
-        visit(edit customer.migration, name, goal, patience, so_far => checkpoint(name, so_far))
+        visit(
+          edit customer.migration,
+          name,
+          goal,
+          patience,
+          so_far => checkpoint(name, so_far),
+          () => {},
+          () => false,
+        )
         checkpoint(name, customer.migration)
         after_visit(customer)
         Board.end_turn(turn, customer.migration)

@@ -44,6 +44,7 @@ pub type Outcome =
   | unreadable(Text)
   | changed_by_others
   | gave_up(Setback)
+  | held_back  // The run has halted, so the next step wasn't applied.
 
 pub type Migration {
   pub readonly position: Position? = none,    // None until an official history has been read.
@@ -93,7 +94,8 @@ pub fn Migration.needs_repair(self) -> Bool {
   claim if @outcome is some(:disagrees(_) | :unreadable(_) | :changed_by_others) { result }
 
   // There's no false alarm, either.
-  claim if @unanswered is none and @outcome is some(:at_target | :past_target | :rolled_back) {
+  claim if @unanswered is none
+      and @outcome is some(:at_target | :past_target | :rolled_back | :held_back) {
     not result
   }
 
@@ -103,7 +105,7 @@ pub fn Migration.needs_repair(self) -> Bool {
 
   if @unanswered is not none { return true }
   match @outcome {
-    some(:at_target | :past_target | :rolled_back) => false
+    some(:at_target | :past_target | :rolled_back | :held_back) => false
     some(:blocked(_) | :undo_failed(_) | :changed_by_others) => true
     some(:disagrees(_) | :unreadable(_)) => true
     some(:gave_up(_)) | none => @failure is not none
@@ -190,6 +192,8 @@ pub fn Migration.note_other_history(edit self, goal: Goal, recorded: [Entry]) {
 }
 
 pub fn Migration.note_unreadable(edit self, reason: Str) { @outcome = :unreadable(reason) }
+
+pub fn Migration.hold_back(edit self) { @outcome = :held_back }
 
 pub fn Migration.note_lost_reply(edit self, move: Move) {
   proved require is_next(move, @position, @failure)

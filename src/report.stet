@@ -107,6 +107,7 @@ fn result_text(migration: Migration, goal: Goal) -> Text {
     :changed_by_others => "changed by someone else"
     :gave_up(:busy) => "gave up: still busy"
     :gave_up(:no_reply) => "gave up: no reply"
+    :held_back => "held back"
   }
 }
 
@@ -146,7 +147,7 @@ fn obstacle_text(outcome: Outcome, goal: Goal) -> Text? {
     :disagrees(disagreement) => disagreement_text(disagreement)
     :unreadable(reason) => "the history can't be read: {reason}"
     :changed_by_others => "someone else changed the history during this run"
-    :at_target | :past_target | :rolled_back | :gave_up(_) => none
+    :at_target | :past_target | :rolled_back | :gave_up(_) | :held_back => none
   }
 }
 

@@ -18,12 +18,15 @@ fn Patience.timing(self) -> Timing {
 }
 
 // If the migration has no outcome afterward, the database has to be visited again later.
+// `after_failure` is called the moment that a step fails. Neither it nor `is_halted` may wait.
 pub fn visit(
   edit migration: Migration,
   customer: Str,
   goal: Goal,
   patience: Patience,
   before_change: fn(Migration),
+  after_failure: fn(),
+  is_halted: fn() -> Bool,
 ) {
   // A database that has its outcome is never visited again.
   require migration.outcome is none
@@ -182,7 +185,7 @@ pub fn visit(
     invariant not Driver.read_history returned :unreadable(_) and not has_undo_failed()
     invariant (migration.failure is not none) == has_failed(old migration)
 
-    make_moves(edit migration, customer, goal, patience, before_change)
+    make_moves(edit migration, customer, goal, patience, before_change, after_failure, is_halted)
     if migration.unanswered is none { return }
   }
 }
@@ -211,6 +214,8 @@ fn make_moves(
   goal: Goal,
   patience: Patience,
   before_change: fn(Migration),
+  after_failure: fn(),
+  is_halted: fn() -> Bool,
 ) {
   claim before Driver.change(_, _, _) { not has_lost_reply() }
 
@@ -246,14 +251,19 @@ fn make_moves(
 
     invariant has_only_risen(old migration, migration)
 
-    // This may wait, so it comes before the request's time starts.
+    // This may wait, so it comes before the request's time starts, and before the look for a halt.
     show_progress(migration, before_change)
+    if move.direction is :apply and ask_if_halted(is_halted) { return migration.hold_back() }
+
     change = change_for(move, goal)
     timing = patience.timing()
     match tasks.limit_waits(patience.reply_timeout, () => Driver.change(customer, change, timing)) {
       :done => migration.note_done(move)
       :busy => return migration.note_setback(:busy, patience.tries)
-      :failed(reason) => migration.note_failure(move, reason)
+      :failed(reason) => {
+        migration.note_failure(move, reason)
+        if move.direction is :apply { tell_of_failure(after_failure) }
+      }
       :other_history(recorded) => migration.note_other_history(goal, recorded)
       :lost | :timed_out | :canceled | :malformed => {
         wait_out(timing)
@@ -267,8 +277,10 @@ fn make_moves(
 // server's slot isn't really free, and the history can't show that a step won't happen.
 fn wait_out(timing: Timing) { _ = tasks.sleep(timing.deadline - Clock.monotonic()) }
 
-// A claim can name this call, and not a closure's.
+// A claim can name these calls, and not a closure's.
 fn show_progress(migration: Migration, to: fn(Migration)) { to(migration) }
+fn tell_of_failure(to: fn()) { to() }
+fn ask_if_halted(is_halted: fn() -> Bool) -> Bool { is_halted() }
 
 fn change_for(move: Move, goal: Goal) -> Change {
   index = move.number - 1

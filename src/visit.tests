@@ -9,21 +9,19 @@ fn only(take database: FakeDatabase) -> FakeDriver {
 
 const patience = Patience { lock_timeout: 2s, reply_timeout: 30s, tries: 3 }
 
+fn visit_ann(edit migration: Migration, goal: Goal) {
+  visit(edit migration, "ann", goal, patience, _ => {}, () => {}, () => false)
+}
+
 fn first_visit(target: Size, irreversible: [Int] = []) -> Migration {
   var migration = Migration()
-  visit(
-    edit migration,
-    "ann",
-    Goal { steps: sample_steps(5, irreversible), target },
-    patience,
-    _ => {},
-  )
+  visit_ann(edit migration, Goal { steps: sample_steps(5, irreversible), target })
   migration
 }
 
 fn revisit(edit migration: Migration, target: Size) {
   expect migration.outcome is none
-  visit(edit migration, "ann", Goal { steps: sample_steps(5), target }, patience, _ => {})
+  visit_ann(edit migration, Goal { steps: sample_steps(5), target })
 }
 
 test "the missing steps are applied in order, up to the target" with Driver = only(database_at(1)) {
@@ -201,15 +199,87 @@ test "a step stays in doubt if the wait for its deadline is cut short"
   Driver.change.answer_next(:lost)
   var migration = Migration()
   tasks.cancel_when(
-    () => visit(
-      edit migration,
-      "ann",
-      Goal { steps: sample_steps(1), target: 1 },
-      patience,
-      _ => {},
-    ),
+    () => visit_ann(edit migration, Goal { steps: sample_steps(1), target: 1 }),
     () => { _ = tasks.sleep(10s) },
   )
   expect Driver.requests == ["read"]
   expect migration.final_version() is none and migration.needs_repair()
+}
+
+const three_steps = Goal { steps: sample_steps(3), target: 3 }
+
+// Visits until there's an outcome, in a run that halts once it has sent that many changes.
+fn halted_after(changes: Int) -> Migration {
+  var migration = Migration()
+  while migration.outcome is none {
+    visit(
+      edit migration,
+      "ann",
+      three_steps,
+      patience,
+      _ => {},
+      () => {},
+      () => Driver.change.calls.size >= changes,
+    )
+  }
+
+  migration
+}
+
+test "a halt holds a database back, with the steps that it got" with Driver = only(database_at(0)) {
+  version: Size = each(0, 1, 2)
+  migration = halted_after(version)
+  expect Driver.requests.size == version + 1
+    and Driver.databases["ann"].history == history_at(version)
+  expect migration.outcome == :held_back and not migration.needs_repair()
+  expect migration.position == Position { start: 0, version }
+}
+
+test "a database that needs no more steps isn't held back" with Driver = only(database_at(2)) {
+  expect halted_after(1).outcome == :at_target
+  expect halted_after(0).outcome == :at_target
+}
+
+test "a halt that comes while progress is being saved stops that step"
+    with Driver = only(database_at(0)) {
+  var migration = Migration()
+  halt_at = Clock.monotonic() + 1m
+  visit(
+    edit migration,
+    "ann",
+    three_steps,
+    patience,
+    _ => { _ = tasks.sleep(2m) },
+    () => {},
+    () => Clock.monotonic() >= halt_at,
+  )
+  expect Driver.requests == ["read"] and migration.outcome == :held_back
+}
+
+test "a rollback goes on after a halt, even if it's set aside"
+    with Driver = only(database_at(0, ["apply s3"], busy: ["undo s1"])) {
+  expect halted_after(3).outcome == :rolled_back
+  expect Driver.requests.last_items(5) == ["apply s3", "undo s2", "undo s1", "read", "undo s1"]
+}
+
+test "a lost reply is settled after a halt" with Driver = only(database_at(0)) {
+  (fault, version) = each(("lost_request", 0), ("lost_reply", 1))
+  migration = simulate(replay: "{fault}(Driver.change, 1)", () => halted_after(1))
+  expect migration.outcome == :held_back and migration.final_version() == version
+  expect Driver.change.calls.size == 1
+}
+
+test "a failed step is told of once, before its rollback, and a failed undo isn't"
+    with Driver = only(database_at(0, ["apply s3", "undo s1"])) {
+  var migration = Migration(), told_after = List<Int>()
+  visit(
+    edit migration,
+    "ann",
+    three_steps,
+    patience,
+    _ => {},
+    () => told_after.push(Driver.change.calls.size),
+    () => false,
+  )
+  expect migration.outcome is some(:undo_failed(_)) and told_after == [3]
 }

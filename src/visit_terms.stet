@@ -38,6 +38,11 @@ spec fn ended_rightly(now: Migration, was: Migration, goal: Goal) -> Bool {
     some(:changed_by_others) => version is some(known) and not is_our_doing(known, was)
     // A reply that was lost in an earlier visit can turn out to have been the last try.
     some(:gave_up(_)) => has_had_setback() or was.unanswered is not none
+    // Only a database that's on its way up is held back, and only when the run has halted.
+    some(:held_back) => now.failure is none
+      and version is some(known)
+      and known < goal.target
+      and last ask_if_halted returned true
     none => has_had_setback()
   }
 }

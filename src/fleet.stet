@@ -1,6 +1,7 @@
 // Advances several customers at once, until each has an outcome.
 import tasks
 import ./driver { Driver }
+import ./halt { Brake, Halt, Limit }
 import ./migration { Goal, Migration }
 import ./plan { Server }
 import ./schedule { Next, Schedule, Turn }
@@ -9,13 +10,15 @@ import ./visit { Patience, visit }
 pub type Jobs = Int where it >= 1
 
 // `jobs` is how many databases may be worked on at once, across all the servers.
-pub data Pace { jobs: Jobs, revisit_after: Duration, patience: Patience }
+pub data Pace { jobs: Jobs, revisit_after: Duration, patience: Patience, halt_after: Limit? = none }
 
 pub data Customer { name: Text, server: Text, migration: Migration = Migration() }
 
+pub data Results { customers: List<Customer>, halt: Halt? = none }
+
 // Returns the customers in the order that the servers list them. After an interrupt, some may have
 // no outcome. `wait_for_interrupt` returns false if it's canceled. `checkpoint` is given a
-// customer's name and progress before each change and after each visit.
+// customer's name and progress before each change and after each visit. `after_halt` mustn't wait.
 pub fn migrate(
   servers: [Server],
   goal: Goal,
@@ -24,20 +27,21 @@ pub fn migrate(
   after_first_interrupt: concurrent fn(),
   checkpoint: concurrent fn(Str, Migration),
   after_visit: concurrent fn(Customer),
-) -> List<Customer> {
+  after_halt: concurrent fn(Halt),
+) -> Results {
   // So the claims of `visit` cover every change.
   claim never uses Driver except [visit]
 
   usable_slots = servers.sum(server => min(server.slots, server.customers.size))
-  with Board = State(servers, pace.revisit_after) {
+  with Board = State(servers, pace) {
     tasks.cancel_when(
       () => tasks.each_index(
         min(pace.jobs, usable_slots),
-        _ => take_turns(goal, pace.patience, checkpoint, after_visit),
+        _ => take_turns(goal, pace.patience, checkpoint, after_visit, after_halt),
       ),
       () => watch_for_interrupts(wait_for_interrupt, after_first_interrupt),
     )
-    Board.all_customers()
+    Board.results()
   }
 }
 
@@ -55,6 +59,7 @@ fn take_turns(
   patience: Patience,
   checkpoint: fn(Str, Migration),
   after_visit: fn(Customer),
+  after_halt: fn(Halt),
 ) {
   // A visit is for the turn that this task was given, and starts from that customer's progress.
   claim before Board.customer(turn) { last Board.next returned :start(given) and given == turn }
@@ -92,8 +97,8 @@ fn take_turns(
           goal,
           patience,
           so_far => checkpoint(name, so_far),
-          () => {},
-          () => false,
+          () => if Board.note_failure() is some(cause) { after_halt(cause) },
+          () => Board.is_halted(),
         )
         checkpoint(name, customer.migration)
         after_visit(customer)
@@ -106,9 +111,14 @@ fn take_turns(
 }
 
 // What the tasks share.
-shared port Board = State { next, customer, end_turn, stop, all_customers }
+shared port Board = State { next, customer, end_turn, note_failure, is_halted, stop, results }
 
-type State { schedule: Schedule, customers: List<Customer>, is_stopping: Bool = false }
+type State {
+  schedule: Schedule,
+  customers: List<Customer>,
+  brake: Brake,
+  is_stopping: Bool = false,
+}
   // A customer is in the schedule just until it has an outcome.
   claim every number: Size {
     @schedule.turns_of(number) == if is_unfinished(@customers, number) { 1 } else { 0 }
@@ -126,12 +136,12 @@ spec fn is_unfinished(customers: [Customer], number: Int) -> Bool {
   customers.get(number) is some(customer) and customer.migration.outcome is none
 }
 
-fn State.new(servers: [Server], pause: Duration) -> State {
+fn State.new(servers: [Server], pace: Pace) -> State {
   claim not result.is_stopping
   claim result.customers.map(customer => customer.name)
     == servers.flat_map(server => server.customers)
 
-  var schedule = Schedule(servers.map(server => server.slots), pause)
+  var schedule = Schedule(servers.map(server => server.slots), pace.revisit_after)
   var customers = List<Customer>()
   for index, server in servers {
     invariant every customer in customers { customer.migration.outcome is none }
@@ -151,7 +161,7 @@ fn State.new(servers: [Server], pause: Duration) -> State {
     }
   }
 
-  State { schedule, customers }
+  State { schedule, customers, brake: Brake(pace.halt_after) }
 }
 
 const board_changed = tasks.Notify.new()
@@ -169,7 +179,9 @@ fn State.next(edit self) -> Next {
 }
 
 fn State.customer(self, turn: Turn) -> Customer { @customers[turn.customer] }
-fn State.all_customers(self) -> List<Customer> { @customers }
+fn State.results(self) -> Results { Results { customers: @customers, halt: @brake.halt } }
+fn State.note_failure(edit self) -> Halt? { @brake.note_failure() }
+fn State.is_halted(self) -> Bool { @brake.halt is not none }
 
 fn State.end_turn(edit self, turn: Turn, take migration: Migration) {
   // That customer's progress is kept, and nobody else's changes.

@@ -22,7 +22,8 @@ fn run(servers: [Server], goal: Goal, speed: Pace) -> List<Customer> {
     () => {},
     (_, _) => {},
     _ => {},
-  )
+    _ => {},
+  ).customers
 }
 
 const two_servers: List<Server> = [
@@ -89,8 +90,9 @@ const patched: List<Entry> = [Entry { name: "s1", sql: "patched" }]
 
 // The report's rows, as "name server from now", and the names under its hand repairs.
 fn read_report(customers: [Customer], goal: Goal) -> (List<Text>, List<Text>) {
-  lines =
-    report.render(customers, Map(), goal).lines().map(line => line.words().map(word => "{word}"))
+  lines = report.render(Results { customers }, Map(), goal)
+    .lines()
+    .map(line => line.words().map(word => "{word}"))
   rows = lines[1..].split_where(words => words.is_empty())
   (
     rows[0].map(words => words[..4].join(" ")),

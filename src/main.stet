@@ -3,7 +3,8 @@ import cli
 import io
 import sockets
 import ./driver { Driver }
-import ./fleet { Customer, Jobs, Pace }
+import ./fleet { Jobs, Pace, Results }
+import ./halt { Limit }
 import ./migration { Goal, Tries }
 import ./plan
 import ./progress
@@ -24,6 +25,7 @@ data Options {
   reply_timeout: Wait = 30s,  // how long a request may take in all
   revisit_after: Wait = 5s,   // how long a busy database is set aside
   tries: Tries = 5,           // give up on a database after N busy or lost requests in a row
+  halt_after: Limit?,         // apply no more steps once N customers have had one fail
   troubles: cli.File?,        // a script of things that go wrong in the stand-in
 } where lock_timeout < reply_timeout, "--lock-timeout has to be less than --reply-timeout"
 
@@ -35,17 +37,17 @@ Options is cli.Cli {
 
 fn Options.pace(self) -> Pace {
   patience = Patience { lock_timeout: @lock_timeout, reply_timeout: @reply_timeout, tries: @tries }
-  Pace { jobs: @jobs, revisit_after: @revisit_after, patience }
+  Pace { jobs: @jobs, revisit_after: @revisit_after, patience, halt_after: @halt_after }
 }
 
 const could_not_start: u8 = 2
 const report_lost: u8 = 4
 
 // These are the fleet's goal and result, and the repairs that the record held before it.
-spec fn is_this_run(customers: [Customer], repairs: Map<Text, Repair>, goal: Goal) -> Bool {
-  last fleet.migrate(_, given, _, _, _, _, _) returned found
+spec fn is_this_run(results: Results, repairs: Map<Text, Repair>, goal: Goal) -> Bool {
+  last fleet.migrate(_, given, _, _, _, _, _, _) returned found
     and given == goal
-    and found == customers
+    and found == results
     and last record.load returned loaded
     and identical(loaded, repairs)
 }
@@ -54,8 +56,13 @@ fn main() -> u8 {
   // Only the fleet talks to the databases, and the report and the exit code are about its result.
   claim never uses Driver except [fleet.migrate]
   claim fleet.migrate.calls.size <= 1
-  claim before report.render(customers, repairs, goal) { is_this_run(customers, repairs, goal) }
-  claim before report.verdict(customers, repairs, goal) { is_this_run(customers, repairs, goal) }
+  claim before report.render(results, repairs, goal) { is_this_run(results, repairs, goal) }
+  claim before report.verdict(customers, repairs, goal) {
+    last fleet.migrate returned results
+      and results.customers == customers
+      and is_this_run(results, repairs, goal)
+  }
+
   claim result == report_lost
     or not fleet.migrate called
     or (last report.verdict returned verdict and result == verdict.exit_code)
@@ -95,7 +102,7 @@ fn main() -> u8 {
       Driver = Troubled {},
       Record = record.Contents(earlier),
       SaveTurns = record.save_turns() {
-    customers = sockets.receive_signals([:int, :term, :hup], signals => {
+    finished = sockets.receive_signals([:int, :term, :hup], signals => {
       progress.print_during(say => {
         results = fleet.migrate(
           official.servers,
@@ -107,10 +114,11 @@ fn main() -> u8 {
             record.keep(folder, name, repair.open_so_far(earlier.get(name), migration, goal), say)
           },
           customer => say(report.progress_line(customer, goal)),
+          cause => say("{cause.sentence()} No further step will be applied."),
         )
 
         // Only now is it known where an interrupt left each database. Failed saves are retried too.
-        for customer in results {
+        for customer in results.customers {
           open = repair.left_open(earlier.get(customer.name), customer.migration, goal)
           record.keep(folder, customer.name, open, say)
         }
@@ -119,11 +127,11 @@ fn main() -> u8 {
       })
     })
 
-    io.write_stdout(report.render(customers, earlier, goal)) catch e {
+    io.write_stdout(report.render(finished, earlier, goal)) catch e {
       return io.report(report_lost, "migrate: the report was lost: {e}")
     }
 
-    report.verdict(customers, earlier, goal).exit_code
+    report.verdict(finished.customers, earlier, goal).exit_code
   }
 }
 

@@ -93,6 +93,7 @@ test "a bad plan or option is refused before anything is changed" with scenarios
     expect refusal("plan.json db --target 4")
       == "migrate: --target is 4, but the last version is 3\n"
     expect refusal("plan.json db --jobs 0").contains("--jobs")
+    expect refusal("plan.json db --halt-after 0").contains("--halt-after")
     expect refusal("plan.json db --lock-timeout 1m").contains("less than --reply-timeout")
   })
 }
@@ -669,4 +670,115 @@ test "over several runs, the repairs agree with a model" (start: Version, runs: 
 fn closes(open: OpenRepair?, version: Int, target: Int) -> Bool {
   open is some(repair)
     and (version == target or version >= repair.step or version <= repair.restore)
+}
+
+// Writes the demo's steps to plan.json, and a database at each of these versions.
+fn with_invoices(servers: [Server], versions: [(Text, Size)], scene: fn()) {
+  scenarios.run(main, autostart: false, () => {
+    write_file("plan.json", json.encode(Plan { steps: invoice_steps, servers }))
+    for (name, version) in versions { write_file("db/{name}.json", invoices_at(version)) }
+    scene()
+  })
+}
+
+const duplicate_key = error_on("apply", "unique_number", "duplicate key")
+
+const hotfixed = database([
+  Entry.of(invoice_steps[0]),
+  Entry { name: "hotfix", sql: "UPDATE invoices SET total = 0" },
+])
+
+test "the brake counts only failed steps, and the rest are still read" with scenarios {
+  servers = [
+    Server { name: "east", customers: ["acme", "birch", "cobalt", "delta", "ember", "fjord"] },
+  ]
+  with_invoices(
+    servers,
+    [("acme", 3), ("cobalt", 0), ("delta", 1), ("ember", 2), ("fjord", 5)],
+    () => {
+      write_file("db/birch.json", hotfixed)
+      write_troubles("t.json", [
+        ("acme", [duplicate_key]),
+        ("delta", [duplicate_key]),
+        ("ember", [duplicate_key]),
+      ])
+      expect report_of("plan.json db --troubles t.json --halt-after 2", 3) == """
+        CUSTOMER  SERVER  FROM  NOW  RESULT
+        acme      east       3    3  rolled back: step 5 (unique_number) failed: duplicate key
+        birch     east       ?    ?  history disagrees, left alone
+        cobalt    east       0    5  upgraded
+        delta     east       1    3  rollback stopped at an irreversible step
+        ember     east       2    2  held back
+        fjord     east       5    5  already at the target
+
+        Hand repairs
+          birch on east
+            history entry 2 (hotfix) should be add_cents
+            to do: bring the schema and its history in line with the official steps, and run again
+          delta on east
+            step 5 (unique_number) failed: duplicate key
+            step 3 (drop_total) is irreversible
+            to do: fix the failure and run again, or restore version 1 by hand
+
+        Halted by --halt-after 2. Held back: 1.
+        At version 5: 2 of 6. Hand repairs: 2.
+
+        """
+    },
+  )
+}
+
+test "the brake stops those that are partway up, but no rollback and no settling" with scenarios {
+  servers = [
+    Server { name: "east", slots: 2, customers: ["acme", "birch"] },
+    Server { name: "west", slots: 2, customers: ["ember", "fjord"] },
+  ]
+
+  with_invoices(servers, [("acme", 3), ("birch", 1), ("ember", 4), ("fjord", 2)], () => {
+    write_troubles("t.json", [
+      (
+        "acme",
+        [
+          `{"on": "apply", "step": "add_number", "effect": {"slow": 800}}`,
+          duplicate_key,
+          `{"on": "undo", "effect": "busy", "times": 1}`,
+          `{"on": "undo", "effect": {"slow": 2500}}`,
+        ],
+      ),
+      ("birch", [`{"on": "apply", "step": "add_cents", "effect": {"slow": 2000}}`]),
+      ("ember", [`{"on": "apply", "effect": "lost_reply", "times": 1}`]),
+      ("fjord", [`{"on": "apply", "effect": "lost_request", "times": 1}`]),
+    ])
+
+    waits = "--lock-timeout 10ms --revisit-after 100ms --reply-timeout 4s"
+    result = run_command("plan.json db --troubles t.json {waits} --halt-after 1")
+    expect result.exit_code == 1 and result.stdout == """
+      CUSTOMER  SERVER  FROM  NOW  RESULT
+      acme      east       3    3  rolled back: step 5 (unique_number) failed: duplicate key
+      birch     east       1    2  held back
+      ember     west       4    5  upgraded
+      fjord     west       2    2  held back
+
+      Halted by --halt-after 1. Held back: 2.
+      At version 5: 1 of 4. Hand repairs: 0.
+
+      """
+    expect result.stderr.starts_with("Halted by --halt-after 1. No further step will be applied.\n")
+    expect result.stderr.count("Halted") == 1
+
+    // Being held back opened no repair, and the halt isn't remembered.
+    expect read_file("db/open-repairs/birch.json") is none
+    expect report_of("plan.json db --halt-after 1", 0).ends_with("4 of 4. Hand repairs: 0.\n")
+  })
+}
+
+test "a halt that holds nobody back is only on standard error" with scenarios {
+  with_tool(() => {
+    slow = `{"on": "apply", "step": "s3", "effect": {"slow": 9000}}`
+    late = `{"on": "read", "effect": {"slow": 1000}}`
+    write_troubles("t.json", [("ann", [slow]), ("bo", [late, error_on("apply", "s3", "bad SQL")])])
+    result = run_command("plan.json db --troubles t.json --halt-after 1")
+    expect result.stderr.count("Halted") == 1 and not result.stdout.contains("Halted")
+    expect result.exit_code == 1 and version_of("ann") == 3
+  })
 }

@@ -1,7 +1,7 @@
 // The final report: each customer's version, and what has to be repaired by hand.
 import printf
 import unicode
-import ./fleet { Customer }
+import ./fleet { Customer, Results }
 import ./history { Disagreement }
 import ./migration { Goal, Migration, Move, Outcome, failure_text, step_text }
 import ./repair { Repair, carried_over }
@@ -35,14 +35,15 @@ fn needs_repair(customer: Customer, earlier: Map<Text, Repair>, goal: Goal) -> B
 
 fn is_at_target(customer: Customer) -> Bool { customer.migration.outcome is some(:at_target) }
 
-pub fn render(customers: [Customer], earlier: Map<Text, Repair>, goal: Goal) -> Text {
+pub fn render(results: Results, earlier: Map<Text, Repair>, goal: Goal) -> Text {
   // The report begins with a table, which has one row for each customer, with its final version.
   claim any unicode.format_table(_, _) returned text { result.starts_with(text) }
   claim before unicode.format_table(rows, _) {
-    rows.size == customers.size + 1
-      and every index, customer in customers { is_row_of(rows[index + 1], customer) }
+    rows.size == results.customers.size + 1
+      and every index, customer in results.customers { is_row_of(rows[index + 1], customer) }
   }
 
+  customers = results.customers
   var rows: List<List<Text>> = [["CUSTOMER", "SERVER", "FROM", "NOW", "RESULT"]]
   for customer in customers { rows.push(row(customer, goal)) }
   var report = unicode.format_table(rows, [:left, :left, :right, :right])
@@ -56,8 +57,15 @@ pub fn render(customers: [Customer], earlier: Map<Text, Repair>, goal: Goal) -> 
     }
   }
 
+  report.add("\n")
+  held_back = customers.count(customer => customer.migration.outcome is some(:held_back))
+  if held_back > 0 {
+    cause = results.halt else panic("only a halt holds a database back")
+    report.add("{cause.sentence()} Held back: {held_back}.\n")
+  }
+
   arrived = "{customers.count(is_at_target)} of {customers.size}"
-  report + "\nAt version {goal.target}: {arrived}. Hand repairs: {broken.size}.\n"
+  report + "At version {goal.target}: {arrived}. Hand repairs: {broken.size}.\n"
 }
 
 spec fn is_row_of(cells: [Text], customer: Customer) -> Bool {

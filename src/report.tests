@@ -35,7 +35,7 @@ test "results that need no repair take a line each" {
     customer("ed", busy),
   ]
 
-  expect render(customers, Map(), goal) == """
+  expect render(Results { customers }, Map(), goal) == """
     CUSTOMER  SERVER  FROM  NOW  RESULT
     ann       east       1    3  upgraded
     bo        east       3    3  already at the target
@@ -70,7 +70,7 @@ test "each repair says what happened and what to do" {
     customer("flo", after([Entry { name: "hot\nfix", sql: "" }])),
   ]
 
-  expect render(customers, Map(), goal) == """
+  expect render(Results { customers }, Map(), goal) == """
     CUSTOMER  SERVER  FROM  NOW  RESULT
     ann       east       0    2  rollback stopped at an irreversible step
     bo        east       0    1  rollback failed
@@ -131,7 +131,7 @@ test "an earlier repair comes first, and this run's lines follow" {
 
   stranded = Repair { failed_step: 9, failure: "step 9 (old) failed: long\nago", restore: 0 }
   earlier = Map.of(customers, each_customer => (each_customer.name, stranded))
-  expect render(customers, earlier, goal).cut_text("Hand repairs\n").1 == """
+  expect render(Results { customers }, earlier, goal).cut_text("Hand repairs\n").1 == """
       ann on east
         an earlier run didn't finish its rollback
         step 3 (s3) failed: bad SQL

@@ -99,7 +99,8 @@ test "a locked database is set aside and revisited, or given up on, and isn't ro
       () => {},
       (_, _) => {},
       _ => {},
-    )
+      _ => {},
+    ).customers
   })
 
   expect Driver.change.calls.map(call => call.args.customer)[..5]
@@ -151,7 +152,8 @@ test "a server full of locked databases doesn't hold up another server" {
       () => {},
       (_, _) => {},
       customer => if customer.name == "ann" { expect Clock.monotonic() - began < 1s },
-    )
+      _ => {},
+    ).customers
   })
 
   expect customers[..40].all(customer => customer.migration.outcome == :gave_up(:busy))

@@ -1,10 +1,10 @@
-// Advances several customers at once, until each has an outcome.
+// Advances several customers at once, a wave at a time, until each has an outcome.
 import tasks
 import ./driver { Driver }
 import ./halt { Brake, Halt, Limit }
 import ./migration { Goal, Migration }
-import ./plan { Server }
-import ./schedule { Next, Schedule, Turn }
+import ./plan { Server, Wave, wave_indexes }
+import ./schedule { Schedule, Turn }
 import ./visit { Patience, visit }
 
 pub type Jobs = Int where it >= 1
@@ -12,7 +12,8 @@ pub type Jobs = Int where it >= 1
 // `jobs` is how many databases may be worked on at once, across all the servers.
 pub data Pace { jobs: Jobs, revisit_after: Duration, patience: Patience, halt_after: Limit? = none }
 
-pub data Customer { name: Text, server: Text, migration: Migration = Migration() }
+// `wave` is an index. The customers in no wave have the one after the last wave's.
+pub data Customer { name: Text, server: Text, wave: Size = 0, migration: Migration = Migration() }
 
 pub data Results { customers: List<Customer>, halt: Halt? = none }
 
@@ -21,6 +22,7 @@ pub data Results { customers: List<Customer>, halt: Halt? = none }
 // customer's name and progress before each change and after each visit. `after_halt` mustn't wait.
 pub fn migrate(
   servers: [Server],
+  waves: [Wave],
   goal: Goal,
   pace: Pace,
   wait_for_interrupt: concurrent fn() -> Bool,
@@ -33,7 +35,7 @@ pub fn migrate(
   claim never uses Driver except [visit]
 
   usable_slots = servers.sum(server => min(server.slots, server.customers.size))
-  with Board = State(servers, pace) {
+  with Board = State(servers, waves, pace) {
     tasks.cancel_when(
       () => tasks.each_index(
         min(pace.jobs, usable_slots),
@@ -104,6 +106,7 @@ fn take_turns(
         after_visit(customer)
         Board.end_turn(turn, customer.migration)
       }
+      :wave_ended(halt) => if halt is some(cause) { after_halt(cause) }
       :wait(time) => if board_changed.wait(time) is :canceled { return }
       :done => return
     }
@@ -116,12 +119,21 @@ shared port Board = State { next, customer, end_turn, note_failure, is_halted, s
 type State {
   schedule: Schedule,
   customers: List<Customer>,
+  waves: List<Wave>,
+  turns: List<List<Turn>>,  // Each wave's, and then those of the customers in no wave.
+  wave: Size = 0,           // The one that's under way.
+  missed: Size = 0,         // How many of its customers have missed so far.
   brake: Brake,
   is_stopping: Bool = false,
 }
-  // A customer is in the schedule just until it has an outcome.
+  // A customer is in the schedule just from the start of its wave until it has an outcome.
   claim every number: Size {
-    @schedule.turns_of(number) == if is_unfinished(@customers, number) { 1 } else { 0 }
+    @schedule.turns_of(number)
+      == if is_in_wave(@customers, number, @wave) and is_unfinished(@customers, number) {
+        1
+      } else {
+        0
+      }
   }
 
   // Nobody is added, dropped or renamed.
@@ -132,16 +144,21 @@ type State {
     }
   }
 
+spec fn is_in_wave(customers: [Customer], number: Int, wave: Int) -> Bool {
+  customers.get(number) is some(customer) and customer.wave == wave
+}
+
 spec fn is_unfinished(customers: [Customer], number: Int) -> Bool {
   customers.get(number) is some(customer) and customer.migration.outcome is none
 }
 
-fn State.new(servers: [Server], pace: Pace) -> State {
+fn State.new(servers: [Server], waves: [Wave], pace: Pace) -> State {
   claim not result.is_stopping
   claim result.customers.map(customer => customer.name)
     == servers.flat_map(server => server.customers)
 
-  var schedule = Schedule(servers.map(server => server.slots), pace.revisit_after)
+  indexes = wave_indexes(waves)
+  var turns = List.filled(waves.size + 1, List<Turn>())
   var customers = List<Customer>()
   for index, server in servers {
     invariant every customer in customers { customer.migration.outcome is none }
@@ -149,22 +166,23 @@ fn State.new(servers: [Server], pace: Pace) -> State {
       == servers[..index].flat_map(earlier => earlier.customers)
 
     for at, name in server.customers {
-      invariant every number: Size {
-        schedule.turns_of(number) == if number < customers.size { 1 } else { 0 }
-      }
-
       invariant customers.map(customer => customer.name)
         == servers[..index].flat_map(earlier => earlier.customers) + server.customers[..at]
 
-      schedule.add(Turn { customer: customers.size, server: index })
-      customers.push(Customer { name, server: server.name })
+      wave = indexes.get(name) else waves.size
+      turns[wave].push(Turn { customer: customers.size, server: index })
+      customers.push(Customer { name, server: server.name, wave })
     }
   }
 
-  State { schedule, customers, brake: Brake(pace.halt_after) }
+  var schedule = Schedule(servers.map(server => server.slots), pace.revisit_after)
+  schedule.add_all(turns[0])
+  State { schedule, customers, waves, turns, brake: Brake(pace.halt_after) }
 }
 
 const board_changed = tasks.Notify.new()
+
+type Next = start(Turn) | wave_ended(Halt?) | wait(Duration) | done
 
 fn State.next(edit self) -> Next {
   // Only an unfinished customer gets a turn, and only an interrupt ends the run while there is one.
@@ -175,7 +193,22 @@ fn State.next(edit self) -> Next {
 
   claim identical(@customers, old @customers) and @is_stopping == old @is_stopping
 
-  if @is_stopping { :done } else { @schedule.next(Clock.monotonic()) }
+  if @is_stopping { return :done }
+  match @schedule.next(Clock.monotonic()) {
+    :start(turn) => :start(turn)
+    :wait(time) => :wait(time)
+    :done => if @wave < @waves.size { :wave_ended(@end_wave()) } else { :done }
+  }
+}
+
+// Judges the wave, and begins the next. That's done even after a halt, so that everyone is read.
+fn State.end_wave(edit self) -> Halt? {
+  halt = @brake.judge(@waves[@wave], @missed)
+  @wave += 1
+  @missed = 0
+  @schedule.add_all(@turns[@wave])
+  board_changed.wake_all()
+  halt
 }
 
 fn State.customer(self, turn: Turn) -> Customer { @customers[turn.customer] }
@@ -198,6 +231,7 @@ fn State.end_turn(edit self, turn: Turn, take migration: Migration) {
     @schedule.finish(turn)
   }
 
+  if migration.has_missed() { @missed += 1 }
   @customers[turn.customer].migration = migration
   board_changed.wake_all()
 }

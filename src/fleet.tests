@@ -12,10 +12,15 @@ fn pace(jobs: Jobs) -> Pace {
   Pace { jobs, revisit_after: 10s, patience }
 }
 
-// Migrates with no interrupt.
 fn run(servers: [Server], goal: Goal, speed: Pace) -> List<Customer> {
+  run_waves(servers, [], goal, speed).customers
+}
+
+// Migrates with no interrupt.
+fn run_waves(servers: [Server], waves: [Wave], goal: Goal, speed: Pace) -> Results {
   migrate(
     servers,
+    waves,
     goal,
     speed,
     () => tasks.sleep(forever) is :woke,
@@ -23,7 +28,7 @@ fn run(servers: [Server], goal: Goal, speed: Pace) -> List<Customer> {
     (_, _) => {},
     _ => {},
     _ => {},
-  ).customers
+  )
 }
 
 const two_servers: List<Server> = [
@@ -230,4 +235,25 @@ test "the final versions and the report agree with a model" (
 
     expect_within_slots(Driver.reads + Driver.changes, servers)
   }
+}
+
+test "a wave waits for one that's set aside, and goes in the server's order"
+    with Driver =
+      driver_of([database_at(0), database_at(0, busy: ["read"]), database_at(0), database_at(0)]) {
+  servers = [Server { name: "east", customers: ["ann", "bo", "cy", "di"] }]
+  waves = [
+    Wave { name: "first", customers: ["di", "bo"] },
+    Wave { name: "second", customers: ["cy"] },
+  ]
+  results = run_waves(servers, waves, Goal { steps: sample_steps(1), target: 1 }, pace(4))
+  expect Driver.reads.map(span => span.customer) == ["bo", "di", "bo", "cy", "ann"]
+  expect results.customers.all(customer => customer.migration.outcome == :at_target)
+  expect results.halt is none
+}
+
+test "after a wave of one, the rest get all their slots and jobs"
+    with Driver = driver_of(List.filled(6, database_at(0))) {
+  waves = [Wave { name: "canary", customers: ["flo"] }]
+  _ = run_waves(two_servers, waves, Goal { steps: sample_steps(2), target: 2 }, pace(8))
+  expect most_at_once(Driver.changes, everyone) == 3
 }

@@ -17,7 +17,7 @@ import ./visit { Patience }
 
 // Walks every customer's database to one version, and reports where each one ended up.
 data Options {
-  plan: cli.File,             // the official steps, and the servers with their customers
+  plan: cli.File,             // the official steps, the servers with their customers, and any waves
   databases: cli.File,        // the folder of stand-in databases
   target: Size?,              // the version to reach (default: the last step)
   jobs: Jobs = 8,             // how many databases to work on at once
@@ -45,7 +45,7 @@ const report_lost: u8 = 4
 
 // These are the fleet's goal and result, and the repairs that the record held before it.
 spec fn is_this_run(results: Results, repairs: Map<Text, Repair>, goal: Goal) -> Bool {
-  last fleet.migrate(_, given, _, _, _, _, _, _) returned found
+  last fleet.migrate(_, _, given, _, _, _, _, _, _) returned found
     and given == goal
     and found == results
     and last record.load returned loaded
@@ -106,6 +106,7 @@ fn main() -> u8 {
       progress.print_during(say => {
         results = fleet.migrate(
           official.servers,
+          official.waves,
           goal,
           options.pace(),
           () => signals.next() is not none,

@@ -5,7 +5,7 @@ import server/scenarios {
   CommandResult, HostProcess, read_file, run_command, start_command, wait, write_file,
 }
 import ./history { Entry }
-import ./plan { Plan, Server, Step }
+import ./plan { Plan, Server, Step, Wave }
 import ./samples { history_at, invoice_steps, sample_steps }
 
 fn database(recorded: [Entry]) -> Text { `{"history":` + json.encode(recorded) + "}" }
@@ -672,15 +672,20 @@ fn closes(open: OpenRepair?, version: Int, target: Int) -> Bool {
     and (version == target or version >= repair.step or version <= repair.restore)
 }
 
+fn write_plan(file: Str, servers: [Server], waves: [Wave] = []) {
+  write_file(file, json.encode(Plan { steps: invoice_steps, servers, waves }))
+}
+
 // Writes the demo's steps to plan.json, and a database at each of these versions.
 fn with_invoices(servers: [Server], versions: [(Text, Size)], scene: fn()) {
   scenarios.run(main, autostart: false, () => {
-    write_file("plan.json", json.encode(Plan { steps: invoice_steps, servers }))
+    write_plan("plan.json", servers)
     for (name, version) in versions { write_file("db/{name}.json", invoices_at(version)) }
     scene()
   })
 }
 
+const short_waits = "--lock-timeout 10ms --revisit-after 100ms"
 const duplicate_key = error_on("apply", "unique_number", "duplicate key")
 
 const hotfixed = database([
@@ -724,6 +729,31 @@ test "the brake counts only failed steps, and the rest are still read" with scen
         At version 5: 2 of 6. Hand repairs: 2.
 
         """
+
+      // The next run judges afresh. Delta is held back, and its repair is still listed.
+      write_plan("waves.json", servers, [Wave { name: "canaries", customers: ["acme", "cobalt"] }])
+      expect report_of("waves.json db --troubles t.json --halt-after 2", 3) == """
+        CUSTOMER  SERVER  FROM  NOW  RESULT
+        acme      east       3    3  rolled back: step 5 (unique_number) failed: duplicate key
+        birch     east       ?    ?  history disagrees, left alone
+        cobalt    east       5    5  already at the target
+        delta     east       3    3  held back
+        ember     east       2    2  held back
+        fjord     east       5    5  already at the target
+
+        Hand repairs
+          birch on east
+            history entry 2 (hotfix) should be add_cents
+            to do: bring the schema and its history in line with the official steps, and run again
+          delta on east
+            an earlier run didn't finish its rollback
+            step 5 (unique_number) failed: duplicate key
+            to do: fix the failure and run again, or restore version 1 by hand
+
+        Halted after wave canaries: 1 of 2 missed the target. Held back: 2.
+        At version 5: 2 of 6. Hand repairs: 2.
+
+        """
     },
   )
 }
@@ -750,8 +780,8 @@ test "the brake stops those that are partway up, but no rollback and no settling
       ("fjord", [`{"on": "apply", "effect": "lost_request", "times": 1}`]),
     ])
 
-    waits = "--lock-timeout 10ms --revisit-after 100ms --reply-timeout 4s"
-    result = run_command("plan.json db --troubles t.json {waits} --halt-after 1")
+    result =
+      run_command("plan.json db --troubles t.json {short_waits} --reply-timeout 4s --halt-after 1")
     expect result.exit_code == 1 and result.stdout == """
       CUSTOMER  SERVER  FROM  NOW  RESULT
       acme      east       3    3  rolled back: step 5 (unique_number) failed: duplicate key
@@ -780,5 +810,160 @@ test "a halt that holds nobody back is only on standard error" with scenarios {
     result = run_command("plan.json db --troubles t.json --halt-after 1")
     expect result.stderr.count("Halted") == 1 and not result.stdout.contains("Halted")
     expect result.exit_code == 1 and version_of("ann") == 3
+  })
+}
+
+const demo_servers: List<Server> = [
+  Server { name: "east", slots: 2, customers: ["acme", "birch", "cobalt", "delta"] },
+  Server { name: "west", customers: ["ember", "fjord", "grove"] },
+]
+
+test "canaries that miss halt a bad release, and the next run finishes it" with scenarios {
+  versions: List<(Text, Size)> = [
+    ("acme", 0),
+    ("birch", 2),
+    ("cobalt", 3),
+    ("delta", 5),
+    ("ember", 1),
+    ("fjord", 3),
+  ]
+  with_invoices(demo_servers, versions, () => {
+    write_plan("plan.json", demo_servers, [
+      Wave { name: "canaries", customers: ["fjord", "cobalt"] },
+    ])
+    write_file("db/grove.json", hotfixed)
+    write_troubles("t.json", versions.map(((name, _)) => (name, [duplicate_key])))
+    result = run_command("plan.json db --troubles t.json")
+    expect result.exit_code == 3 and result.stdout == """
+      CUSTOMER  SERVER  FROM  NOW  RESULT
+      acme      east       0    0  held back
+      birch     east       2    2  held back
+      cobalt    east       3    3  rolled back: step 5 (unique_number) failed: duplicate key
+      delta     east       5    5  already at the target
+      ember     west       1    1  held back
+      fjord     west       3    3  rolled back: step 5 (unique_number) failed: duplicate key
+      grove     west       ?    ?  history disagrees, left alone
+
+      Hand repairs
+        grove on west
+          history entry 2 (hotfix) should be add_cents
+          to do: bring the schema and its history in line with the official steps, and run again
+
+      Halted after wave canaries: 2 of 2 missed the target. Held back: 3.
+      At version 5: 1 of 7. Hand repairs: 1.
+
+      """
+    expect result.stderr.count("Halted") == 1
+    expect result.stderr.lines()[2]
+      == "Halted after wave canaries: 2 of 2 missed the target. No further step will be applied."
+
+    expect report_of("plan.json db --halt-after 1", 3) == """
+      CUSTOMER  SERVER  FROM  NOW  RESULT
+      acme      east       0    5  upgraded
+      birch     east       2    5  upgraded
+      cobalt    east       3    5  upgraded
+      delta     east       5    5  already at the target
+      ember     west       1    5  upgraded
+      fjord     west       3    5  upgraded
+      grove     west       ?    ?  history disagrees, left alone
+
+      Hand repairs
+        grove on west
+          history entry 2 (hotfix) should be add_cents
+          to do: bring the schema and its history in line with the official steps, and run again
+
+      At version 5: 6 of 7. Hand repairs: 1.
+
+      """
+  })
+}
+
+test "each wave is judged by its own customers and its own may_miss" with scenarios {
+  versions: List<(Text, Size)> = [
+    ("acme", 1),
+    ("birch", 3),
+    ("cobalt", 0),
+    ("delta", 2),
+    ("ember", 3),
+    ("fjord", 2),
+    ("grove", 5),
+  ]
+  with_invoices(demo_servers, versions, () => {
+    write_plan("plan.json", demo_servers, [
+      Wave { name: "staff", customers: ["grove"] },
+      Wave { name: "early", customers: ["birch", "fjord"], may_miss: 1 },
+      Wave { name: "large", customers: ["cobalt", "delta", "ember"], may_miss: 1 },
+    ])
+    write_troubles("t.json", [
+      ("birch", [error_on("apply", "add_number", "disk full")]),
+      ("cobalt", [`{"on": "read", "effect": "busy"}`]),
+      ("delta", [`{"on": "apply", "step": "add_number", "effect": "busy"}`]),
+    ])
+
+    expect report_of("plan.json db --troubles t.json {short_waits} --target 4 --tries 2", 1) == """
+      CUSTOMER  SERVER  FROM  NOW  RESULT
+      acme      east       1    1  held back
+      birch     east       3    3  rolled back: step 4 (add_number) failed: disk full
+      cobalt    east       ?    ?  gave up: still busy
+      delta     east       2    3  gave up: still busy
+      ember     west       3    4  upgraded
+      fjord     west       2    4  upgraded
+      grove     west       5    5  past the target, left alone
+
+      Halted after wave large: 2 of 3 missed the target. Held back: 1.
+      At version 4: 2 of 7. Hand repairs: 0.
+
+      """
+  })
+}
+
+test "if the brake comes before the end of a bad wave, it's the cause" with scenarios {
+  servers = [Server { name: "east", slots: 2, customers: ["acme", "birch"] }, west]
+  with_invoices(servers, [("acme", 0), ("birch", 4), ("ember", 2)], () => {
+    write_plan("plan.json", servers, [Wave { name: "canaries", customers: ["birch"] }])
+    write_troubles("t.json", [
+      ("birch", [`{"on": "apply", "effect": "busy", "times": 3}`, duplicate_key]),
+      ("ember", [`{"on": "read", "effect": "busy", "times": 1}`]),
+    ])
+
+    result = run_command("plan.json db --troubles t.json {short_waits} --halt-after 1")
+    expect result.stderr.count("Halted") == 1
+    expect result.exit_code == 1 and result.stdout == """
+      CUSTOMER  SERVER  FROM  NOW  RESULT
+      acme      east       0    0  held back
+      birch     east       4    4  rolled back: step 5 (unique_number) failed: duplicate key
+      ember     west       2    2  held back
+
+      Halted by --halt-after 1. Held back: 2.
+      At version 5: 0 of 3. Hand repairs: 0.
+
+      """
+  })
+}
+
+test "a wave's customer that's on no server is refused" with scenarios {
+  servers = [Server { name: "east", customers: ["acme", "birch"] }]
+  with_invoices(servers, [("acme", 0), ("birch", 2)], () => {
+    write_plan("plan.json", servers, [Wave { name: "canaries", customers: ["acme", "zinnia"] }])
+    expect run_command("plan.json db") == CommandResult {
+      exit_code: 2,
+      stderr: "migrate: plan.json: the customer zinnia of the wave canaries is on no server\n",
+    }
+
+    expect read_file("db/acme.json") == invoices_at(0)
+  })
+}
+
+test "an interrupt isn't a halt, and begins no further wave" with scenarios {
+  with_invoices(demo_servers, [("acme", 0), ("fjord", 3)], () => {
+    write_plan("plan.json", demo_servers, [Wave { name: "canary", customers: ["fjord"] }])
+    slow = `{"on": "apply", "step": "add_number", "effect": {"slow": 20000}}`
+    write_troubles("t.json", [("fjord", each([slow], [slow, duplicate_key]))])
+    process = start_command("plan.json db --troubles t.json")
+    wait(10s)
+    process.signal(:int)
+    expect process.wait_for_exit(1m) == 1
+    expect process.stdout().count("?  interrupted") == 6
+    expect not (process.stdout() + process.stderr()).contains("Halted")
   })
 }

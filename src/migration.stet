@@ -83,6 +83,11 @@ pub fn Migration.final_version(self) -> Size? {
   @position?.version
 }
 
+// It has its result, and that counts against its wave.
+pub fn Migration.has_missed(self) -> Bool {
+  @outcome is some(outcome) and outcome is not :at_target | :past_target
+}
+
 // `visit` has the claims that tie this to what the database answered.
 pub fn Migration.needs_repair(self) -> Bool {
   // Nobody is left unaware of a step that may or may not have run, or of an unfinished rollback.

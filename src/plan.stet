@@ -90,6 +90,16 @@ fn check_waves(plan: Plan) {
   }
 }
 
+// For each customer that's in a wave, the index of that wave.
+pub fn wave_indexes(waves: [Wave]) -> Map<Text, Size> {
+  var indexes = Map<Text, Size>()
+  for index, wave in waves {
+    for customer in wave.customers { indexes[customer] = index }
+  }
+
+  indexes
+}
+
 // Enough of a plan to name a step that can't be read as a Step. JSON's error has only its index.
 data Outline is Json { steps: List<StepOutline> }
 data StepOutline { name: Text, down: Text? = none }

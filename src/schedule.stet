@@ -70,6 +70,10 @@ pub fn Schedule.add(edit self, turn: Turn) {
   }
 }
 
+pub fn Schedule.add_all(edit self, turns: [Turn]) {
+  for turn in turns { @add(turn) }
+}
+
 // After `wait`, ask again when that time has passed or a turn has ended.
 pub fn Schedule.next(edit self, now: MonotonicTime) -> Next {
   // A turn that's handed out counts as running.

@@ -93,6 +93,7 @@ test "a locked database is set aside and revisited, or given up on, and isn't ro
   customers = while_locked(if is_released { 12s } else { 60s }, 1, () => {
     fleet.migrate(
       servers,
+      [],
       Goal { steps, target: 3 },
       pace,
       () => tasks.sleep(forever) is :woke,
@@ -146,6 +147,7 @@ test "a server full of locked databases doesn't hold up another server" {
     began = Clock.monotonic()
     fleet.migrate(
       servers,
+      [],
       Goal { steps, target: 3 },
       Pace { jobs: 41, revisit_after: 5s, patience },
       () => tasks.sleep(forever) is :woke,

@@ -35,7 +35,11 @@ pub shared type FakeDriver {
   pub requests: List<Text> = [],
   pub reads: List<Span> = [],
   pub changes: List<Span> = [],
+  pub applies: List<Apply> = [],
 }
+
+// A request to apply a step. Its deadline shows when it was sent, however late it arrived.
+pub data Apply { customer: Text, deadline: MonotonicTime }
 
 // When a request kept its server occupied.
 pub data Span { customer: Text, from: MonotonicTime, until: MonotonicTime }
@@ -68,6 +72,7 @@ pub FakeDriver is Driver {
   }
 
   fn change(edit self, customer: Str, change: Change, timing: Timing) -> Driver.change {
+    if change.direction is :apply { @applies.push(Apply { customer, deadline: timing.deadline }) }
     @changes.push(occupy(customer, timing) else return :lost)
     Sim.delay(request_time.ms())
 

@@ -257,3 +257,142 @@ test "after a wave of one, the rest get all their slots and jobs"
   _ = run_waves(two_servers, waves, Goal { steps: sample_steps(2), target: 2 }, pace(8))
   expect most_at_once(Driver.changes, everyone) == 3
 }
+
+// Group 3 is the customers in no wave.
+type Group = Size where it <= 3
+data Member { case: Case, group: Group }
+
+// Makes a wave of each group that has a member, with as many misses as asked for and allowed.
+fn waves_of(members: [Member], may_miss: [Group]) -> List<Wave> {
+  var waves = List<Wave>()
+  for group, misses in may_miss {
+    var customers = List<Name>()
+    for index, member in members {
+      if member.group == group { customers.push(everyone[index]) }
+    }
+
+    if customers.is_empty() { continue }
+    waves.push(Wave { name: "w{group}", customers, may_miss: min(misses, customers.size - 1) })
+  }
+
+  waves
+}
+
+fn member_named(members: [Member], name: Str) -> Member {
+  members[everyone.find_where(other => other == name) else panic("no such customer")]
+}
+
+test "a rollout in waves agrees with a model" (
+  members: [Member; 6],
+  may_miss: [Group; 3],
+  target: Version,
+) {
+  waves = waves_of(members, may_miss)
+  with Driver = driver_of(members.map(member => database_for(member.case))) {
+    goal = Goal { steps: sample_steps(4, irreversible: [2]), target }
+    results = run_waves(two_servers, waves, goal, pace(4))
+
+    // The first wave in which too many fall short is the last to get a step.
+    var last_group = 3, first_halt: Halt? = none
+    for wave in waves {
+      missed = wave.customers.count(
+        name => model_version(member_named(members, name).case, target, [2]) < target
+      )
+      if missed > wave.may_miss {
+        last_group = member_named(members, wave.customers[0]).group
+        first_halt = :after_wave(wave, missed)
+        break
+      }
+    }
+
+    expect results.halt == first_halt
+    for index, member in members {
+      migration = results.customers[index].migration
+      is_held = member.group > last_group and member.case.start < target
+      version: Int = if is_held {
+        member.case.start
+      } else {
+        model_version(member.case, target, [2])
+      }
+
+      expect Driver.databases[everyone[index]].history.size == version
+      expect migration.final_version() == version and (migration.outcome == :held_back) == is_held
+    }
+
+    spans = Driver.reads + Driver.changes
+    expect_within_slots(spans, two_servers)
+    for early in spans {
+      group = member_named(members, early.customer).group
+      expect spans.all(
+        late => member_named(members, late.customer).group <= group or early.until <= late.from
+      )
+    }
+  }
+}
+
+// When the run said that it had halted.
+shared port Announced = Times { note, list }
+
+type Times { times: List<MonotonicTime> = [] }
+
+fn Times.note(edit self) { @times.push(Clock.monotonic()) }
+fn Times.list(self) -> List<MonotonicTime> { @times }
+
+test "whatever is lost or late, a halt stops every step and no rollback"
+    with Announced = Times {},
+      Driver = driver_of([
+        database_at(2, ["apply s4"], busy: ["undo s3"]),
+        database_at(0, busy: ["apply s3"]),
+        database_at(2, ["apply s4"]),
+        database_at(0),
+        database_at(3, ["apply s4"]),
+        database_at(1),
+      ]) {
+  (may_miss, limit): (Int, Limit) = each((2, 1), (2, 2), (1, 3), (2, 3))
+  canaries = Wave { name: "canaries", customers: ["ann", "bo", "ed"], may_miss }
+  results = simulate(
+    () => migrate(
+      two_servers,
+      [canaries],
+      Goal { steps: sample_steps(4), target: 4 },
+      Pace { ..pace(4), halt_after: limit },
+      () => tasks.sleep(forever) is :woke,
+      () => {},
+      (_, _) => { _ = tasks.sleep(300ms) },
+      _ => {},
+      _ => Announced.note(),
+    )
+  )
+
+  failures = results.customers.count(customer => customer.migration.failure is not none)
+  expect Announced.list().size == if results.halt is none { 0 } else { 1 }
+  expect if results.halt is some(:by_brake(_)) {
+    failures >= limit
+  } else {
+    results.halt is not none or failures < limit
+  }
+
+  for halted_at in Announced.list() {
+    expect Driver.applies.all(sent => sent.deadline - pace(4).patience.reply_timeout <= halted_at)
+  }
+
+  if canaries.customers.count(name => Driver.databases[name].history.size < 4) > may_miss {
+    expect Driver.applies.all(sent => canaries.customers.has(sent.customer))
+  }
+
+  expect_within_slots(Driver.reads + Driver.changes, two_servers)
+  for customer in results.customers {
+    migration = customer.migration
+
+    // An outage can outlast every try.
+    if migration.outcome is some(:gave_up(_)) and Sim.has_faults() { continue }
+    version = Driver.databases[customer.name].history.size
+    expect migration.final_version() == version and not migration.needs_repair()
+    if migration.failure is not none {
+      expect migration.outcome == :rolled_back and migration.position?.start == version
+    } else {
+      expect migration.outcome == if version == 4 { :at_target } else { :held_back }
+      expect version == 4 or results.halt is not none
+    }
+  }
+}

@@ -967,3 +967,27 @@ test "an interrupt isn't a halt, and begins no further wave" with scenarios {
     expect not (process.stdout() + process.stderr()).contains("Halted")
   })
 }
+
+test "busy and lost requests, and an earlier run's repair, don't count toward the brake"
+    with scenarios {
+  with_tool(() => {
+    strand_bo()
+    write_file("db/ann.json", database([]))
+    effect = each(`"busy"`, `"lost_request"`)
+    write_troubles("t.json", [("ann", [`{"on": "apply", "effect": ` + effect + "}"])])
+    result = run_command("plan.json db --troubles t.json --tries 1 --jobs 1 --halt-after 1")
+    expect result.stdout.contains("gave up") and version_of("bo") == 3
+    expect not result.stderr.contains("Halted")
+  })
+}
+
+test "a customer whose undo fails too counts once toward the brake" with scenarios {
+  with_tool(() => {
+    write_troubles("t.json", [
+      ("ann", [error_on("apply", "s3", "bad SQL"), error_on("undo", "s2", "in use")]),
+    ])
+    expect report_of("plan.json db --troubles t.json --jobs 1 --halt-after 2", 3)
+      .contains("rollback failed")
+    expect version_of("bo") == 3
+  })
+}

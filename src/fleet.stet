@@ -136,13 +136,54 @@ type State {
       }
   }
 
-  // Nobody is added, dropped or renamed.
+  // Everyone in an earlier wave has an outcome, and nobody in a later one has.
+  claim every customer in @customers {
+    (if customer.wave < @wave { customer.migration.outcome is not none })
+      and (if customer.wave > @wave { customer.migration.outcome is none })
+  }
+
+  // Unless the run has halted, every earlier wave ended within its may_miss.
+  claim @wave <= @waves.size and @missed == misses_in(@customers, @wave)
+  claim every index, wave in @waves {
+    if index < @wave and @brake.halt is none { misses_in(@customers, index) <= wave.may_miss }
+  }
+
+  // Every customer has one turn, which is kept for its own wave.
+  claim are_turns_of(@turns, @customers) and @turns.size == @waves.size + 1
+
+  // A halt is never lifted.
+  claim every method { old @brake.halt is none or @brake.halt == old @brake.halt }
+
+  // Nobody is added, dropped, renamed or moved.
   claim every method {
     @customers.size == old @customers.size and every index, customer in @customers {
       customer.name == (old @customers)[index].name
         and customer.server == (old @customers)[index].server
+        and customer.wave == (old @customers)[index].wave
     }
   }
+
+spec fn misses_in(customers: [Customer], wave: Int) -> Int {
+  customers.count(customer => customer.wave == wave and customer.migration.has_missed())
+}
+
+spec fn are_turns_of(turns: [List<Turn>], customers: [Customer]) -> Bool {
+  (every customer in customers { customer.wave < turns.size }) and every wave, listed in turns {
+    every number: Size {
+      listed.count(turn => turn.customer == number)
+        == if is_in_wave(customers, number, wave) { 1 } else { 0 }
+    }
+  }
+}
+
+// The wave with that index lists the customer. The index after the last is for those in no wave.
+spec fn is_listed(customer: Customer, waves: [Wave]) -> Bool {
+  if waves.get(customer.wave) is some(wave) {
+    wave.customers.any(name => name == customer.name)
+  } else {
+    every wave in waves { not wave.customers.any(name => name == customer.name) }
+  }
+}
 
 spec fn is_in_wave(customers: [Customer], number: Int, wave: Int) -> Bool {
   customers.get(number) is some(customer) and customer.wave == wave
@@ -153,7 +194,9 @@ spec fn is_unfinished(customers: [Customer], number: Int) -> Bool {
 }
 
 fn State.new(servers: [Server], waves: [Wave], pace: Pace) -> State {
-  claim not result.is_stopping
+  claim not result.is_stopping and result.wave == 0 and result.waves == waves
+  claim result.brake.halt is none and result.brake.limit == pace.halt_after
+  claim every customer in result.customers { is_listed(customer, waves) }
   claim result.customers.map(customer => customer.name)
     == servers.flat_map(server => server.customers)
 
@@ -161,11 +204,20 @@ fn State.new(servers: [Server], waves: [Wave], pace: Pace) -> State {
   var turns = List.filled(waves.size + 1, List<Turn>())
   var customers = List<Customer>()
   for index, server in servers {
-    invariant every customer in customers { customer.migration.outcome is none }
+    invariant every customer in customers {
+      customer.migration.outcome is none and is_listed(customer, waves)
+    }
+
+    invariant are_turns_of(turns, customers) and turns.size == waves.size + 1
     invariant customers.map(customer => customer.name)
       == servers[..index].flat_map(earlier => earlier.customers)
 
     for at, name in server.customers {
+      invariant every customer in customers {
+        customer.migration.outcome is none and is_listed(customer, waves)
+      }
+
+      invariant are_turns_of(turns, customers) and turns.size == waves.size + 1
       invariant customers.map(customer => customer.name)
         == servers[..index].flat_map(earlier => earlier.customers) + server.customers[..at]
 
@@ -191,6 +243,20 @@ fn State.next(edit self) -> Next {
     every number in 0..@customers.size { not is_unfinished(@customers, number) }
   }
 
+  // A turn is for the wave that's under way.
+  claim if result is :start(turn) { is_in_wave(@customers, turn.customer, @wave) }
+
+  // The run halts here only for a wave that has ended with too many misses, and that's passed on.
+  claim if result is :wave_ended(some(cause)) {
+    old @brake.halt is none
+      and @brake.halt == cause
+      and cause is :after_wave(wave, missed)
+      and wave == @waves[old @wave]
+      and missed == misses_in(@customers, old @wave)
+  } else {
+    @brake.halt == old @brake.halt
+  }
+
   claim identical(@customers, old @customers) and @is_stopping == old @is_stopping
 
   if @is_stopping { return :done }
@@ -203,6 +269,8 @@ fn State.next(edit self) -> Next {
 
 // Judges the wave, and begins the next. That's done even after a halt, so that everyone is read.
 fn State.end_wave(edit self) -> Halt? {
+  proved require @wave < @waves.size and every number: Size { @schedule.turns_of(number) == 0 }
+
   halt = @brake.judge(@waves[@wave], @missed)
   @wave += 1
   @missed = 0
@@ -223,7 +291,7 @@ fn State.end_turn(edit self, turn: Turn, take migration: Migration) {
       == if index == turn.customer { migration } else { (old @customers)[index].migration }
   }
 
-  claim @is_stopping == old @is_stopping
+  claim @is_stopping == old @is_stopping and @brake == old @brake
 
   if migration.outcome is none {
     @schedule.revisit_later(turn, Clock.monotonic())

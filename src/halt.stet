@@ -23,24 +23,40 @@ pub type Brake {
   pub readonly failures: Size = 0,
   pub readonly halt: Halt? = none,
 }
+  // The run has halted by the time that the limit is reached, and a halt's cause is true.
+  claim if @limit is some(limit) and @failures >= limit { @halt is not none }
+  claim if @halt is some(:by_brake(limit)) { @limit == limit and @failures >= limit }
+  claim if @halt is some(:after_wave(wave, missed)) { missed > wave.may_miss }
+
+  // A halt is never lifted, and keeps its first cause.
+  claim every method {
+    @limit == old @limit and (old @halt is none or @halt == old @halt)
+  }
 
 pub fn Brake.new(limit: Limit?) -> Brake { Brake { limit } }
 
 // Counts a customer whose step has failed. Returns the halt, if that causes one.
 pub fn Brake.note_failure(edit self) -> Halt? {
+  claim @failures == old @failures + 1
+  claim result == if old @halt is none { @halt } else { none }
+  claim result is none | some(:by_brake(_))
+
   @failures += 1
   limit = try @limit
-  if @failures >= limit { @halt_for(:by_brake(limit)) } else { none }
+  if @halt is not none or @failures < limit { return none }
+  @halt = :by_brake(limit)
+  @halt
 }
 
 // Judges a wave that has ended. Returns the halt, if that causes one.
 pub fn Brake.judge(edit self, wave: Wave, missed: Size) -> Halt? {
-  if missed > wave.may_miss { @halt_for(:after_wave(wave, missed)) } else { none }
-}
+  claim @failures == old @failures
+  claim result == if old @halt is none { @halt } else { none }
+  claim if old @halt is none {
+    if missed > wave.may_miss { @halt == :after_wave(wave, missed) } else { @halt is none }
+  }
 
-// Only the first cause counts.
-fn Brake.halt_for(edit self, take cause: Halt) -> Halt? {
-  if @halt is not none { return none }
-  @halt = cause
+  if @halt is not none or missed <= wave.may_miss { return none }
+  @halt = :after_wave(wave, missed)
   @halt
 }

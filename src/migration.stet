@@ -85,6 +85,8 @@ pub fn Migration.final_version(self) -> Size? {
 
 // It has its result, and that counts against its wave.
 pub fn Migration.has_missed(self) -> Bool {
+  claim result == (@outcome is not none and @outcome != :at_target and @outcome != :past_target)
+
   @outcome is some(outcome) and outcome is not :at_target | :past_target
 }
 

@@ -62,6 +62,7 @@ pub fn parse(source: [u8]) -> Plan {
   claim if succeeds {
     are_distinct(result.servers.map(server => server.name))
       and are_distinct(result.servers.flat_map(server => server.customers))
+      and are_distinct(result.waves.flat_map(wave => wave.customers))
   }
 
   plan = json.decode_strict<Plan>(source) catch e {
@@ -92,6 +93,14 @@ fn check_waves(plan: Plan) {
 
 // For each customer that's in a wave, the index of that wave.
 pub fn wave_indexes(waves: [Wave]) -> Map<Text, Size> {
+  claim every name: Name {
+    if result.get(name) is some(index) {
+      index < waves.size and waves[index].customers.has(name)
+    } else {
+      every wave in waves { not wave.customers.has(name) }
+    }
+  }
+
   var indexes = Map<Text, Size>()
   for index, wave in waves {
     for customer in wave.customers { indexes[customer] = index }

@@ -70,8 +70,23 @@ pub fn Schedule.add(edit self, turn: Turn) {
   }
 }
 
+// Begins a wave, in a schedule that's empty.
 pub fn Schedule.add_all(edit self, turns: [Turn]) {
-  for turn in turns { @add(turn) }
+  proved require every customer: Size {
+    @turns_of(customer) == 0 and turns.count(turn => turn.customer == customer) <= 1
+  }
+
+  claim every customer: Size {
+    @turns_of(customer) == turns.count(turn => turn.customer == customer)
+  }
+
+  for at, next in turns {
+    invariant every customer: Size {
+      @turns_of(customer) == turns[..at].count(turn => turn.customer == customer)
+    }
+
+    @add(next)
+  }
 }
 
 // After `wait`, ask again when that time has passed or a turn has ended.

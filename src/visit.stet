@@ -168,6 +168,15 @@ pub fn visit(
     }
   }
 
+  // A step is applied only if the run hasn't halted. That's asked anew after anything that waits.
+  claim before Driver.change(_, change, _) {
+    if change.direction is :apply { is_cleared_to_apply() }
+  }
+
+  // A failed step is told of once, before anything else is done.
+  claim before show_progress(_, _) { has_told_of_failure(old migration) }
+  claim has_told_of_failure(old migration)
+
   // A visit ends only for a reason, and its outcome gives the true one. So a database that keeps
   // answering reaches the target, or is walked back as far as it may be.
   claim ended_rightly(migration, old migration, goal)
@@ -184,6 +193,7 @@ pub fn visit(
     invariant migration.outcome is none
     invariant not Driver.read_history returned :unreadable(_) and not has_undo_failed()
     invariant (migration.failure is not none) == has_failed(old migration)
+    invariant has_told_of_failure(old migration)
 
     make_moves(edit migration, customer, goal, patience, before_change, after_failure, is_halted)
     if migration.unanswered is none { return }
@@ -237,6 +247,7 @@ fn make_moves(
     }
 
     invariant has_noted_failures(old migration, migration)
+    invariant has_told_of_failure(old migration)
     invariant has_noted_replies(old migration, migration, goal)
     invariant migration.position?.start == (old migration.position)?.start
 

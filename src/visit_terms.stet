@@ -99,3 +99,16 @@ spec fn has_noted_replies(was: Migration, now: Migration, goal: Goal) -> Bool {
 spec fn has_seen_wrong_history(goal: Goal) -> Bool {
   Driver.change returned :other_history(_) or has_seen_disagreement(goal.steps)
 }
+
+// The run hadn't halted when that was last asked, and no request or save has come since.
+spec fn is_cleared_to_apply() -> Bool {
+  last ask_if_halted returned false
+    and after Driver.read_history(_, _) returned _ { ask_if_halted called }
+    and after Driver.change(_, _, _) returned _ { ask_if_halted called }
+    and after show_progress(_, _) returned _ { ask_if_halted called }
+}
+
+// The caller has been told once if the customer's first failure has come, and otherwise not at all.
+spec fn has_told_of_failure(was: Migration) -> Bool {
+  tell_of_failure.calls.size == if was.failure is none and has_failed(was) { 1 } else { 0 }
+}

@@ -3,7 +3,7 @@
 Walks many customer databases from their differing versions to one target, several at a time. It
 reads each database's history and applies the missing steps. A busy database is set aside and
 revisited, and one whose step fails is walked back. At the end it reports every customer's version,
-and what has to be repaired by hand.
+and what has to be repaired by hand. It can roll out in waves, and halt a bad release.
 
 It comes with a stand-in driver, which keeps each database's history in a file and runs no SQL. A
 real driver would implement the port in src/driver.stet.
@@ -37,15 +37,67 @@ databases that are under way finish, and a second one stops them. Either way you
 | 3 | Hand repairs are needed. |
 | 4 | It ran, but the report couldn't be printed. |
 
+## Waves and the brake
+A plan may list waves, in order, as demo/waves.json does:
+
+    "waves": [{"name": "canaries", "customers": ["fjord", "cobalt"], "may_miss": 0}]
+
+The customers in no wave come last, together. A wave begins once everyone in the earlier ones has a
+result. A customer misses unless that's `upgraded`, `already at the target` or `past the target,
+left alone`. When a wave ends, the run halts if more than `may_miss` (0 by default) of its customers
+missed.
+
+`--halt-after N` is the brake, and works with or without waves. It halts the run the moment that N
+customers have had a step fail.
+
+After a halt, no further step is applied. A step that was already sent runs to its end, rollbacks
+carry on, lost replies are settled and the remaining customers are read. A database whose next step
+is forbidden is `held back`. It keeps the steps that it got, and that opens no repair.
+
+In this release the last step fails everywhere, and the canaries keep the others from crossing the
+irreversible step:
+
+    cp -r demo/databases tmp/rollout
+    tmp/main demo/waves.json tmp/rollout --troubles demo/bad_release.json
+
+    CUSTOMER  SERVER  FROM  NOW  RESULT
+    acme      east       0    0  held back
+    birch     east       2    2  held back
+    cobalt    east       3    3  rolled back: step 5 (unique_number) failed: duplicate key
+    delta     east       5    5  already at the target
+    ember     west       1    1  held back
+    fjord     west       3    3  rolled back: step 5 (unique_number) failed: duplicate key
+    grove     west       ?    ?  history disagrees, left alone
+    ...
+    Halted after wave canaries: 2 of 2 missed the target. Held back: 3.
+    At version 5: 1 of 7. Hand repairs: 1.
+
+A halt isn't remembered. Once the failure is fixed, the next run finishes the rollout, apart from
+grove, whose history still needs its hand repair:
+
+    tmp/main demo/waves.json tmp/rollout
+
+    CUSTOMER  SERVER  FROM  NOW  RESULT
+    acme      east       0    5  upgraded
+    birch     east       2    5  upgraded
+    cobalt    east       3    5  upgraded
+    delta     east       5    5  already at the target
+    ember     west       1    5  upgraded
+    fjord     west       3    5  upgraded
+    grove     west       ?    ?  history disagrees, left alone
+    ...
+    At version 5: 6 of 7. Hand repairs: 1.
+
 ## Its files
-demo/ has one of each.
+demo/ has a sample of each.
 - **The plan** lists the official `steps` in order. Version N means that the first N have been
   applied. A step has a `name`, its `up` SQL, and either its `down` SQL or `"irreversible": true`.
   A plan with a `down` that's empty or only white space is refused. If a step needs no undoing, say
   so with a comment: `{"name": "analyze", "up": "ANALYZE invoices", "down": "-- nothing to undo"}`.
   Each of the `servers` has a `name`, its `customers`, and `slots`, which is how many of its
   databases may be worked on at once (1 by default). The plan is the list of customers, and other
-  databases in the folder are ignored.
+  databases in the folder are ignored. Each of the `waves` needs a `name` of its own, and more
+  `customers` than its `may_miss`. They have to be on a server, and each is in one wave at most.
 - **A stand-in database** is CUSTOMER.json. Its `history` has the `name` and `sql` of each step that
   it has had.
 - **The troubles** are optional, and list what goes wrong for each customer. A trouble is `on` a
@@ -89,8 +141,14 @@ About the requests that the worker sends, whatever a driver answers:
   one visit to the next.
 - No change is sent to a database that's at a version which this run's changes don't explain.
 - A visit goes on until the database is at or past the target, or back at its starting version or an
-  irreversible step. It ends sooner only at a busy or lost request, a failed undo, or a history that
-  disagrees, can't be read or was changed by someone else.
+  irreversible step. It ends sooner only at a busy or lost request, a failed undo, a halt, or a
+  history that disagrees, can't be read or was changed by someone else.
+- A step is applied only if the visit was told that the run hasn't halted, and has made no request
+  and no save since.
+- A database is held back only after a halt, and only if it's below the target with no failed step
+  and no step in doubt. So a halt ends no rollback, and leaves no lost reply unsettled.
+- A visit passes a failed step on to the brake just once, before any save or undo, and passes on
+  nothing else.
 
 About the report, and the exit code of a run that could print it:
 - The report's table has one row for each customer that the fleet returns. Its version is the one
@@ -113,11 +171,21 @@ About the schedule:
 - A plan that lists a server or a customer twice is refused.
 - The schedule never has more turns running on a server than it has slots, and only a turn that's
   ready or running holds a slot.
-- It starts with every customer in the plan, and keeps each until that customer has an outcome. It
-  doesn't say that it's done before then, unless it's told to stop.
+- It keeps each customer in the plan from the start of its wave until it has an outcome. It doesn't
+  say that it's done before everyone has one, unless it's told to stop.
 - A customer never has two turns at once, and gets none after its outcome.
 - Each turn has one visit, which starts from that customer's saved progress, and what it leaves is
   saved for that customer alone.
+
+About waves and halts:
+- A plan that lists a customer twice in its waves is refused. A customer belongs to the wave that
+  lists it, or else comes last.
+- A customer gets no turn until everyone in the earlier waves has an outcome. By then, either each
+  of those waves has ended within its `may_miss`, or the run has halted.
+- A wave halts the run only if more than `may_miss` of its own customers missed.
+- The run has halted by the time that the brake has counted N failures, and the brake doesn't halt
+  it sooner.
+- A halt is never lifted, and keeps its first cause.
 
 ## Where the proofs stop
 - They're about what the driver answers. That a database really is at that version rests on the
@@ -128,6 +196,8 @@ About the schedule:
 - They cover one run, and don't say that it ends.
 - A visit, a task's turns, the state that the tasks share and the report are each proved separately.
   The prover doesn't follow that state from one task to another, so the joins are only tested.
+  That includes that a visit asks the run's own brake, and that nothing waits between that answer
+  and the step.
 
 ## What's checked at run time
 - A visit to a database that has its outcome, or the end of a turn that isn't running, is a panic.
@@ -145,8 +215,12 @@ About the schedule:
 - That each server gets the plan's number of slots, that each turn is counted against the customer's
   own server, and that a request whose reply was lost keeps its slot until its deadline. The tests
   count reads as well as changes.
+- That no step is sent after a halt, in a run with several tasks. Rollouts are compared with a
+  model, and halts are simulated with lost, late and slow requests.
+- The other reasons to refuse a wave, the order within a wave, and that a halt is announced once.
 - That neither locked databases nor unread progress hold up the rest of the run.
 - The number of tries, the pause before a revisit and the limit on jobs.
-- The report's other columns, the layout of its table, its list of hand repairs, and printing it.
+- The report's other columns, the layout of its table, its list of hand repairs, its line about a
+  halt, and printing it.
 - Reading the files, interrupts, the refusal of a second run, and the stand-in, including its file
   lock, crashes and disk errors.

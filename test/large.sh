@@ -32,6 +32,16 @@ sed "s/], \"servers\"/, $more&/" plan.json > longer.json
 failure='[{"on": "apply", "step": "s4", "effect": {"error": "no"}}]'
 echo "{$(ls databases | sed "s/\(.*\)\.json/\"\1\": $failure/" | paste -sd, -)}" > fails.json
 
+# With a wave for each customer, the first fails, and all the others are read and held back.
+waves=$(ls databases | sed 's/\(.*\)\.json/{"name": "\1", "customers": ["\1"]}/' | paste -sd, -)
+{ echo "{\"waves\": [$waves],"; cut -c2- longer.json; } > waves.json
+cp -r databases in_waves
+code=0
+"$PROGRAM" waves.json in_waves --jobs 2000 --troubles fails.json > report 2> progress || code=$?
+[ "$code" = 3 ]
+grep -qF '1 of 1 missed the target. Held back: 2999.' report
+[ "$(grep -l '"s3"' in_waves/*.json | wc -l)" -eq 1 ]
+
 expect_all_repairs() {
   code=0
   "$PROGRAM" longer.json databases --jobs 2000 "$@" > report 2> progress || code=$?

@@ -1,7 +1,12 @@
 # Notes
 
 ## Open questions
-None.
+- **May `--only` jump the waves?** Its ticket says that the named customers go "without waiting for
+  anyone else", but it doesn't mention waves, and rule 10 forbids a step ahead of the canaries. So
+  rule 10 is kept. A skipped customer can't be read (rule 13), so it counts as a miss in its wave,
+  even if it's really at the target. A named customer is `held back` if an earlier wave then has
+  more misses than its `may_miss`. To get it through, name the earlier waves' customers too. If
+  `--only` should ignore waves, rule 10 needs that exception.
 
 ## Rules that must always hold
 1. A database whose history disagrees with the official step list is left untouched.
@@ -23,6 +28,8 @@ None.
 11. Once the run has halted, no request to apply a step is sent.
 12. A halt never cuts a rollback short, or leaves a lost reply unsettled that would otherwise have
     been settled.
+13. With `--only`, no request is sent to the database of a customer that wasn't named.
+14. A skipped customer's open repair stays exactly as it was.
 
 ## Other rules
 - A rollback goes back to where this run found the database, so it never undoes an earlier run's
@@ -53,8 +60,8 @@ None.
 - A lower `--target` closes the repair of a database at that version, since the owner then chose it.
 - A repair knows its step by number, even if the plan's steps have changed since.
 - A run that's killed just after its last undo leaves a repair, which the next read closes.
-- A damaged repair file stops the start even if its customer isn't in the plan. In open-repairs/,
-  a file whose name doesn't end in .json is ignored.
+- A damaged repair file stops the start even if its customer is skipped or isn't in the plan. In
+  open-repairs/, a file whose name doesn't end in .json is ignored.
 - A repair that can't be saved is tried again before that database's next change, after its visit
   and at the end of the run. The warning is a line of progress, and doesn't change the exit code.
 - A locked database holds up only its own slot and job.
@@ -62,10 +69,12 @@ None.
   with one that stays inside, the first step fails.
 - The run doesn't wait for whatever reads its progress, unless standard error can't be opened as a
   stream. Lines that are still unread 2 s after the work ends are dropped.
-- A second run on the same folder of databases is refused while the first is going.
+- A second run on the same folder of databases is refused while the first is going, even if they
+  name different customers.
 - SIGTERM and SIGHUP act as Ctrl-C does.
 - Within a wave, a server's customers go in the server's order, and not in the wave's.
 - The customers in no wave aren't judged. The last listed wave is, even if nobody comes after it.
+  But with `--only`, a wave is judged just if a named customer comes after it.
 - A halt that holds nobody back is on standard error, but not in the report. That message is a line
   of progress.
 - After a halt, the remaining customers are still read wave by wave.

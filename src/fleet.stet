@@ -15,7 +15,8 @@ pub data Pace { jobs: Jobs, revisit_after: Duration, patience: Patience, halt_af
 // `wave` is an index. The customers in no wave have the one after the last wave's.
 pub data Customer { name: Text, server: Text, wave: Size = 0, migration: Migration = Migration() }
 
-pub data Results { customers: List<Customer>, halt: Halt? = none }
+// `is_by_name` says that --only chose the customers, even if it skipped none.
+pub data Results { customers: List<Customer>, halt: Halt? = none, is_by_name: Bool = false }
 
 // Returns the customers in the order that the servers list them. After an interrupt, some may have
 // no outcome. `wait_for_interrupt` returns false if it's canceled. `checkpoint` is given a

@@ -45,6 +45,7 @@ pub type Outcome =
   | changed_by_others
   | gave_up(Setback)
   | held_back  // The run has halted, so the next step wasn't applied.
+  | skipped    // --only doesn't name this customer.
 
 pub type Migration {
   pub readonly position: Position? = none,    // None until an official history has been read.
@@ -76,6 +77,9 @@ pub spec fn Migration.may_be_at(self, version: Int) -> Bool {
 }
 
 pub fn Migration.new() -> Migration { Migration {} }
+pub fn Migration.skipped() -> Migration { Migration { outcome: :skipped } }
+
+pub fn Migration.is_skipped(self) -> Bool { @outcome is some(:skipped) }
 
 // None if the database can't be read, has no official version, or may be at either of two.
 pub fn Migration.final_version(self) -> Size? {
@@ -102,7 +106,7 @@ pub fn Migration.needs_repair(self) -> Bool {
 
   // There's no false alarm, either.
   claim if @unanswered is none
-      and @outcome is some(:at_target | :past_target | :rolled_back | :held_back) {
+      and @outcome is some(:at_target | :past_target | :rolled_back | :held_back | :skipped) {
     not result
   }
 
@@ -112,7 +116,7 @@ pub fn Migration.needs_repair(self) -> Bool {
 
   if @unanswered is not none { return true }
   match @outcome {
-    some(:at_target | :past_target | :rolled_back | :held_back) => false
+    some(:at_target | :past_target | :rolled_back | :held_back | :skipped) => false
     some(:blocked(_) | :undo_failed(_) | :changed_by_others) => true
     some(:disagrees(_) | :unreadable(_)) => true
     some(:gave_up(_)) | none => @failure is not none

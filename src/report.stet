@@ -20,12 +20,13 @@ pub fn verdict(customers: [Customer], earlier: Map<Text, Repair>, goal: Goal) ->
   )
 
   claim (result is :all_at_target) == customers.all(
-    customer => customer.migration.outcome is some(:at_target)
+    customer => customer.migration.outcome is some(:at_target | :skipped)
       and not needs_repair(customer, earlier, goal)
   )
 
   if customers.any(customer => needs_repair(customer, earlier, goal)) { return :repairs_needed }
-  if customers.all(is_at_target) { :all_at_target } else { :some_not_there }
+  is_done = customers.all(customer => is_at_target(customer) or is_skipped(customer))
+  if is_done { :all_at_target } else { :some_not_there }
 }
 
 fn needs_repair(customer: Customer, earlier: Map<Text, Repair>, goal: Goal) -> Bool {
@@ -34,6 +35,7 @@ fn needs_repair(customer: Customer, earlier: Map<Text, Repair>, goal: Goal) -> B
 }
 
 fn is_at_target(customer: Customer) -> Bool { customer.migration.outcome is some(:at_target) }
+fn is_skipped(customer: Customer) -> Bool { customer.migration.is_skipped() }
 
 pub fn render(results: Results, earlier: Map<Text, Repair>, goal: Goal) -> Text {
   // The report begins with a table, which has one row for each customer, with its final version.
@@ -64,7 +66,8 @@ pub fn render(results: Results, earlier: Map<Text, Repair>, goal: Goal) -> Text 
     report.add("{cause.sentence()} Held back: {held_back}.\n")
   }
 
-  arrived = "{customers.count(is_at_target)} of {customers.size}"
+  var arrived = "{customers.count(is_at_target)} of {customers.size - customers.count(is_skipped)}"
+  if results.is_by_name { arrived.add(" named") }
   report + "At version {goal.target}: {arrived}. Hand repairs: {broken.size}.\n"
 }
 
@@ -116,6 +119,7 @@ fn result_text(migration: Migration, goal: Goal) -> Text {
     :gave_up(:busy) => "gave up: still busy"
     :gave_up(:no_reply) => "gave up: no reply"
     :held_back => "held back"
+    :skipped => "skipped"
   }
 }
 
@@ -155,7 +159,7 @@ fn obstacle_text(outcome: Outcome, goal: Goal) -> Text? {
     :disagrees(disagreement) => disagreement_text(disagreement)
     :unreadable(reason) => "the history can't be read: {reason}"
     :changed_by_others => "someone else changed the history during this run"
-    :at_target | :past_target | :rolled_back | :gave_up(_) | :held_back => none
+    :at_target | :past_target | :rolled_back | :gave_up(_) | :held_back | :skipped => none
   }
 }
 

@@ -162,3 +162,27 @@ test "an earlier repair comes first, and this run's lines follow" {
 
     """
 }
+
+test "a skipped customer isn't counted, but its open repair is" {
+  customers = [customer("ann", Migration.skipped()), customer("bo", after(history_at(3)))]
+  stranded = Repair { failed_step: 3, failure: "step 3 (s3) failed: bad SQL", restore: 1 }
+  earlier = Map.of(customers[..1], skipped => (skipped.name, stranded))
+  expect render(Results { customers, is_by_name: true }, earlier, goal) == """
+    CUSTOMER  SERVER  FROM  NOW  RESULT
+    ann       east       ?    ?  skipped
+    bo        east       3    3  already at the target
+
+    Hand repairs
+      ann on east
+        an earlier run didn't finish its rollback
+        step 3 (s3) failed: bad SQL
+        to do: fix the failure and run again, or restore version 1 by hand
+
+    At version 3: 1 of 1 named. Hand repairs: 1.
+
+    """
+  expect verdict(customers, earlier, goal) == :repairs_needed
+  expect verdict(customers, Map(), goal) == :all_at_target
+  expect verdict([customers[0], customer("cy", after(history_at(4)))], Map(), goal)
+    == :some_not_there
+}

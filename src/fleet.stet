@@ -19,11 +19,13 @@ pub data Customer { name: Text, server: Text, wave: Size = 0, migration: Migrati
 pub data Results { customers: List<Customer>, halt: Halt? = none, is_by_name: Bool = false }
 
 // Returns the customers in the order that the servers list them. After an interrupt, some may have
-// no outcome. `wait_for_interrupt` returns false if it's canceled. `checkpoint` is given a
-// customer's name and progress before each change and after each visit. `after_halt` mustn't wait.
+// no outcome. If there's an `only`, those that aren't in it are skipped. `wait_for_interrupt`
+// returns false if it's canceled. `checkpoint` is given a customer's name and progress before each
+// change and after each visit. `after_halt` mustn't wait.
 pub fn migrate(
   servers: [Server],
   waves: [Wave],
+  only: Set<Text>?,
   goal: Goal,
   pace: Pace,
   wait_for_interrupt: concurrent fn() -> Bool,
@@ -36,7 +38,7 @@ pub fn migrate(
   claim never uses Driver except [visit]
 
   usable_slots = servers.sum(server => min(server.slots, server.customers.size))
-  with Board = State(servers, waves, pace) {
+  with Board = State(servers, waves, only, pace) {
     tasks.cancel_when(
       () => tasks.each_index(
         min(pace.jobs, usable_slots),
@@ -44,7 +46,7 @@ pub fn migrate(
       ),
       () => watch_for_interrupts(wait_for_interrupt, after_first_interrupt),
     )
-    Board.results()
+    Results { ..Board.results(), is_by_name: only is not none }
   }
 }
 
@@ -122,8 +124,9 @@ type State {
   customers: List<Customer>,
   waves: List<Wave>,
   turns: List<List<Turn>>,  // Each wave's, and then those of the customers in no wave.
+  skipped: List<Size>,      // How many customers of each are skipped. They count as misses.
   wave: Size = 0,           // The one that's under way.
-  missed: Size = 0,         // How many of its customers have missed so far.
+  missed: Size,             // How many of its customers have missed so far.
   brake: Brake,
   is_stopping: Bool = false,
 }
@@ -194,7 +197,7 @@ spec fn is_unfinished(customers: [Customer], number: Int) -> Bool {
   customers.get(number) is some(customer) and customer.migration.outcome is none
 }
 
-fn State.new(servers: [Server], waves: [Wave], pace: Pace) -> State {
+fn State.new(servers: [Server], waves: [Wave], only: Set<Text>?, pace: Pace) -> State {
   claim not result.is_stopping and result.wave == 0 and result.waves == waves
   claim result.brake.halt is none and result.brake.limit == pace.halt_after
   claim every customer in result.customers { is_listed(customer, waves) }
@@ -203,6 +206,7 @@ fn State.new(servers: [Server], waves: [Wave], pace: Pace) -> State {
 
   indexes = wave_indexes(waves)
   var turns = List.filled(waves.size + 1, List<Turn>())
+  var skipped = List.filled(waves.size + 1, Size(0))
   var customers = List<Customer>()
   for index, server in servers {
     invariant every customer in customers {
@@ -223,14 +227,27 @@ fn State.new(servers: [Server], waves: [Wave], pace: Pace) -> State {
         == servers[..index].flat_map(earlier => earlier.customers) + server.customers[..at]
 
       wave = indexes.get(name) else waves.size
-      turns[wave].push(Turn { customer: customers.size, server: index })
-      customers.push(Customer { name, server: server.name, wave })
+      if only is some(named) and not named.has(name) {
+        skipped[wave] += 1
+        customers.push(Customer { name, server: server.name, wave, migration: Migration.skipped() })
+      } else {
+        turns[wave].push(Turn { customer: customers.size, server: index })
+        customers.push(Customer { name, server: server.name, wave })
+      }
     }
   }
 
   var schedule = Schedule(servers.map(server => server.slots), pace.revisit_after)
   schedule.add_all(turns[0])
-  State { schedule, customers, waves, turns, brake: Brake(pace.halt_after) }
+  State {
+    schedule,
+    customers,
+    waves,
+    turns,
+    skipped,
+    missed: skipped[0],
+    brake: Brake(pace.halt_after),
+  }
 }
 
 const board_changed = tasks.Notify.new()
@@ -274,7 +291,7 @@ fn State.end_wave(edit self) -> Halt? {
 
   halt = @brake.judge(@waves[@wave], @missed)
   @wave += 1
-  @missed = 0
+  @missed = @skipped[@wave]
   @schedule.add_all(@turns[@wave])
   board_changed.wake_all()
   halt

@@ -17,10 +17,17 @@ fn run(servers: [Server], goal: Goal, speed: Pace) -> List<Customer> {
 }
 
 // Migrates with no interrupt.
-fn run_waves(servers: [Server], waves: [Wave], goal: Goal, speed: Pace) -> Results {
+fn run_waves(
+  servers: [Server],
+  waves: [Wave],
+  goal: Goal,
+  speed: Pace,
+  only: Set<Text>? = none,
+) -> Results {
   migrate(
     servers,
     waves,
+    only,
     goal,
     speed,
     () => tasks.sleep(forever) is :woke,
@@ -354,6 +361,7 @@ test "whatever is lost or late, a halt stops every step and no rollback"
     () => migrate(
       two_servers,
       [canaries],
+      none,
       Goal { steps: sample_steps(4), target: 4 },
       Pace { ..pace(4), halt_after: limit },
       () => tasks.sleep(forever) is :woke,
@@ -395,4 +403,12 @@ test "whatever is lost or late, a halt stops every step and no rollback"
       expect version == 4 or results.halt is not none
     }
   }
+}
+
+test "a named customer gets no step ahead of a canary that's skipped"
+    with Driver = driver_of(List.filled(6, database_at(0))) {
+  waves = [Wave { name: "canary", customers: ["flo"] }]
+  goal = Goal { steps: sample_steps(1), target: 1 }
+  results = run_waves(two_servers, waves, goal, pace(4), only: Set.of(everyone[..1]))
+  expect results.customers[0].migration.outcome == :held_back and Driver.requests == ["read"]
 }

@@ -20,6 +20,7 @@ data Options {
   plan: cli.File,             // the official steps, the servers with their customers, and any waves
   databases: cli.File,        // the folder of stand-in databases
   target: Size?,              // the version to reach (default: the last step)
+  only: List<Text>,           // migrate just this customer, and skip the rest; waves still apply
   jobs: Jobs = 8,             // how many databases to work on at once
   lock_timeout: Wait = 2s,    // how long a request may wait for a lock
   reply_timeout: Wait = 30s,  // how long a request may take in all
@@ -32,7 +33,7 @@ data Options {
 type Wait = Duration where it >= 0s, "can't be negative"
 
 Options is cli.Cli {
-  plan as "PLAN", databases as "DATABASES", jobs as "-j --jobs"
+  plan as "PLAN", databases as "DATABASES", only as "--only CUSTOMER", jobs as "-j --jobs"
 }
 
 fn Options.pace(self) -> Pace {
@@ -45,7 +46,7 @@ const report_lost: u8 = 4
 
 // These are the fleet's goal and result, and the repairs that the record held before it.
 spec fn is_this_run(results: Results, repairs: Map<Text, Repair>, goal: Goal) -> Bool {
-  last fleet.migrate(_, _, given, _, _, _, _, _, _) returned found
+  last fleet.migrate(_, _, _, given, _, _, _, _, _, _) returned found
     and given == goal
     and found == results
     and last record.load returned loaded
@@ -82,6 +83,11 @@ fn main() -> u8 {
     return refuse("--target is {target}, but the last version is {official.steps.size}")
   }
 
+  only = if options.only.is_empty() { none } else { some(Set.of(options.only)) }
+  unknown = official.unknown_customers(options.only)
+  for name in unknown { _ = refuse("--only: the plan has no customer {name}") }
+  if not unknown.is_empty() { return could_not_start }
+
   var script = Script.empty()
   if options.troubles is some(file) {
     text = io.read(file.path()) catch e { return refuse("{e}") }
@@ -107,6 +113,7 @@ fn main() -> u8 {
         results = fleet.migrate(
           official.servers,
           official.waves,
+          only,
           goal,
           options.pace(),
           () => signals.next() is not none,

@@ -91,6 +91,12 @@ fn check_waves(plan: Plan) {
   }
 }
 
+// Those of the names that are on no server, once each.
+pub fn Plan.unknown_customers(self, names: [Text]) -> List<Text> {
+  known = Set.of(@servers.flat_map(server => server.customers))
+  Set.of(names.filter(name => not known.has(name))).keys()
+}
+
 // For each customer that's in a wave, the index of that wave.
 pub fn wave_indexes(waves: [Wave]) -> Map<Text, Size> {
   claim every name: Name {

@@ -94,6 +94,7 @@ test "a locked database is set aside and revisited, or given up on, and isn't ro
     fleet.migrate(
       servers,
       [],
+      none,
       Goal { steps, target: 3 },
       pace,
       () => tasks.sleep(forever) is :woke,
@@ -148,6 +149,7 @@ test "a server full of locked databases doesn't hold up another server" {
     fleet.migrate(
       servers,
       [],
+      none,
       Goal { steps, target: 3 },
       Pace { jobs: 41, revisit_after: 5s, patience },
       () => tasks.sleep(forever) is :woke,

@@ -125,6 +125,7 @@ type State {
   waves: List<Wave>,
   turns: List<List<Turn>>,  // Each wave's, and then those of the customers in no wave.
   skipped: List<Size>,      // How many customers of each are skipped. They count as misses.
+  last_wave: Size,          // The run ends with this one, so it isn't judged.
   wave: Size = 0,           // The one that's under way.
   missed: Size,             // How many of its customers have missed so far.
   brake: Brake,
@@ -237,6 +238,13 @@ fn State.new(servers: [Server], waves: [Wave], only: Set<Text>?, pace: Pace) -> 
     }
   }
 
+  // Skipped customers mustn't halt a run that has no named one left.
+  last_wave = if only is none {
+    waves.size
+  } else {
+    turns.find_last_where(listed => not listed.is_empty()) else 0
+  }
+
   var schedule = Schedule(servers.map(server => server.slots), pace.revisit_after)
   schedule.add_all(turns[0])
   State {
@@ -245,6 +253,7 @@ fn State.new(servers: [Server], waves: [Wave], only: Set<Text>?, pace: Pace) -> 
     waves,
     turns,
     skipped,
+    last_wave,
     missed: skipped[0],
     brake: Brake(pace.halt_after),
   }
@@ -268,7 +277,7 @@ fn State.next(edit self) -> Next {
   claim if result is :wave_ended(some(cause)) {
     old @brake.halt is none
       and @brake.halt == cause
-      and cause is :after_wave(wave, missed)
+      and cause is :after_wave(wave, missed, _)
       and wave == @waves[old @wave]
       and missed == misses_in(@customers, old @wave)
   } else {
@@ -281,15 +290,15 @@ fn State.next(edit self) -> Next {
   match @schedule.next(Clock.monotonic()) {
     :start(turn) => :start(turn)
     :wait(time) => :wait(time)
-    :done => if @wave < @waves.size { :wave_ended(@end_wave()) } else { :done }
+    :done => if @wave < @last_wave { :wave_ended(@end_wave()) } else { :done }
   }
 }
 
 // Judges the wave, and begins the next. That's done even after a halt, so that everyone is read.
 fn State.end_wave(edit self) -> Halt? {
-  proved require @wave < @waves.size and every number: Size { @schedule.turns_of(number) == 0 }
+  proved require @wave < @last_wave and every number: Size { @schedule.turns_of(number) == 0 }
 
-  halt = @brake.judge(@waves[@wave], @missed)
+  halt = @brake.judge(@waves[@wave], @missed, @skipped[@wave])
   @wave += 1
   @missed = @skipped[@wave]
   @schedule.add_all(@turns[@wave])

@@ -307,7 +307,7 @@ test "a rollout in waves agrees with a model" (
       )
       if missed > wave.may_miss {
         last_group = member_named(members, wave.customers[0]).group
-        first_halt = :after_wave(wave, missed)
+        first_halt = :after_wave(wave, missed, 0)
         break
       }
     }

@@ -5,14 +5,15 @@ import ./plan { Wave }
 // How many customers may have a step fail before the run halts.
 pub type Limit = Int where it >= 1
 
-// Why the run halted.
-pub type Halt = after_wave(wave: Wave, missed: Size) | by_brake(Limit)
+// Why the run halted. `missed` includes those that were skipped.
+pub type Halt = after_wave(wave: Wave, missed: Size, skipped: Size) | by_brake(Limit)
 
 pub fn Halt.sentence(self) -> Text {
   match self {
-    :after_wave(wave, missed) => {
+    :after_wave(wave, missed, skipped) => {
       name = printf.replace_control_chars(wave.name)
-      "Halted after wave {name}: {missed} of {wave.customers.size} missed the target."
+      note = if skipped > 0 { ", counting {skipped} that --only skipped" } else { "" }
+      "Halted after wave {name}: {missed} of {wave.customers.size} missed the target{note}."
     }
     :by_brake(limit) => "Halted by --halt-after {limit}."
   }
@@ -26,7 +27,7 @@ pub type Brake {
   // The run has halted by the time that the limit is reached, and a halt's cause is true.
   claim if @limit is some(limit) and @failures >= limit { @halt is not none }
   claim if @halt is some(:by_brake(limit)) { @limit == limit and @failures >= limit }
-  claim if @halt is some(:after_wave(wave, missed)) { missed > wave.may_miss }
+  claim if @halt is some(:after_wave(wave, missed, _)) { missed > wave.may_miss }
 
   // A halt is never lifted, and keeps its first cause.
   claim every method {
@@ -49,14 +50,14 @@ pub fn Brake.note_failure(edit self) -> Halt? {
 }
 
 // Judges a wave that has ended. Returns the halt, if that causes one.
-pub fn Brake.judge(edit self, wave: Wave, missed: Size) -> Halt? {
+pub fn Brake.judge(edit self, wave: Wave, missed: Size, skipped: Size) -> Halt? {
   claim @failures == old @failures
   claim result == if old @halt is none { @halt } else { none }
   claim if old @halt is none {
-    if missed > wave.may_miss { @halt == :after_wave(wave, missed) } else { @halt is none }
+    if missed > wave.may_miss { @halt == :after_wave(wave, missed, skipped) } else { @halt is none }
   }
 
   if @halt is not none or missed <= wave.may_miss { return none }
-  @halt = :after_wave(wave, missed)
+  @halt = :after_wave(wave, missed, skipped)
   @halt
 }

@@ -1185,3 +1185,38 @@ test "every name that isn't a customer's is given, once" with scenarios {
       """
   })
 }
+
+const canaries = Wave { name: "canaries", customers: ["fjord", "cobalt"] }
+
+test "--only doesn't get past a wave whose skipped customers are too many misses" with scenarios {
+  with_invoices(demo_servers, demo_versions, () => {
+    write_plan("plan.json", demo_servers, [canaries])
+    expect report_of("plan.json db --only birch --only cobalt --only delta", 1) == """
+      CUSTOMER  SERVER  FROM  NOW  RESULT
+      acme      east       ?    ?  skipped
+      birch     east       2    2  held back
+      cobalt    east       3    5  upgraded
+      delta     east       5    5  already at the target
+      ember     west       ?    ?  skipped
+      fjord     west       ?    ?  skipped
+      grove     west       ?    ?  skipped
+
+      Halted after wave canaries: 1 of 2 missed the target, counting 1 that --only skipped. Held back: 1.
+      At version 5: 2 of 3 named. Hand repairs: 0.
+
+      """
+
+    // Either the other canary is named too, or the wave can do without it.
+    write_plan("lenient.json", demo_servers, [Wave { ..canaries, may_miss: 1 }])
+    arguments = each("plan.json db --only fjord", "lenient.json db")
+    expect report_of("{arguments} --only birch --only cobalt", 0).contains("2    5  upgraded")
+  })
+}
+
+test "a wave isn't judged if no named customer comes after it" with scenarios {
+  with_invoices(demo_servers, demo_versions, () => {
+    write_plan("plan.json", demo_servers, [canaries, Wave { name: "early", customers: ["acme"] }])
+    result = run_command("plan.json db --only cobalt")
+    expect result.exit_code == 0 and result.stderr == "cobalt: upgraded\n"
+  })
+}

@@ -294,20 +294,46 @@ test "a rollout in waves agrees with a model" (
   may_miss: [Group; 3],
   target: Version,
 ) {
+  expect_rollout(members, may_miss, target, none)
+}
+
+test "a rollout to named customers agrees with that model" (
+  members: [Member; 6],
+  may_miss: [Group; 3],
+  target: Version,
+  skipping: List<CustomerIndex>,
+) {
+  skipped = skipping.map(index => everyone[index])
+  named = everyone.filter(name => not skipped.has(name)).map(name => "{name}")
+  expect_rollout(members, may_miss, target, Set.of(named))
+}
+
+type CustomerIndex = Size where it < 6
+
+fn is_left_out(name: Str, only: Set<Text>?) -> Bool { only is some(named) and not named.has(name) }
+
+fn expect_rollout(members: [Member], may_miss: [Group], target: Version, only: Set<Text>?) {
   waves = waves_of(members, may_miss)
   with Driver = driver_of(members.map(member => database_for(member.case))) {
     goal = Goal { steps: sample_steps(4, irreversible: [2]), target }
-    results = run_waves(two_servers, waves, goal, pace(4))
+    results = run_waves(two_servers, waves, goal, pace(4), only)
 
     // The first wave in which too many fall short is the last to get a step.
     var last_group = 3, first_halt: Halt? = none
     for wave in waves {
+      group = member_named(members, wave.customers[0]).group
+      is_judged = only is none
+        or everyone.any(
+          name => not is_left_out(name, only) and member_named(members, name).group > group
+        )
       missed = wave.customers.count(
-        name => model_version(member_named(members, name).case, target, [2]) < target
+        name => is_left_out(name, only)
+          or model_version(member_named(members, name).case, target, [2]) < target
       )
-      if missed > wave.may_miss {
-        last_group = member_named(members, wave.customers[0]).group
-        first_halt = :after_wave(wave, missed, 0)
+      if is_judged and missed > wave.may_miss {
+        last_group = group
+        first_halt =
+          :after_wave(wave, missed, wave.customers.count(name => is_left_out(name, only)))
         break
       }
     }
@@ -315,6 +341,11 @@ test "a rollout in waves agrees with a model" (
     expect results.halt == first_halt
     for index, member in members {
       migration = results.customers[index].migration
+      if is_left_out(everyone[index], only) {
+        expect migration == Migration.skipped()
+        continue
+      }
+
       is_held = member.group > last_group and member.case.start < target
       version: Int = if is_held {
         member.case.start
@@ -327,6 +358,7 @@ test "a rollout in waves agrees with a model" (
     }
 
     spans = Driver.reads + Driver.changes
+    expect not spans.any(span => is_left_out(span.customer, only))
     expect_within_slots(spans, two_servers)
     for early in spans {
       group = member_named(members, early.customer).group
@@ -409,6 +441,22 @@ test "a named customer gets no step ahead of a canary that's skipped"
     with Driver = driver_of(List.filled(6, database_at(0))) {
   waves = [Wave { name: "canary", customers: ["flo"] }]
   goal = Goal { steps: sample_steps(1), target: 1 }
-  results = run_waves(two_servers, waves, goal, pace(4), only: Set.of(everyone[..1]))
+  results = run_waves(two_servers, waves, goal, pace(4), only: Set.of(["ann"]))
   expect results.customers[0].migration.outcome == :held_back and Driver.requests == ["read"]
+}
+
+test "whatever is lost or late, only the named customers get requests" with Driver = mixed_fleet() {
+  named: List<Text> = ["ann", "bo", "cy", "ed"]
+  waves = [Wave { name: "canaries", customers: ["di", "ed"], may_miss: 1 }]
+  goal = Goal { steps: sample_steps(4, irreversible: [2]), target: 4 }
+  speed = Pace { ..pace(4), halt_after: 1 }
+  results = simulate(() => run_waves(two_servers, waves, goal, speed, Set.of(named)))
+
+  spans = Driver.reads + Driver.changes
+  expect spans.all(span => named.has(span.customer))
+  expect_within_slots(spans, two_servers)
+  for customer in results.customers {
+    expect customer.migration.outcome is not none
+    expect (customer.migration == Migration.skipped()) == not named.has(customer.name)
+  }
 }

@@ -1220,3 +1220,15 @@ test "a wave isn't judged if no named customer comes after it" with scenarios {
     expect result.exit_code == 0 and result.stderr == "cobalt: upgraded\n"
   })
 }
+
+test "no crash or disk error touches a skipped customer's database or repair" with scenarios {
+  with_tool(() => {
+    // A read would close this repair, since Bo is at the version to restore.
+    by_hand = `{ "restore": 1, "failed_step": 3, "failure": "step 3 (s3) failed: bad SQL" }`
+    write_file("db/open-repairs/bo.json", by_hand)
+    write_troubles("t.json", [("ann", [error_on("apply", "s3", "bad SQL")])])
+    _ = simulate(() => run_command("plan.json db --troubles t.json --only ann"))
+    expect report_of("plan.json db --only ann", 3).contains(earlier_repair_of_bo)
+    expect read_file("db/open-repairs/bo.json") == by_hand and version_of("bo") == 1
+  })
+}

@@ -141,23 +141,39 @@ type State {
       }
   }
 
-  // Everyone in an earlier wave has an outcome, and nobody in a later one has.
+  // Everyone in an earlier wave has an outcome, and in a later one only the skipped have.
   claim every customer in @customers {
     (if customer.wave < @wave { customer.migration.outcome is not none })
-      and (if customer.wave > @wave { customer.migration.outcome is none })
+      and (if customer.wave > @wave { customer.migration.outcome is none | some(:skipped) })
+  }
+
+  // The run doesn't end before the wave of anyone who isn't skipped.
+  claim @wave <= @last_wave <= @waves.size
+  claim every customer in @customers {
+    if customer.wave > @last_wave { customer.migration.is_skipped() }
   }
 
   // Unless the run has halted, every earlier wave ended within its may_miss.
-  claim @wave <= @waves.size and @missed == misses_in(@customers, @wave)
+  claim @missed == misses_in(@customers, @wave) and @skipped.size == @waves.size + 1
+  claim every wave, count in @skipped {
+    if wave > @wave { count == misses_in(@customers, wave) }
+  }
   claim every index, wave in @waves {
     if index < @wave and @brake.halt is none { misses_in(@customers, index) <= wave.may_miss }
   }
 
-  // Every customer has one turn, which is kept for its own wave.
-  claim are_turns_of(@turns, @customers) and @turns.size == @waves.size + 1
+  // A turn is kept for each customer in a later wave, unless it's skipped.
+  claim are_turns_of(@turns, @customers, @wave + 1) and @turns.size == @waves.size + 1
 
   // A halt is never lifted.
   claim every method { old @brake.halt is none or @brake.halt == old @brake.halt }
+
+  // An outcome is final, so a skipped customer stays skipped.
+  claim every method {
+    every index, was in old @customers {
+      if was.migration.outcome is not none { @customers[index].migration == was.migration }
+    }
+  }
 
   // Nobody is added, dropped, renamed or moved.
   claim every method {
@@ -172,11 +188,15 @@ spec fn misses_in(customers: [Customer], wave: Int) -> Int {
   customers.count(customer => customer.wave == wave and customer.migration.has_missed())
 }
 
-spec fn are_turns_of(turns: [List<Turn>], customers: [Customer]) -> Bool {
+spec fn are_turns_of(turns: [List<Turn>], customers: [Customer], from_wave: Int) -> Bool {
   (every customer in customers { customer.wave < turns.size }) and every wave, listed in turns {
-    every number: Size {
+    wave < from_wave or every number: Size {
       listed.count(turn => turn.customer == number)
-        == if is_in_wave(customers, number, wave) { 1 } else { 0 }
+        == if is_in_wave(customers, number, wave) and is_unfinished(customers, number) {
+          1
+        } else {
+          0
+        }
     }
   }
 }
@@ -187,6 +207,15 @@ spec fn is_listed(customer: Customer, waves: [Wave]) -> Bool {
     wave.customers.any(name => name == customer.name)
   } else {
     every wave in waves { not wave.customers.any(name => name == customer.name) }
+  }
+}
+
+// The customer is skipped if there are names and its own isn't one. Otherwise it's yet to start.
+spec fn starts_rightly(customer: Customer, only: Set<Text>?) -> Bool {
+  if only is some(named) and not named.has(customer.name) {
+    customer.migration == Migration.skipped()
+  } else {
+    customer.migration == Migration()
   }
 }
 
@@ -201,7 +230,11 @@ spec fn is_unfinished(customers: [Customer], number: Int) -> Bool {
 fn State.new(servers: [Server], waves: [Wave], only: Set<Text>?, pace: Pace) -> State {
   claim not result.is_stopping and result.wave == 0 and result.waves == waves
   claim result.brake.halt is none and result.brake.limit == pace.halt_after
-  claim every customer in result.customers { is_listed(customer, waves) }
+  claim every customer in result.customers {
+    is_listed(customer, waves) and starts_rightly(customer, only)
+  }
+
+  claim if only is none { result.last_wave == waves.size }
   claim result.customers.map(customer => customer.name)
     == servers.flat_map(server => server.customers)
 
@@ -211,19 +244,21 @@ fn State.new(servers: [Server], waves: [Wave], only: Set<Text>?, pace: Pace) -> 
   var customers = List<Customer>()
   for index, server in servers {
     invariant every customer in customers {
-      customer.migration.outcome is none and is_listed(customer, waves)
+      starts_rightly(customer, only) and is_listed(customer, waves)
     }
 
-    invariant are_turns_of(turns, customers) and turns.size == waves.size + 1
+    invariant are_turns_of(turns, customers, 0) and turns.size == waves.size + 1
+    invariant every group, count in skipped { count == misses_in(customers, group) }
     invariant customers.map(customer => customer.name)
       == servers[..index].flat_map(earlier => earlier.customers)
 
     for at, name in server.customers {
       invariant every customer in customers {
-        customer.migration.outcome is none and is_listed(customer, waves)
+        starts_rightly(customer, only) and is_listed(customer, waves)
       }
 
-      invariant are_turns_of(turns, customers) and turns.size == waves.size + 1
+      invariant are_turns_of(turns, customers, 0) and turns.size == waves.size + 1
+      invariant every group, count in skipped { count == misses_in(customers, group) }
       invariant customers.map(customer => customer.name)
         == servers[..index].flat_map(earlier => earlier.customers) + server.customers[..at]
 

@@ -64,6 +64,15 @@ fn main() -> u8 {
       and is_this_run(results, repairs, goal)
   }
 
+  // The fleet is given just the names on the command line, and only if they're all in the plan.
+  claim before fleet.migrate(_, _, only, _, _, _, _, _, _, _) {
+    last plan.Plan.unknown_customers(_, names) returned unknown
+      and unknown.is_empty()
+      and last cli.read<Options> returned options
+      and names == options.only
+      and if only is some(named) { named == Set.of(names) } else { names.is_empty() }
+  }
+
   claim result == report_lost
     or not fleet.migrate called
     or (last report.verdict returned verdict and result == verdict.exit_code)

@@ -93,6 +93,12 @@ fn check_waves(plan: Plan) {
 
 // Those of the names that are on no server, once each.
 pub fn Plan.unknown_customers(self, names: [Text]) -> List<Text> {
+  claim every name: Text {
+    result.has(name)
+      == (names.has(name)
+        and not @servers.flat_map(server => server.customers).any(known => known == name))
+  }
+
   known = Set.of(@servers.flat_map(server => server.customers))
   Set.of(names.filter(name => not known.has(name))).keys()
 }

@@ -66,6 +66,9 @@ pub fn left_open(earlier: Repair?, migration: Migration, goal: Goal) -> Repair? 
     }
   }
 
+  // Being skipped opens no repair, closes none and changes none.
+  claim if migration == Migration.skipped() { result == earlier }
+
   repair = try with_new_failure(earlier, migration, goal)
   is_inherited = inherited(earlier, migration, goal) is not none
   if is_inherited and repair.closes_at(migration.final_version(), goal) { none } else { repair }
@@ -87,6 +90,8 @@ pub fn open_so_far(earlier: Repair?, migration: Migration, goal: Goal) -> Repair
 // The repair that's left open, if an earlier run opened it.
 pub fn carried_over(earlier: Repair?, migration: Migration, goal: Goal) -> Repair? {
   claim result is none or (earlier is not none and result == left_open(earlier, migration, goal))
+
+  claim if migration == Migration.skipped() { result == earlier }
 
   // A database that's still stranded isn't forgotten: it's unread, or found and left partway.
   claim if earlier is some(was) and migration.position is none { result?.restore == was.restore }

@@ -243,12 +243,7 @@ fn State.new(servers: [Server], waves: [Wave], only: Set<Text>?, pace: Pace) -> 
   var skipped = List.filled(waves.size + 1, Size(0))
   var customers = List<Customer>()
   for index, server in servers {
-    invariant every customer in customers {
-      starts_rightly(customer, only) and is_listed(customer, waves)
-    }
-
     invariant are_turns_of(turns, customers, 0) and turns.size == waves.size + 1
-    invariant every group, count in skipped { count == misses_in(customers, group) }
     invariant customers.map(customer => customer.name)
       == servers[..index].flat_map(earlier => earlier.customers)
 

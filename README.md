@@ -3,7 +3,8 @@
 Walks many customer databases from their differing versions to one target, several at a time. It
 reads each database's history and applies the missing steps. A busy database is set aside and
 revisited, and one whose step fails is walked back. At the end it reports every customer's version,
-and what has to be repaired by hand. It can roll out in waves, and halt a bad release.
+and what has to be repaired by hand. It can roll out in waves, halt a bad release, and migrate just
+the customers that you name.
 
 It comes with a stand-in driver, which keeps each database's history in a file and runs no SQL. A
 real driver would implement the port in src/driver.stet.
@@ -31,7 +32,7 @@ databases that are under way finish, and a second one stops them. Either way you
 
 | Exit code | Meaning |
 |-|-|
-| 0 | Every customer is at the target. |
+| 0 | Every customer is at the target, or with `--only`, every named one. |
 | 1 | Some aren't, but none needs a hand repair. |
 | 2 | It couldn't start, and changed nothing. |
 | 3 | Hand repairs are needed. |
@@ -87,6 +88,41 @@ grove, whose history still needs its hand repair:
     grove     west       ?    ?  history disagrees, left alone
     ...
     At version 5: 6 of 7. Hand repairs: 1.
+
+## Only some customers
+`--only CUSTOMER` migrates just that customer, and may be given several times, in any order. A name
+has to match one in the plan exactly, or the run is refused.
+
+    cp -r demo/databases tmp/support
+    tmp/main demo/plan.json tmp/support --only birch --only fjord
+
+    CUSTOMER  SERVER  FROM  NOW  RESULT
+    acme      east       ?    ?  skipped
+    birch     east       2    5  upgraded
+    cobalt    east       ?    ?  skipped
+    delta     east       ?    ?  skipped
+    ember     west       ?    ?  skipped
+    fjord     west       3    5  upgraded
+    grove     west       ?    ?  skipped
+
+    At version 5: 2 of 2 named. Hand repairs: 0.
+
+Slots, jobs, each server's order, tries, rollbacks and the brake work as usual. Nobody else's
+database is read or changed. A skipped customer's open repair stays as it was, is still listed, and
+gives exit code 3.
+
+**Waves still apply,** so `--only` takes nobody ahead of the canaries. A skipped customer isn't
+read, so it counts as a miss in its wave, even if it's at the target. Here birch is held back:
+
+    cp -r demo/databases tmp/named
+    tmp/main demo/waves.json tmp/named --only birch
+
+    ...
+    Halted after wave canaries: 2 of 2 missed the target, counting 2 that --only skipped. Held back: 1.
+
+To get it through, name the earlier waves' customers too, or enough of them for `may_miss`:
+
+    tmp/main demo/waves.json tmp/named --only birch --only fjord --only cobalt
 
 ## Its files
 demo/ has a sample of each.
@@ -159,7 +195,8 @@ About the report, and the exit code of a run that could print it:
   this run doesn't explain. A database that the run never read has `?`, and no repair unless one is
   open.
 - It also asks for one if a repair that was read from the record is still open.
-- The exit code is 0 only if every one of those customers is at the target, by its last answer.
+- The exit code is 0 only if every one of those customers is skipped, or is at the target by its
+  last answer.
 
 About the repair that a run works out for a customer:
 - An earlier repair stays open, with its version to restore, until FROM or NOW closes it as above.
@@ -186,6 +223,14 @@ About waves and halts:
 - The run has halted by the time that the brake has counted N failures, and the brake doesn't halt
   it sooner.
 - A halt is never lifted, and keeps its first cause.
+
+About `--only`:
+- The run starts only if every name is a customer's in the plan.
+- Just the customers that aren't named are skipped. They stay skipped, and get no turn. Every
+  request is sent in a turn, to that turn's customer.
+- The repair that's worked out for a skipped customer is the one that it had, or none if it had
+  none. Listing it, and leaving its file alone, are only tested.
+- The rules about waves hold with `--only` too, and a skipped customer counts as a miss.
 
 ## Where the proofs stop
 - They're about what the driver answers. That a database really is at that version rests on the
@@ -218,6 +263,8 @@ About waves and halts:
 - That no step is sent after a halt, in a run with several tasks. Rollouts are compared with a
   model, and halts are simulated with lost, late and slow requests.
 - The other reasons to refuse a wave, the order within a wave, and that a halt is announced once.
+- With `--only`, that the whole run sends no request for a skipped customer and prints no progress
+  for it, that no wave is judged after the last named customer, and the report's counts.
 - That neither locked databases nor unread progress hold up the rest of the run.
 - The number of tries, the pause before a revisit and the limit on jobs.
 - The report's other columns, the layout of its table, its list of hand repairs, its line about a

@@ -54,5 +54,14 @@ expect_all_repairs --troubles fails.json
 expect_all_repairs --target 0
 [ "$(grep -c 'an earlier run' report)" -eq 3000 ]
 
+# A thousand are named and finish, and the others' repairs stay open.
+cp -r databases by_name
+code=0
+"$PROGRAM" longer.json by_name --jobs 2000 $(seq -f '--only c%g-2' 1000) > report 2> progress || code=$?
+[ "$code" = 3 ]
+grep -qF 'At version 4: 1000 of 1000 named. Hand repairs: 2000.' report
+[ "$(grep -l '"s4"' by_name/*.json | wc -l)" -eq 1000 ]
+[ "$(ls by_name/open-repairs | wc -l)" -eq 2000 ]
+
 "$PROGRAM" longer.json databases --jobs 2000 --target 3 > report 2> progress
 [ -z "$(ls databases/open-repairs)" ]

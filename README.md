@@ -161,91 +161,98 @@ in the moment between the failure and that save leaves none. A record that's dam
 read stops the start. If it can't be saved, the run goes on, and standard error says so.
 
 ## What's proved
-About the requests that the worker sends, whatever a driver answers:
-- No change is sent to a database unless the history last read from it agrees with the official
-  steps. Once a history has disagreed, or a change has been refused because of the history, no
-  change is sent to that database again.
+A *visit* is one stretch of work on one database, until it has its result or is set aside. Each part
+below is proved by itself, and the next section says what that leaves out.
+
+About the requests in a visit, whatever the database answers. A *change* applies or undoes one step.
+- No change is sent unless the history last read from that database agrees with the official steps.
+  Once a history has disagreed, or a change has been refused because of the history, that database
+  gets no more changes.
 - After a lost reply, no change is sent to that database until its history has been read again.
-- Each change starts from the version that the database last gave, which after a lost reply is that
-  of the history. So no step is skipped, and no step is applied that a reply or a history has shown
-  as done.
+- Each change starts from the version that the database last gave. So no step is skipped, and no
+  step is applied that a reply or a history has shown as done.
 - Each change is an official step, and names exactly the steps that must come before it.
 - No irreversible step is undone, and no step past the target is applied.
 - No step is undone by a blank `down`.
-- Steps are undone only after one has failed, and none is applied after that. A rollback doesn't go
-  below the starting version, which is taken from a history that was read and doesn't change from
+- Steps are undone only after one has failed, and none is applied after that.
+- A rollback doesn't go below FROM. That comes from a history that was read, and stays the same from
   one visit to the next.
 - No change is sent to a database that's at a version which this run's changes don't explain.
-- A visit goes on until the database is at or past the target, or back at its starting version or an
+- A visit goes on until the database is at or past the target, or is back at FROM or at an
   irreversible step. It ends sooner only at a busy or lost request, a failed undo, a halt, or a
   history that disagrees, can't be read or was changed by someone else.
-- A step is applied only if the visit was told that the run hasn't halted, and has made no request
-  and no save since.
+- Just before it applies a step, a visit asks whether the run has halted, and goes on only if not.
 - A database is held back only after a halt, and only if it's below the target with no failed step
-  and no step in doubt. So a halt ends no rollback, and leaves no lost reply unsettled.
-- A visit passes a failed step on to the brake just once, before any save or undo, and passes on
-  nothing else.
+  and no step in doubt. So a visit never drops a rollback or a lost reply because of a halt.
+- A visit tells the brake of a failed step just once, before any save or undo. It never tells it of
+  a busy or lost request, or of a failed undo.
 
 About the report, and the exit code of a run that could print it:
-- The report's table has one row for each customer that the fleet returns. Its version is the one
-  that the database last gave. It's `?` just if the history hasn't been read, disagrees or couldn't
-  be read, or a step is in doubt.
-- The exit code asks for a hand repair if a step is in doubt, an undo failed, a failed database
-  isn't back at its starting version, or a history disagrees, can't be read or is at a version that
-  this run doesn't explain. A database that the run never read has `?`, and no repair unless one is
-  open.
-- It also asks for one if a repair that was read from the record is still open.
-- The exit code is 0 only if every one of those customers is skipped, or is at the target by its
-  last answer.
+- The table has one row for each customer in the run's results.
+- NOW is the version that the database last gave. It's `?` just if the history hasn't been read,
+  disagrees or couldn't be read, or a step is in doubt.
+- The exit code asks for a hand repair if a step is in doubt, an undo failed, or a database whose
+  step failed isn't back at FROM. So it does if a history disagrees, can't be read or is at a
+  version that this run doesn't explain.
+- A database that the run never reached, or that was always busy or silent, has `?` and needs no
+  new repair.
+- An earlier run's repair that's still open gives exit code 3. That's proved if FROM is `?`, or if
+  NOW equals FROM and is below the target. The other cases, such as a database that moved in this
+  run or is past the target, are only tested.
+- The exit code is 0 only if every customer in the table is skipped, or is at the target by its last
+  answer.
 
-About the repair that a run works out for a customer:
-- An earlier repair stays open, with its version to restore, until FROM or NOW closes it as above.
+About which repairs are open. Saving them and listing them are only tested.
+- An earlier repair stays open, with its version to restore, until FROM or NOW closes it, as "Open
+  repairs" says.
 - Otherwise one is left open just if a step failed and NOW isn't FROM.
-- Before each undo, a visit hands over its progress, and for that progress a repair is open. Saving
-  it is only tested.
+- Before each undo, a repair is open, and the visit asks for it to be saved.
 
 About the schedule:
 - A plan that lists a server or a customer twice is refused.
-- The schedule never has more turns running on a server than it has slots, and only a turn that's
-  ready or running holds a slot.
-- It keeps each customer in the plan from the start of its wave until it has an outcome. It doesn't
-  say that it's done before everyone has one, unless it's told to stop.
-- A customer never has two turns at once, and gets none after its outcome.
-- Each turn has one visit, which starts from that customer's saved progress, and what it leaves is
-  saved for that customer alone.
+- A server never has more visits going on than it has slots, and a database that's set aside holds
+  no slot.
+- No customer is dropped from the schedule before it has its result. The schedule doesn't end before
+  everyone has one, unless it's told to stop, as it is by Ctrl-C.
+- A customer never has two visits at once, and gets none after its result.
+- The progress that a visit makes is kept, and changes no other customer's.
 
 About waves and halts:
 - A plan that lists a customer twice in its waves is refused. A customer belongs to the wave that
   lists it, or else comes last.
-- A customer gets no turn until everyone in the earlier waves has an outcome. By then, either each
-  of those waves has ended within its `may_miss`, or the run has halted.
+- A customer isn't visited until everyone in the earlier waves has a result. By then, either each of
+  those waves has ended within its `may_miss`, or the run has halted.
 - A wave halts the run only if more than `may_miss` of its own customers missed.
 - The run has halted by the time that the brake has counted N failures, and the brake doesn't halt
   it sooner.
 - A halt is never lifted, and keeps its first cause.
 
 About `--only`:
-- The run starts only if every name is a customer's in the plan.
-- Just the customers that aren't named are skipped. They stay skipped, and get no turn. Every
-  request is sent in a turn, to that turn's customer.
-- The repair that's worked out for a skipped customer is the one that it had, or none if it had
-  none. Listing it, and leaving its file alone, are only tested.
+- The run starts only if every name is that of a customer in the plan.
+- The schedule skips just the customers that aren't named, and never gives them a visit. No request
+  is sent outside a visit.
+- Being skipped opens no repair, closes none and changes none.
 - The rules about waves hold with `--only` too, and a skipped customer counts as a miss.
 
 ## Where the proofs stop
-- They're about what the driver answers. That a database really is at that version rests on the
-  promises in src/driver.stet, and on nobody changing it after its last answer. An edit by someone
-  else that leaves an official history of an expected length can't be noticed.
+- **The joins between the parts are only tested.** So it's tested, and not proved:
+  - that the plan's steps, servers and waves, and options such as `--target`, `--halt-after` and
+    `--only`, reach the proved parts unchanged;
+  - that a visit gets the customer that the schedule chose, with that customer's progress;
+  - that visits use the run's own brake, and that nothing waits between asking it and sending a step;
+  - that a halt doesn't stop the schedule, so that a database which was set aside still finishes its
+    rollback, or has its lost reply settled.
+- The proofs are about what the driver answers. That a database really is at that version rests on
+  the promises in src/driver.stet, and on nobody changing it after its last answer. An edit by
+  someone else that leaves an official history of an expected length can't be noticed.
+- After a lost reply, the history can be trusted only once the request's deadline has passed. Waiting
+  for that is only tested.
 - A history doesn't say who ran a step. So a step whose request was lost, and which the history then
   shows, counts as this run's. If someone else applied it just then, a rollback may undo their step.
-- They cover one run, and don't say that it ends.
-- A visit, a task's turns, the state that the tasks share and the report are each proved separately.
-  The prover doesn't follow that state from one task to another, so the joins are only tested.
-  That includes that a visit asks the run's own brake, and that nothing waits between that answer
-  and the step.
+- The proofs cover one run, and don't say that it ends.
 
 ## What's checked at run time
-- A visit to a database that has its outcome, or the end of a turn that isn't running, is a panic.
+- Visiting a database that has its result, or ending a visit that isn't going on, is a panic.
 - A repair's version to restore is below its failed step. A file that says otherwise is damaged.
 - On every change, the stand-in checks that the history is the one that the worker expects.
 
@@ -256,8 +263,8 @@ About `--only`:
   and disk errors. Several runs in a row are compared with a model.
 - That a remembered repair doesn't change the work. The code that picks the steps is never given
   one, and in the tests a database ends at the same version with or without it.
-- That the starting version comes from the first history that's read, and not from a later one.
-- That each server gets the plan's number of slots, that each turn is counted against the customer's
+- That FROM comes from the first history that's read, and not from a later one.
+- That each server gets the plan's number of slots, that each visit is counted against the customer's
   own server, and that a request whose reply was lost keeps its slot until its deadline. The tests
   count reads as well as changes.
 - That no step is sent after a halt, in a run with several tasks. Rollouts are compared with a

@@ -1,5 +1,77 @@
 # Reviews
 
+## 2027-01-07, at a119e1e
+**Three bugs found,** of which only the first is likely to be met. This review looked where the one
+below didn't, and that one's gaps are still open.
+
+### Bugs, worst first
+1. **One lost terminal acts as two interrupts, and cuts a rollback short.**
+   - Input: copy demo/databases to `db`, and save this as `t.json`:
+
+         {"cobalt": [{"on": "apply", "step": "unique_number", "effect": {"error": "duplicate key"}},
+                     {"on": "undo", "effect": {"slow": 3000}}]}
+
+     In an interactive bash inside tmux, type the line below. A second later, close that terminal
+     with `tmux kill-session`. It hangs up, as a closed window or a dropped SSH session does.
+
+         tmp/main demo/plan.json db --only cobalt --troubles t.json >report 2>log
+
+   - Right answer: cobalt is `rolled back` to 3, with no repair. NOTES.md says that SIGHUP acts as
+     Ctrl-C does, which "lets the databases that are under way finish", and nobody asked for a second
+     stop. One Ctrl-C, or one `kill -HUP`, does give that answer.
+   - What it did: it stopped at once, with `cobalt east 3 ? interrupted`, "step 4 (add_number) may or
+     may not have been undone" and a hand repair. cobalt stayed at 4, and the next run rolled back
+     only to 4. That was 3 times in 3 with tmux, and 80 in 80 by closing a plain pseudo-terminal on
+     a like fleet. Half of those were on the way up, where the step under way was dropped. Under
+     `nohup` the run finishes.
+2. **The repair of a customer whose name begins with `.partial-tree-of-` is forgotten.**
+   - Input: the demo, with ember renamed `.partial-tree-of-a` in the plan, the troubles and the
+     folder. Run it twice with its troubles.
+   - Right answer: the second report lists that customer under `an earlier run didn't finish its
+     rollback`, as it does ember. That's rule 8, and the plan allows the name.
+   - What it did: the first run left it at 3 and asked for a repair. The second said only `rolled
+     back`, didn't list it, and deleted its file in open-repairs/. With no other customer, that's
+     "Hand repairs: 0" and exit code 1. Other names that begin with a dot were fine.
+3. **A folder of databases that's written with a final `/.` is refused.**
+   - Input: `tmp/main demo/plan.json db/.`, which is what a script's `"$root/$sub"` gives if `sub` is `.`.
+   - Right answer: the same run as with `db`, `db/`, `db/./`, or `.` from inside it. Those all work.
+   - What it did: exit code 2 and nothing changed, with a message that doesn't give the path:
+     `"(an invalid path, such as one with a name that's empty, . or .., or contains a slash)": the
+     path or the operation is invalid`.
+
+### What was tried, on the built program
+- Signals as they really come: a closed terminal, `timeout`, `nohup`, and a stop and resume that
+  outlasts `--reply-timeout`.
+- 401 runs with a real system call made to fail or to outlast the deadline, at each place in turn:
+  opens, reads, writes, syncs, renames, removals and making the folder. NOW, the listed repairs and
+  the saved ones always matched the files, or the run warned.
+- 26 spellings of the folder, a plan from a pipe or a link or inside the folder, and options before
+  and between the operands.
+- 38 customer names through repairs, and most through `--only`: commas, dashes, 250 bytes, and names
+  like the program's own temporary files. Odd Unicode in SQL, step names, errors and a blank `down`.
+  Byte-order marks, CR LF and odd numbers.
+- A plan that changes between runs.
+- Size: a step of 56 MB takes 2 s, and 1,000 customers who lack 5 of 300 steps take 5 s. 30,000
+  `--only` names take 6 s, and 10,000 customers who are all busy and then fail take 13 s.
+
+### For the owner to decide
+Each was seen, and is deliberate or follows the documents, but could hurt. The worst is first.
+
+1. **One Ctrl-C abandons a rollback that's set aside.** Step 5 failed for a customer at 3, and the
+   undo of step 4 was busy once. Ctrl-C said "finishing the databases that are under way", but left
+   it at 4 with a hand repair. The next run rolled back only to 4. A halt would have waited for it.
+   Should an interrupt wait too?
+2. **Mending a failed step's SQL condemns the customers for whom it worked.** The report says "fix
+   the failure and run again". After an edit to step 5's `up`, the failed customer was upgraded, and
+   the one that already had step 5 became `history disagrees`. README.md doesn't warn of that.
+3. **Support's `--only` is refused while any other run is going,** even one for a different customer.
+   The ticket wants a customer upgraded "right now".
+4. **Renaming a customer hides its open repair.** With the name changed in the plan and the folder,
+   a stranded database gave `rolled back` and "Hand repairs: 0", with no word of the old record.
+
+A blemish: a mistake in the troubles doesn't say whose it is, as in `"*[0].on": must be read, apply
+or undo`.
+
 ## 2027-01-07, at b2bf4a3
 **No bug found.** There are some gaps for the owner to decide, below.
 

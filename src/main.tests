@@ -1232,3 +1232,28 @@ test "no crash or disk error touches a skipped customer's database or repair" wi
     expect read_file("db/open-repairs/bo.json") == by_hand and version_of("bo") == 1
   })
 }
+
+// Returns while the undo of Cobalt's step 4 is under way or set aside, as `on_undo` decides.
+fn start_rollback_of_cobalt(on_undo: Str) -> HostProcess {
+  write_troubles("t.json", [("cobalt", [duplicate_key, on_undo])])
+  process = start_command("plan.json db --only cobalt --troubles t.json")
+  wait(3s)
+  process
+}
+
+fn expect_cobalt_rolled_back(process: HostProcess) {
+  expect process.wait_for_exit(1m) == 1
+  expect process.stdout().lines()[3]
+    == "cobalt    east       3    3  rolled back: step 5 (unique_number) failed: duplicate key"
+  expect read_file("db/open-repairs/cobalt.json") is none
+}
+
+test "a hangup after an interrupt lets the rollback finish" with scenarios {
+  with_invoices(demo_servers, demo_versions, () => {
+    process = start_rollback_of_cobalt(slow_undo)
+    process.signal(each(:hup, :int, :term))
+    wait(1ms)
+    process.signal(:hup)
+    expect_cobalt_rolled_back(process)
+  })
+}

@@ -1,6 +1,7 @@
 // These tests run the real main on a simulated machine.
 import json
 import tasks
+import unix { SignalKind }
 import server/scenarios {
   CommandResult, HostProcess, read_file, run_command, start_command, wait, write_file,
 }
@@ -1255,5 +1256,71 @@ test "a hangup after an interrupt lets the rollback finish" with scenarios {
     wait(1ms)
     process.signal(:hup)
     expect_cobalt_rolled_back(process)
+  })
+}
+
+// Something that holds up a customer's requests so many times, and then passes.
+data Snag { on: SnagRequest, effect: SnagEffect, times: Few }
+type SnagRequest = read | apply | undo
+type Few = Int where 1 <= it <= 3
+
+table SnagEffect | json: Str {
+  busy           | `"busy"`
+  lost_request   | `"lost_request"`
+  lost_reply     | `"lost_reply"`
+  slow           | `{"slow": 3000}`
+}
+
+fn Snag.trouble(self) -> Text {
+  "\{\"on\": \"{@on.name}\", \"effect\": {@effect.json}, \"times\": {@times}}"
+}
+
+table Interrupt | signal: SignalKind {
+  ctrl_c        | :int
+  terminate     | :term
+  hangup        | :hup
+}
+
+type Seconds = Int where 0 <= it <= 20
+
+test "once a run is interrupted, hangups make no difference to it" (
+  snags: [Snag; 3],
+  first: Interrupt,
+  after: Seconds,
+  gaps: [Seconds; 3],
+) with scenarios {
+  with_tool(() => {
+    script = snags.map(snag => snag.trouble()) + [error_on("apply", "s3", "bad SQL")]
+    write_troubles("t.json", [("ann", script), ("bo", script)])
+    write_file("twin/ann.json", database([]))
+    write_file("twin/bo.json", database(history_at(1)))
+
+    options = "--troubles t.json --reply-timeout 4s --jobs 1"
+    (process, twin) =
+      (start_command("plan.json db {options}"), start_command("plan.json twin {options}"))
+    wait(1s * after + 500ms)
+    for run in [process, twin] { run.signal(first.signal) }
+    for gap in gaps {
+      wait(200ms * gap + 1ms)
+      process.signal(:hup)
+    }
+
+    expect process.wait_for_exit(5m) == (twin.wait_for_exit(5m) else panic("it never ended"))
+    expect process.stdout() == twin.stdout()
+  })
+}
+
+test "after any interrupt and any hangups, a Ctrl-C or SIGTERM stops at once" with scenarios {
+  with_tool(() => {
+    process = start_slow_run()
+    process.signal(each(Interrupt.all).signal)
+    for _ in 0..each(0..3) {
+      wait(1s)
+      process.signal(:hup)
+    }
+
+    expect process.wait_for_exit(1s) is none
+    process.signal(each(:int, :term))
+    expect process.wait_for_exit(1s) == 3
   })
 }

@@ -71,7 +71,6 @@
   stream. Lines that are still unread 2 s after the work ends are dropped.
 - A second run on the same folder of databases is refused while the first is going, even if they
   name different customers.
-- SIGTERM and SIGHUP act as Ctrl-C does.
 - Within a wave, a server's customers go in the server's order, and not in the wave's.
 - The customers in no wave aren't judged. The last listed wave is, even if nobody comes after it.
   But with `--only`, a wave is judged just if a named customer comes after it.

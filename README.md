@@ -27,8 +27,7 @@ Progress goes to standard error. The report, which is in full in demo/report.txt
     fjord     west       3    5  upgraded
     grove     west       ?    ?  history disagrees, left alone
 
-`--help` lists the options, which include `--target`, `--jobs` and `--tries`. Ctrl-C lets the
-databases that are under way finish, and a second one stops them. Either way you get the report.
+`--help` lists the options, which include `--target`, `--jobs` and `--tries`.
 
 | Exit code | Meaning |
 |-|-|
@@ -37,6 +36,11 @@ databases that are under way finish, and a second one stops them. Either way you
 | 2 | It couldn't start, and changed nothing. |
 | 3 | Hand repairs are needed. |
 | 4 | It ran, but the report couldn't be printed. |
+
+## Interrupts
+A first interrupt lets the databases that are under way finish, and a second one stops them. Either
+way you get the report. An interrupt is a Ctrl-C, a SIGTERM or a hangup, as when the terminal is
+closed. But a hangup never counts as the second, even after a Ctrl-C.
 
 ## Waves and the brake
 A plan may list waves, in order, as demo/waves.json does:

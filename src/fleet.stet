@@ -1,5 +1,6 @@
 // Advances several customers at once, a wave at a time, until each has an outcome.
 import tasks
+import unix { SignalKind }
 import ./driver { Driver }
 import ./halt { Brake, Halt, Limit }
 import ./migration { Goal, Migration }
@@ -20,7 +21,7 @@ pub data Results { customers: List<Customer>, halt: Halt? = none, is_by_name: Bo
 
 // Returns the customers in the order that the servers list them. After an interrupt, some may have
 // no outcome. If there's an `only`, those that aren't in it are skipped. `wait_for_interrupt`
-// returns false if it's canceled. `checkpoint` is given a customer's name and progress before each
+// returns none if it's canceled. `checkpoint` is given a customer's name and progress before each
 // change and after each visit. `after_halt` mustn't wait.
 pub fn migrate(
   servers: [Server],
@@ -28,7 +29,7 @@ pub fn migrate(
   only: Set<Text>?,
   goal: Goal,
   pace: Pace,
-  wait_for_interrupt: concurrent fn() -> Bool,
+  wait_for_interrupt: concurrent fn() -> SignalKind?,
   after_first_interrupt: concurrent fn(),
   checkpoint: concurrent fn(Str, Migration),
   after_visit: concurrent fn(Customer),
@@ -51,12 +52,12 @@ pub fn migrate(
 }
 
 // The first interrupt lets the visits that are under way finish. This returns at the second, which
-// cancels them.
-fn watch_for_interrupts(wait_for_interrupt: fn() -> Bool, after_first: fn()) {
-  if not wait_for_interrupt() { return }
+// cancels them. A hangup is never the second, since one lost terminal sends several.
+fn watch_for_interrupts(wait_for_interrupt: fn() -> SignalKind?, after_first: fn()) {
+  if wait_for_interrupt() is none { return }
   Board.stop()
   after_first()
-  _ = wait_for_interrupt()
+  while wait_for_interrupt() is some(:hup) {}
 }
 
 fn take_turns(

@@ -5,7 +5,7 @@ import ./history { Entry }
 import ./migration { Outcome }
 import ./plan { Name }
 import ./report
-import ./samples { history_at, sample_steps }
+import ./samples { history_at, no_interrupt, sample_steps }
 
 fn pace(jobs: Jobs) -> Pace {
   patience = Patience { lock_timeout: 2s, reply_timeout: 30s, tries: 3 }
@@ -24,18 +24,7 @@ fn run_waves(
   speed: Pace,
   only: Set<Text>? = none,
 ) -> Results {
-  migrate(
-    servers,
-    waves,
-    only,
-    goal,
-    speed,
-    () => tasks.sleep(forever) is :woke,
-    () => {},
-    (_, _) => {},
-    _ => {},
-    _ => {},
-  )
+  migrate(servers, waves, only, goal, speed, no_interrupt, () => {}, (_, _) => {}, _ => {}, _ => {})
 }
 
 const two_servers: List<Server> = [
@@ -396,7 +385,7 @@ test "whatever is lost or late, a halt stops every step and no rollback"
       none,
       Goal { steps: sample_steps(4), target: 4 },
       Pace { ..pace(4), halt_after: limit },
-      () => tasks.sleep(forever) is :woke,
+      no_interrupt,
       () => {},
       (_, _) => { _ = tasks.sleep(300ms) },
       _ => {},

@@ -117,38 +117,44 @@ fn main() -> u8 {
       Driver = Troubled {},
       Record = record.Contents(earlier),
       SaveTurns = record.save_turns() {
-    finished = sockets.receive_signals([:int, :term, :hup], signals => {
-      progress.print_during(say => {
-        results = fleet.migrate(
-          official.servers,
-          official.waves,
-          only,
-          goal,
-          options.pace(),
-          () => signals.next() is not none,
-          () => say("finishing the databases that are under way; interrupt again to stop at once"),
-          (name, migration) => {
-            record.keep(folder, name, repair.open_so_far(earlier.get(name), migration, goal), say)
-          },
-          customer => say(report.progress_line(customer, goal)),
-          cause => say("{cause.sentence()} No further step will be applied."),
-        )
+    // A hangup mustn't end the program once the work is over, either, or the report would be lost.
+    sockets.ignore_signals([:hup], () => {
+      finished = sockets.receive_signals([:int, :term, :hup], signals => {
+        progress.print_during(say => {
+          results = fleet.migrate(
+            official.servers,
+            official.waves,
+            only,
+            goal,
+            options.pace(),
+            () => signals.next(),
+            () => say(
+              "finishing the databases that are under way; interrupt again to stop at once"
+            ),
+            (name, migration) => {
+              record.keep(folder, name, repair.open_so_far(earlier.get(name), migration, goal), say)
+            },
+            customer => say(report.progress_line(customer, goal)),
+            cause => say("{cause.sentence()} No further step will be applied."),
+          )
 
-        // Only now is it known where an interrupt left each database. Failed saves are retried too.
-        for customer in results.customers {
-          open = repair.left_open(earlier.get(customer.name), customer.migration, goal)
-          record.keep(folder, customer.name, open, say)
-        }
+          // Only now is it known where an interrupt left each database. Failed saves are retried
+          // too.
+          for customer in results.customers {
+            open = repair.left_open(earlier.get(customer.name), customer.migration, goal)
+            record.keep(folder, customer.name, open, say)
+          }
 
-        results
+          results
+        })
       })
+
+      io.write_stdout(report.render(finished, earlier, goal)) catch e {
+        return io.report(report_lost, "migrate: the report was lost: {e}")
+      }
+
+      report.verdict(finished.customers, earlier, goal).exit_code
     })
-
-    io.write_stdout(report.render(finished, earlier, goal)) catch e {
-      return io.report(report_lost, "migrate: the report was lost: {e}")
-    }
-
-    report.verdict(finished.customers, earlier, goal).exit_code
   }
 }
 

@@ -1,4 +1,6 @@
-// Steps and histories for the tests.
+// Steps, histories and other inputs for the tests.
+import tasks
+import unix { SignalKind }
 import ./history { Entry }
 import ./plan { Step }
 
@@ -17,6 +19,12 @@ pub fn sample_steps(count: Size, irreversible: [Int] = []) -> List<Step> {
 // The history of a database that has had that many of the sample steps.
 pub fn history_at(version: Size) -> List<Entry> {
   List.filled_by(version, index => Entry { name: "s{index + 1}", sql: "up {index + 1}" })
+}
+
+// Waits for an interrupt that never comes.
+pub fn no_interrupt() -> SignalKind? {
+  _ = tasks.sleep(forever)
+  none
 }
 
 // The steps of the demo.

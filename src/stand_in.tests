@@ -3,7 +3,7 @@ import system { FakeDisk }
 import ./fleet { Pace }
 import ./migration { Goal }
 import ./plan { Name, Server, Step }
-import ./samples { history_at, sample_steps }
+import ./samples { history_at, no_interrupt, sample_steps }
 import ./visit { Patience }
 
 fn contents_at(version: Size) -> List<u8> {
@@ -97,7 +97,7 @@ test "a locked database is set aside and revisited, or given up on, and isn't ro
       none,
       Goal { steps, target: 3 },
       pace,
-      () => tasks.sleep(forever) is :woke,
+      no_interrupt,
       () => {},
       (_, _) => {},
       _ => {},
@@ -152,7 +152,7 @@ test "a server full of locked databases doesn't hold up another server" {
       none,
       Goal { steps, target: 3 },
       Pace { jobs: 41, revisit_after: 5s, patience },
-      () => tasks.sleep(forever) is :woke,
+      no_interrupt,
       () => {},
       (_, _) => {},
       customer => if customer.name == "ann" { expect Clock.monotonic() - began < 1s },

@@ -1324,3 +1324,14 @@ test "after any interrupt and any hangups, a Ctrl-C or SIGTERM stops at once" wi
     expect process.wait_for_exit(1s) == 3
   })
 }
+
+const busy_undo = `{"on": "undo", "effect": "busy", "times": 1}`
+
+test "one interrupt in the pause of a rollback lets it finish" with scenarios {
+  with_invoices(demo_servers, demo_versions, () => {
+    process = start_rollback_of_cobalt(busy_undo)
+    expect process.stderr() == "cobalt: set aside\n"
+    process.signal(:int)
+    expect_cobalt_rolled_back(process)
+  })
+}

@@ -301,6 +301,14 @@ fn State.next(edit self) -> Next {
     every number in 0..@customers.size { not is_unfinished(@customers, number) }
   }
 
+  // Even an interrupt doesn't end it while a rollback is unfinished or a step is in doubt.
+  claim if result is :done {
+    every customer in @customers {
+      customer.migration.outcome is not none
+        or (customer.migration.failure is none and customer.migration.unanswered is none)
+    }
+  }
+
   // A turn is for the wave that's under way.
   claim if result is :start(turn) { is_in_wave(@customers, turn.customer, @wave) }
 

@@ -1335,3 +1335,44 @@ test "one interrupt in the pause of a rollback lets it finish" with scenarios {
     expect_cobalt_rolled_back(process)
   })
 }
+
+// The customer's row of the report, from FROM on.
+fn row_of(customer: Str, report: Str) -> Text {
+  row = report.lines().first_where(line => line.starts_with("{customer} ")) else panic("no row")
+  row.words().list()[2..].join(" ")
+}
+
+test "one interrupt leaves each database as a whole run would, or else with nothing to repair" (
+  of_ann: [Snag; 3],
+  of_bo: [Snag; 3],
+  has_failure: Bool,
+  jobs: Few,
+  first: Interrupt,
+  after: Seconds,
+) with scenarios {
+  with_tool(() => {
+    failure: List<Text> = if has_failure { [error_on("apply", "s3", "bad SQL")] } else { [] }
+    write_troubles("t.json", [
+      ("ann", of_ann.map(snag => snag.trouble()) + failure),
+      ("bo", of_bo.map(snag => snag.trouble()) + failure),
+    ])
+    write_file("twin/ann.json", database([]))
+    write_file("twin/bo.json", database(history_at(1)))
+
+    options = "--troubles t.json --reply-timeout 4s --tries 4 --jobs {jobs}"
+    whole = run_command("plan.json twin {options}").stdout
+    process = start_command("plan.json db {options}")
+    wait(2s * after + 500ms)
+    process.signal(first.signal)
+    wait(1s)
+    process.signal(:hup)
+    expect process.wait_for_exit(10m) is not none
+
+    for name in ["ann", "bo"] {
+      row = row_of(name, process.stdout())
+      if row == row_of(name, whole) { continue }
+      expect row == "? ? interrupted" or row.ends_with(" {version_of(name)} interrupted")
+      expect not process.stdout().contains("{name} on east")
+    }
+  })
+}

@@ -30,6 +30,9 @@
     been settled.
 13. With `--only`, no request is sent to the database of a customer that wasn't named.
 14. A skipped customer's open repair stays exactly as it was.
+15. One interrupt, with any number of hangups, never cuts a rollback short or leaves a lost reply
+    unsettled that would otherwise have been settled. A Ctrl-C or SIGTERM that comes after a hangup
+    is a second interrupt.
 
 ## Other rules
 - A rollback goes back to where this run found the database, so it never undoes an earlier run's
@@ -81,3 +84,6 @@
   out of tries first is given up on.
 - After an interrupt, no wave is judged or begun. The brake still counts, and can hold back the
   databases that are under way.
+- A database that's under way at an interrupt goes on past a lost reply, if the next read settles it.
+  One that's revisited afterward to settle a step is `interrupted` even if the run has halted, or is
+  given up on if that lost step was its last try.

@@ -42,6 +42,12 @@ A first interrupt lets the databases that are under way finish, and a second one
 way you get the report. An interrupt is a Ctrl-C, a SIGTERM or a hangup, as when the terminal is
 closed. But a hangup never counts as the second, even after a Ctrl-C.
 
+After the first, a database that's set aside is still revisited if its rollback is unfinished. So is
+one with a step in doubt, but just until its history has been read. It's then `interrupted`, at its
+known version, unless it's at the target or is being rolled back. Pauses, slots and `--tries` apply
+as usual. Nobody else is begun or revisited, and the run doesn't wait for them. A second interrupt
+stops at once, even in a pause.
+
 ## Waves and the brake
 A plan may list waves, in order, as demo/waves.json does:
 

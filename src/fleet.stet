@@ -51,8 +51,9 @@ pub fn migrate(
   }
 }
 
-// The first interrupt lets the visits that are under way finish. This returns at the second, which
-// cancels them. A hangup is never the second, since one lost terminal sends several.
+// The first interrupt lets the visits that are under way finish, and loose ends be tied up. This
+// returns at the second, which cancels all that. A hangup is never the second, since one lost
+// terminal sends several.
 fn watch_for_interrupts(wait_for_interrupt: fn() -> SignalKind?, after_first: fn()) {
   if wait_for_interrupt() is none { return }
   Board.stop()
@@ -68,33 +69,35 @@ fn take_turns(
   after_halt: fn(Halt),
 ) {
   // A visit is for the turn that this task was given, and starts from that customer's progress.
-  claim before Board.customer(turn) { last Board.next returned :start(given) and given == turn }
-  claim before visit(migration, name, _, _, _, _, _) {
+  claim before Board.customer(turn) { last Board.next returned :start(given, _) and given == turn }
+  claim before visit(migration, name, _, _, _, _, _, follows_interrupt) {
     last Board.customer(_) returned customer
       and customer.name == name
       and customer.migration == migration
+      and last Board.next returned :start(_, is_stopping)
+      and follows_interrupt == is_stopping
   }
 
   // What the visit left is handed back, under the same turn.
   claim before Board.end_turn(turn, migration) {
-    last Board.next returned :start(given)
+    last Board.next returned :start(given, _)
       and given == turn
-      and last visit(visited, _, _, _, _, _, _) returned _
+      and last visit(visited, _, _, _, _, _, _, _) returned _
       and visited == migration
   }
 
   // Each turn has one visit, and is ended before the next is asked for.
   claim before Board.next() {
-    after Board.next() returned :start(_) {
+    after Board.next() returned :start(_, _) {
       Board.customer called and visit called and Board.end_turn called
     }
   }
 
-  claim before visit(_, _, _, _, _, _, _) { visit.visit.calls.size == Board.end_turn.calls.size }
+  claim before visit(_, _, _, _, _, _, _, _) { visit.visit.calls.size == Board.end_turn.calls.size }
 
-  loop {
+  while not tasks.is_canceled() {
     match Board.next() {
-      :start(turn) => {
+      :start(turn, follows_interrupt) => {
         var customer = Board.customer(turn)
         name = customer.name
         visit(
@@ -105,6 +108,7 @@ fn take_turns(
           so_far => checkpoint(name, so_far),
           () => if Board.note_failure() is some(cause) { after_halt(cause) },
           () => Board.is_halted(),
+          follows_interrupt,
         )
         checkpoint(name, customer.migration)
         after_visit(customer)
@@ -292,11 +296,11 @@ fn State.new(servers: [Server], waves: [Wave], only: Set<Text>?, pace: Pace) -> 
 
 const board_changed = tasks.Notify.new()
 
-type Next = start(Turn) | wave_ended(Halt?) | wait(Duration) | done
+type Next = start(turn: Turn, follows_interrupt: Bool) | wave_ended(Halt?) | wait(Duration) | done
 
 fn State.next(edit self) -> Next {
   // Only an unfinished customer gets a turn, and only an interrupt ends the run while there is one.
-  claim if result is :start(turn) { is_unfinished(@customers, turn.customer) }
+  claim if result is :start(turn, _) { is_unfinished(@customers, turn.customer) }
   claim if result is :done and not @is_stopping {
     every number in 0..@customers.size { not is_unfinished(@customers, number) }
   }
@@ -309,8 +313,16 @@ fn State.next(edit self) -> Next {
     }
   }
 
+  // After an interrupt, nobody else gets a turn, and no wave is judged or begun.
+  claim if result is :start(turn, follows_interrupt) {
+    follows_interrupt == @is_stopping
+      and (not @is_stopping or @customers[turn.customer].migration.has_loose_end())
+  }
+
+  claim if @is_stopping { @wave == old @wave }
+
   // A turn is for the wave that's under way.
-  claim if result is :start(turn) { is_in_wave(@customers, turn.customer, @wave) }
+  claim if result is :start(turn, _) { is_in_wave(@customers, turn.customer, @wave) }
 
   // The run halts here only for a wave that has ended with too many misses, and that's passed on.
   claim if result is :wave_ended(some(cause)) {
@@ -325,11 +337,10 @@ fn State.next(edit self) -> Next {
 
   claim identical(@customers, old @customers) and @is_stopping == old @is_stopping
 
-  if @is_stopping { return :done }
   match @schedule.next(Clock.monotonic()) {
-    :start(turn) => :start(turn)
+    :start(turn) => :start(turn, @is_stopping)
     :wait(time) => :wait(time)
-    :done => if @wave < @last_wave { :wave_ended(@end_wave()) } else { :done }
+    :done => if @wave < @last_wave and not @is_stopping { :wave_ended(@end_wave()) } else { :done }
   }
 }
 
@@ -359,7 +370,7 @@ fn State.end_turn(edit self, turn: Turn, take migration: Migration) {
 
   claim @is_stopping == old @is_stopping and @brake == old @brake
 
-  if migration.outcome is none {
+  if migration.outcome is none and (not @is_stopping or migration.has_loose_end()) {
     @schedule.revisit_later(turn, Clock.monotonic())
   } else {
     @schedule.finish(turn)
@@ -371,6 +382,12 @@ fn State.end_turn(edit self, turn: Turn, take migration: Migration) {
 }
 
 fn State.stop(edit self) {
+  var kept = Set<Size>()
+  for number, customer in @customers {
+    if customer.migration.has_loose_end() { kept.add(number) }
+  }
+
+  @schedule.keep_only(kept)
   @is_stopping = true
   board_changed.wake_all()
 }

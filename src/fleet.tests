@@ -449,3 +449,41 @@ test "whatever is lost or late, only the named customers get requests" with Driv
     expect (customer.migration == Migration.skipped()) == not named.has(customer.name)
   }
 }
+
+test "whatever is lost or late, one interrupt leaves no rollback unfinished and no step in doubt"
+    with Driver = driver_of([
+      database_at(2, ["apply s4"], busy: ["undo s3"]),
+      database_at(0, busy: ["apply s3"]),
+      database_at(1, ["apply s4"], busy: ["undo s3", "undo s2"]),
+      database_at(0),
+      database_at(2, ["apply s4"], busy: ["undo s3"]),
+      database_at(1),
+    ]) {
+  delay = each(2500ms, 6500ms, 15500ms)
+  results = simulate(
+    () => migrate(
+      two_servers,
+      [],
+      none,
+      Goal { steps: sample_steps(4), target: 4 },
+      pace(3),
+      () => if tasks.sleep(delay) is :woke { :hup } else { none },
+      () => {},
+      (_, _) => {},
+      _ => {},
+      _ => {},
+    )
+  )
+
+  expect_within_slots(Driver.reads + Driver.changes, two_servers)
+  for customer in results.customers {
+    migration = customer.migration
+
+    // An outage can outlast every try.
+    if migration.outcome is some(:gave_up(_)) and Sim.has_faults() { continue }
+    expect not migration.needs_repair()
+    expect migration.position is none
+      or migration.final_version() == Driver.databases[customer.name].history.size
+    expect (migration.failure is not none) == (migration.outcome == :rolled_back)
+  }
+}

@@ -1376,3 +1376,89 @@ test "one interrupt leaves each database as a whole run would, or else with noth
     }
   })
 }
+
+// A request of Ann's or its reply is lost, and the next two reads are busy. Returns in the first
+// pause, with that step still in doubt.
+fn start_doubt(on: Str, step: Str, effect: Str, options: Str) -> HostProcess {
+  write_troubles("t.json", [
+    (
+      "ann",
+      [
+        "\{\"on\": \"{on}\", \"step\": \"{step}\", \"effect\": \"{effect}\", \"times\": 1}",
+        `{"on": "read", "effect": {"slow": 1}, "times": 1}`,
+        `{"on": "read", "effect": "busy", "times": 2}`,
+        error_on("apply", "s3", "bad SQL"),
+      ],
+    ),
+  ])
+  process = start_command("plan.json db --troubles t.json --reply-timeout 4s {options}")
+  wait(7s)
+  process
+}
+
+table Doubt    | on: Str | step: Str | effect: Str    | options: Str | row: Str {
+  not_applied  | "apply" | "s2"      | "lost_request" | "--target 2" | "0 1 interrupted"
+  applied      | "apply" | "s1"      | "lost_reply"   | "--target 2" | "0 1 interrupted"
+  last_applied | "apply" | "s2"      | "lost_reply"   | "--target 2" | "0 2 upgraded"
+  out_of_tries | "apply" | "s2"      | "lost_reply"   | "--tries 2"  | "0 ? gave up: still busy"
+  not_undone   | "undo"  | "s2"      | "lost_request" | "--tries 4"  | "0 1 rollback stopped at an irreversible step"
+  undone       | "undo"  | "s2"      | "lost_reply"   | "--tries 4"  | "0 1 rollback stopped at an irreversible step"
+}
+
+test "after an interrupt, a step in doubt is settled, and no other is applied" with scenarios {
+  with_tool(() => {
+    case = each(Doubt.all)
+    process = start_doubt(case.on, case.step, case.effect, case.options)
+    process.signal(:int)
+
+    // The pause of 5 s began 1 s ago.
+    expect process.wait_for_exit(3s) is none and process.wait_for_exit(1m) is not none
+    expect row_of("ann", process.stdout()) == case.row
+    expect process.stdout().contains("may or may not") == (case is :out_of_tries)
+  })
+}
+
+test "a second interrupt stops at once, in a pause or in a revisit" with scenarios {
+  with_tool(() => {
+    busy = `{"on": "undo", "effect": "busy"}`
+    script = [error_on("apply", "s3", "bad SQL"), busy]
+    write_troubles("t.json", [("ann", script), ("bo", script)])
+    pause = each("1h", "0s")
+    process = start_command("plan.json db --troubles t.json --jobs 1 --revisit-after {pause}")
+    wait(5s)
+    process.signal(:int)
+    expect process.wait_for_exit(2s) is none
+    process.signal(:term)
+    expect process.wait_for_exit(1s) == 3
+    expect process.stdout().count("  interrupted\n") == 2
+    expect version_of("ann") == 2 and version_of("bo") == 2
+  })
+}
+
+test "a rollback that's set aside after the interrupt is waited for, and nobody else is"
+    with scenarios {
+  servers = [Server { name: "east", customers: ["acme", "birch", "cobalt", "fjord"] }]
+  with_invoices(servers, demo_versions, () => {
+    slow = `{"on": "apply", "step": "add_number", "effect": {"slow": 20000}}`
+    write_troubles("t.json", [
+      ("acme", [`{"on": "apply", "step": "add_cents", "effect": "busy", "times": 1}`]),
+      ("birch", [`{"on": "read", "effect": "busy", "times": 1}`]),
+      ("cobalt", [slow, duplicate_key, busy_undo]),
+    ])
+
+    pause = each("1s", "1m")
+    process = start_command("plan.json db --troubles t.json --revisit-after {pause}")
+    wait(10s)
+    process.signal(:int)
+    expect process.wait_for_exit(2m) == 1 and process.stdout() == """
+      CUSTOMER  SERVER  FROM  NOW  RESULT
+      acme      east       0    1  interrupted
+      birch     east       ?    ?  interrupted
+      cobalt    east       3    3  rolled back: step 5 (unique_number) failed: duplicate key
+      fjord     east       ?    ?  interrupted
+
+      At version 5: 0 of 4. Hand repairs: 0.
+
+      """
+  })
+}

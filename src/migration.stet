@@ -44,8 +44,9 @@ pub type Outcome =
   | unreadable(Text)
   | changed_by_others
   | gave_up(Setback)
-  | held_back  // The run has halted, so the next step wasn't applied.
-  | skipped    // --only doesn't name this customer.
+  | held_back    // The run has halted, so the next step wasn't applied.
+  | interrupted  // After an interrupt, it was revisited just to settle a lost reply.
+  | skipped      // --only doesn't name this customer.
 
 pub type Migration {
   pub readonly position: Position? = none,    // None until an official history has been read.
@@ -81,6 +82,11 @@ pub fn Migration.skipped() -> Migration { Migration { outcome: :skipped } }
 
 pub fn Migration.is_skipped(self) -> Bool { @outcome is some(:skipped) }
 
+// A rollback is unfinished or a step is in doubt, so even an interrupt has to wait for it.
+pub fn Migration.has_loose_end(self) -> Bool {
+  @outcome is none and (@failure is not none or @unanswered is not none)
+}
+
 // None if the database can't be read, has no official version, or may be at either of two.
 pub fn Migration.final_version(self) -> Size? {
   if @unanswered is not none or @outcome is some(:disagrees(_) | :unreadable(_)) { return none }
@@ -106,7 +112,8 @@ pub fn Migration.needs_repair(self) -> Bool {
 
   // There's no false alarm, either.
   claim if @unanswered is none
-      and @outcome is some(:at_target | :past_target | :rolled_back | :held_back | :skipped) {
+      and @outcome
+        is some(:at_target | :past_target | :rolled_back | :held_back | :interrupted | :skipped) {
     not result
   }
 
@@ -116,7 +123,7 @@ pub fn Migration.needs_repair(self) -> Bool {
 
   if @unanswered is not none { return true }
   match @outcome {
-    some(:at_target | :past_target | :rolled_back | :held_back | :skipped) => false
+    some(:at_target | :past_target | :rolled_back | :held_back | :interrupted | :skipped) => false
     some(:blocked(_) | :undo_failed(_) | :changed_by_others) => true
     some(:disagrees(_) | :unreadable(_)) => true
     some(:gave_up(_)) | none => @failure is not none
@@ -205,6 +212,7 @@ pub fn Migration.note_other_history(edit self, goal: Goal, recorded: [Entry]) {
 pub fn Migration.note_unreadable(edit self, reason: Str) { @outcome = :unreadable(reason) }
 
 pub fn Migration.hold_back(edit self) { @outcome = :held_back }
+pub fn Migration.interrupt(edit self) { @outcome = :interrupted }
 
 pub fn Migration.note_lost_reply(edit self, move: Move) {
   proved require is_next(move, @position, @failure)

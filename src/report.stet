@@ -102,7 +102,7 @@ fn version_text(version: Size?) -> Text {
 }
 
 fn result_text(migration: Migration, goal: Goal) -> Text {
-  outcome = migration.outcome else return "interrupted"
+  outcome = migration.outcome else :interrupted
   match outcome {
     :at_target if migration.position?.start == goal.target => "already at the target"
     :at_target => "upgraded"
@@ -119,6 +119,7 @@ fn result_text(migration: Migration, goal: Goal) -> Text {
     :gave_up(:busy) => "gave up: still busy"
     :gave_up(:no_reply) => "gave up: no reply"
     :held_back => "held back"
+    :interrupted => "interrupted"
     :skipped => "skipped"
   }
 }
@@ -159,7 +160,8 @@ fn obstacle_text(outcome: Outcome, goal: Goal) -> Text? {
     :disagrees(disagreement) => disagreement_text(disagreement)
     :unreadable(reason) => "the history can't be read: {reason}"
     :changed_by_others => "someone else changed the history during this run"
-    :at_target | :past_target | :rolled_back | :gave_up(_) | :held_back | :skipped => none
+    :at_target | :past_target | :rolled_back | :gave_up(_) | :held_back | :interrupted | :skipped =>
+      none
   }
 }
 

@@ -122,6 +122,15 @@ pub fn Schedule.next(edit self, now: MonotonicTime) -> Next {
   if @running.is_empty() { :done } else { :wait(forever) }
 }
 
+// Drops every turn that isn't running, unless its customer is one of these.
+pub fn Schedule.keep_only(edit self, kept: Set<Size>) {
+  @set_aside.retain(revisit => kept.has(revisit.turn.customer))
+  for edit server in @servers { server.line.retain(customer => kept.has(customer)) }
+  for turn in replace(edit @ready, Deque()) {
+    if kept.has(turn.customer) { @ready.push_back(turn) } else { @pass_on_slot(turn.server) }
+  }
+}
+
 // Ends a running turn, and passes its slot to the next in line.
 pub fn Schedule.finish(edit self, turn: Turn) {
   claim every customer: Size {
@@ -131,9 +140,13 @@ pub fn Schedule.finish(edit self, turn: Turn) {
   claim (old self).turns_of(turn.customer) == 1
 
   @running.swap_remove(@running.find(turn) else panic("only a running turn can end"))
-  edit server = @servers[turn.server]
+  @pass_on_slot(turn.server)
+}
+
+fn Schedule.pass_on_slot(edit self, index: Size) {
+  edit server = @servers[index]
   if server.line.pop_front() is some(customer) {
-    @ready.push_back(Turn { customer, server: turn.server })
+    @ready.push_back(Turn { customer, server: index })
   } else {
     server.taken -= 1
   }

@@ -31,7 +31,8 @@ test "a customer that's set aside gives up its slot, and comes back after the pa
 }
 
 type ServerIndex = Size where it < 3
-type Event = ask | finish(u8) | set_aside(u8) | tick
+type Spacing = Int where 1 <= it <= 4
+type Event = ask | finish(u8) | set_aside(u8) | drop_every(Spacing) | tick
 
 // The model keeps one of these for each customer.
 type Place = due(MonotonicTime) | running | finished
@@ -68,6 +69,13 @@ test "a schedule agrees with a plain list" (homes: List<ServerIndex>, events: Li
         ended = running[Int(pick) % running.size]
         schedule.revisit_later(ended, now)
         places[ended.customer] = :due(now + 2s)
+      }
+      :drop_every(spacing) => {
+        kept = turns.map(t => t.customer).filter(customer => customer % spacing != 0)
+        schedule.keep_only(Set.of(kept))
+        for customer, edit place in places {
+          if place is :due(_) and not kept.has(customer) { place = :finished }
+        }
       }
       :tick => now += 1s
     }

@@ -19,6 +19,7 @@ fn Patience.timing(self) -> Timing {
 
 // If the migration has no outcome afterward, the database has to be visited again later.
 // `after_failure` is called the moment that a step fails. Neither it nor `is_halted` may wait.
+// A visit that `follows_interrupt` settles a lost reply and goes on with a rollback, but no more.
 pub fn visit(
   edit migration: Migration,
   customer: Str,
@@ -27,6 +28,7 @@ pub fn visit(
   before_change: fn(Migration),
   after_failure: fn(),
   is_halted: fn() -> Bool,
+  follows_interrupt: Bool,
 ) {
   // A database that has its outcome is never visited again.
   require migration.outcome is none
@@ -173,6 +175,13 @@ pub fn visit(
     if change.direction is :apply { is_cleared_to_apply() }
   }
 
+  // A visit that begins after an interrupt applies no step, and only such a visit is cut short.
+  claim before Driver.change(_, change, _) {
+    if follows_interrupt { change.direction is :undo }
+  }
+
+  claim if migration.outcome is some(:interrupted) { follows_interrupt }
+
   // A failed step is told of once, before anything else is done.
   claim before show_progress(_, _) { has_told_of_failure(old migration) }
   claim has_told_of_failure(old migration)
@@ -195,7 +204,16 @@ pub fn visit(
     invariant (migration.failure is not none) == has_failed(old migration)
     invariant has_told_of_failure(old migration)
 
-    make_moves(edit migration, customer, goal, patience, before_change, after_failure, is_halted)
+    make_moves(
+      edit migration,
+      customer,
+      goal,
+      patience,
+      before_change,
+      after_failure,
+      is_halted,
+      follows_interrupt,
+    )
     if migration.unanswered is none { return }
   }
 }
@@ -226,6 +244,7 @@ fn make_moves(
   before_change: fn(Migration),
   after_failure: fn(),
   is_halted: fn() -> Bool,
+  follows_interrupt: Bool,
 ) {
   claim before Driver.change(_, _, _) { not has_lost_reply() }
 
@@ -261,6 +280,8 @@ fn make_moves(
     }
 
     invariant has_only_risen(old migration, migration)
+
+    if move.direction is :apply and follows_interrupt { return migration.interrupt() }
 
     // This may wait, so it comes before the request's time starts, and before the look for a halt.
     show_progress(migration, before_change)

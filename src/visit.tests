@@ -10,7 +10,7 @@ fn only(take database: FakeDatabase) -> FakeDriver {
 const patience = Patience { lock_timeout: 2s, reply_timeout: 30s, tries: 3 }
 
 fn visit_ann(edit migration: Migration, goal: Goal) {
-  visit(edit migration, "ann", goal, patience, _ => {}, () => {}, () => false)
+  visit(edit migration, "ann", goal, patience, _ => {}, () => {}, () => false, false)
 }
 
 fn first_visit(target: Size, irreversible: [Int] = []) -> Migration {
@@ -220,6 +220,7 @@ fn halted_after(changes: Int) -> Migration {
       _ => {},
       () => {},
       () => Driver.change.calls.size >= changes,
+      false,
     )
   }
 
@@ -252,6 +253,7 @@ test "a halt that comes while progress is being saved stops that step"
     _ => { _ = tasks.sleep(2m) },
     () => {},
     () => Clock.monotonic() >= halt_at,
+    false,
   )
   expect Driver.requests == ["read"] and migration.outcome == :held_back
 }
@@ -280,6 +282,7 @@ test "a failed step is told of once, before its rollback, and a failed undo isn'
     _ => {},
     () => told_after.push(Driver.change.calls.size),
     () => false,
+    false,
   )
   expect migration.outcome is some(:undo_failed(_)) and told_after == [3]
 }

@@ -43,6 +43,7 @@ spec fn ended_rightly(now: Migration, was: Migration, goal: Goal) -> Bool {
       and version is some(known)
       and known < goal.target
       and last ask_if_halted returned true
+    some(:interrupted) => now.failure is none and version is some(known) and known < goal.target
     some(:skipped) => false
     none => has_had_setback()
   }

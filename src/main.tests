@@ -1,4 +1,5 @@
 // These tests run the real main on a simulated machine.
+import file_details
 import json
 import tasks
 import unix { SignalKind }
@@ -1458,6 +1459,36 @@ test "a rollback that's set aside after the interrupt is waited for, and nobody 
       fjord     east       ?    ?  interrupted
 
       At version 5: 0 of 4. Hand repairs: 0.
+
+      """
+  })
+}
+
+// Puts a symbolic link in place of the customer's database.
+fn link_database(customer: Str, target: Path) {
+  scenarios.remove_file("db/{customer}.json")
+  scenarios.main_host().run_function(() => file_details.make_symlink(target, "db/{customer}.json"))
+}
+
+test "a database that's a link can't be read, and doesn't count toward the brake" with scenarios {
+  with_invoices(demo_servers, demo_versions, () => {
+    link_database("acme", "birch.json")
+    expect report_of("plan.json db --only acme --only birch --jobs 1 --halt-after 1", 3) == """
+      CUSTOMER  SERVER  FROM  NOW  RESULT
+      acme      east       ?    ?  history can't be read
+      birch     east       2    5  upgraded
+      cobalt    east       ?    ?  skipped
+      delta     east       ?    ?  skipped
+      ember     west       ?    ?  skipped
+      fjord     west       ?    ?  skipped
+      grove     west       ?    ?  skipped
+
+      Hand repairs
+        acme on east
+          the history can't be read: "db/acme.json" is a symbolic link
+          to do: check the database and its history, and run again
+
+      At version 5: 1 of 2 named. Hand repairs: 1.
 
       """
   })

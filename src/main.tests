@@ -1493,3 +1493,53 @@ test "a database that's a link can't be read, and doesn't count toward the brake
       """
   })
 }
+
+// When Bo's database becomes a link: before the run, or 10 s into it, with that trouble.
+table Linking | trouble: Str                                    | from: Str {
+  at_start    | `{"on": "read", "effect": "busy", "times": 0}`  | "?"
+  in_read     | `{"on": "read", "effect": {"slow": 20000}}`     | "?"
+  in_step     | `{"on": "apply", "effect": {"slow": 20000}}`    | "1"
+  in_pause    | `{"on": "apply", "effect": "busy", "times": 1}` | "1"
+  in_undo     | `{"on": "undo", "effect": {"slow": 20000}}`     | "1"
+}
+
+test "wherever a link leads and whenever it's made, it's reported and nothing goes through it"
+    with scenarios {
+  with_tool(() => {
+    (file, target): (Str, Path) = each(
+      ("db/other.json", "other.json"),
+      ("db/below/other.json", "below/other.json"),
+      ("outside.json", "../outside.json"),
+      ("db/other.json/inside", "other.json"),
+      ("db/other.json", "nowhere.json"),
+      ("db/other.json", "bo.json"),
+    )
+
+    contents = database(history_at(each(1, 2, 3)))
+    write_file(file, contents)
+    case = each(Linking.all)
+    write_troubles("t.json", [("bo", [case.trouble, error_on("apply", "s3", "bad SQL")])])
+    if case is :at_start { link_database("bo", target) }
+    process = start_command("plan.json db --troubles t.json --revisit-after 20s --halt-after 1")
+    wait(10s)
+    if case is not :at_start { link_database("bo", target) }
+
+    expect process.wait_for_exit(20s) == 3
+    expect row_of("bo", process.stdout()) == "{case.from} ? history can't be read"
+    expect process.stdout().contains(`"db/bo.json" is a symbolic link`)
+    expect not process.stdout().contains("may or may not")
+    expect read_file(file) == contents and read_file("db/nowhere.json") is none
+
+    // Only a step that really failed counts toward the brake, or leaves a repair open.
+    expect process.stderr().contains("Halted") == (case is :in_undo)
+    expect (read_file("db/open-repairs/bo.json") is not none) == (case is :in_undo)
+  })
+}
+
+test "the folder of databases may be a link" with scenarios {
+  with_tool(() => {
+    scenarios.main_host().run_function(() => file_details.make_symlink("db", "linked"))
+    expect run_command("plan.json linked").exit_code == 0
+    expect version_of("ann") == 3 and version_of("bo") == 3
+  })
+}

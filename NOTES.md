@@ -33,6 +33,7 @@
 15. One interrupt, with any number of hangups, never cuts a rollback short or leaves a lost reply
     unsettled that would otherwise have been settled. A Ctrl-C or SIGTERM that comes after a hangup
     is a second interrupt.
+16. Nothing is ever applied or undone through a database that's a symbolic link.
 
 ## Other rules
 - A rollback goes back to where this run found the database, so it never undoes an earlier run's
@@ -68,8 +69,7 @@
 - A repair that can't be saved is tried again before that database's next change, after its visit
   and at the end of the run. The warning is a line of progress, and doesn't change the exit code.
 - A locked database holds up only its own slot and job.
-- A stand-in database can't be a symbolic link. One that leads out of the folder can't be read, and
-  with one that stays inside, the first step fails.
+- A database that becomes a link after this run has read it keeps its FROM, and only NOW is `?`.
 - The run doesn't wait for whatever reads its progress, unless standard error can't be opened as a
   stream. Lines that are still unread 2 s after the work ends are dropped.
 - A second run on the same folder of databases is refused while the first is going, even if they

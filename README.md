@@ -145,7 +145,8 @@ demo/ has a sample of each.
   databases in the folder are ignored. Each of the `waves` needs a `name` of its own, and more
   `customers` than its `may_miss`. They have to be on a server, and each is in one wave at most.
 - **A stand-in database** is CUSTOMER.json. Its `history` has the `name` and `sql` of each step that
-  it has had.
+  it has had. One that's a symbolic link is `history can't be read`, wherever it leads. It gets no
+  step, and doesn't count toward `--halt-after`. The folder of databases may be a link.
 - **The troubles** are optional, and list what goes wrong for each customer. A trouble is `on` a
   `"read"`, an `"apply"` or an `"undo"`, of any step or of one `step`, always or a number of
   `times`. Its `effect` is `"busy"`, `"lost_request"`, `"lost_reply"`, `{"error": "message"}` or

@@ -6,6 +6,10 @@ import ./plan { Step }
 
 pub spec fn has_read_history() -> Bool { Driver.read_history returned :history(_) }
 
+pub spec fn was_unreadable() -> Bool {
+  Driver.read_history returned :unreadable(_) or Driver.change returned :unreadable(_)
+}
+
 // A history isn't the official one, whether it was read or came with a refusal.
 pub spec fn has_seen_disagreement(steps: [Step]) -> Bool {
   was_read = any Driver.read_history(_, _) returned :history(recorded) {
@@ -43,7 +47,7 @@ pub spec fn last_reply_gave(version: Int) -> Bool {
     :done => version == change.version_after()
     :busy | :failed(_) => version == change.version_before()
     :other_history(recorded) => version == recorded.size
-    :lost | :timed_out | :canceled | :malformed => false
+    :unreadable(_) | :lost | :timed_out | :canceled | :malformed => false
   }
 }
 
@@ -64,7 +68,7 @@ pub spec fn last_change_explains(version: Int) -> Bool {
   last Driver.change(_, change, _) returned reply and match reply {
     :done => version == change.version_after()
     :busy | :failed(_) => version == change.version_before()
-    :other_history(_) => false
+    :other_history(_) | :unreadable(_) => false
     :lost | :timed_out | :canceled | :malformed =>
       version == change.version_before() or version == change.version_after()
   }

@@ -33,7 +33,8 @@ pub port Driver {
 
   // Runs the SQL and updates the history in one transaction, if the change fits the history.
   // Otherwise it does nothing, and answers with the history that it found. SQL that has failed
-  // leaves nothing behind. `lost` means that the driver can't tell what happened.
+  // leaves nothing behind. `lost` means that the driver can't tell what happened, and `unreadable`
+  // that it did nothing, because the database can no longer be read.
   change(customer: Str, change: Change, timing: Timing) keeps within forever
-    -> done | busy | failed(Text) | other_history(List<Entry>) | lost
+    -> done | busy | failed(Text) | other_history(List<Entry>) | unreadable(Text) | lost
 }

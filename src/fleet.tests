@@ -487,3 +487,13 @@ test "whatever is lost or late, one interrupt leaves no rollback unfinished and 
     expect (migration.failure is not none) == (migration.outcome == :rolled_back)
   }
 }
+
+test "a database that turns unreadable gets nothing more, and doesn't count toward the brake"
+    with Driver = driver_of([database_at(0), database_at(0)]) {
+  Driver.change.answer_next(:unreadable("a link"))
+  servers = [Server { name: "east", customers: ["ann", "bo"] }]
+  goal = Goal { steps: sample_steps(2), target: 2 }
+  customers = run(servers, goal, Pace { ..pace(1), halt_after: 1 })
+  expect read_report(customers, goal) == (["ann east 0 ?", "bo east 0 2"], ["ann"])
+  expect Driver.change.calls.map(call => call.args.customer) == ["ann", "bo", "bo"]
+}

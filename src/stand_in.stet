@@ -1,6 +1,7 @@
 // The stand-in driver. A customer's database is the file NAME.json, which holds only its history.
 // No SQL is run.
 import backoff
+import file_details
 import io
 import json { Json }
 import semaphore { Semaphore, with_permit }
@@ -35,6 +36,7 @@ pub StandIn is Driver {
       if tasks.is_canceled() { return :lost }
       return match e {
         OtherHistory(other) => :other_history(other.recorded)
+        Link(link) => :unreadable("{link}")
         io.Error(error) if error.reason is :busy => :busy
         else => if @is_unchanged(customer, change) { :failed("{e}") } else { :lost }
       }
@@ -44,7 +46,18 @@ pub StandIn is Driver {
   }
 }
 
-fn StandIn.file(self, customer: Str) -> Path { "{@folder}/{customer}.json" }
+data Link { file: Path }
+
+Link is Shown {
+  fn text(self) -> LogLine { "{@file} is a symbolic link" }
+}
+
+// Fails for a symbolic link, which may lead to another customer's database.
+fn StandIn.file(self, customer: Str) -> Path {
+  file: Path = "{@folder}/{customer}.json"
+  if file_details.metadata(file, follow: false)?.kind is some(:link) { fail Link { file } }
+  file
+}
 
 fn StandIn.load(self, customer: Str) -> List<Entry> {
   json.decode_strict<Database>(io.read(@file(customer))).history

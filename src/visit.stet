@@ -3,7 +3,7 @@ import tasks
 import ./answers {
   are_lost_replies_settled, has_had_setback, has_lost_reply, has_read_history,
   has_seen_disagreement, has_undo_failed, is_last_reply_lost, last_change_explains, last_reply_gave,
-  no_answer_is_past, was_last_answer,
+  no_answer_is_past, was_last_answer, was_unreadable,
 }
 import ./driver { Change, Driver, Timing }
 import ./history { agrees }
@@ -42,6 +42,9 @@ pub fn visit(
   // Once any answer has shown a wrong history, nothing is changed, and there's no later visit.
   claim before Driver.change(_, _, _) { not has_seen_wrong_history(goal) }
   claim if has_seen_wrong_history(goal) { migration.outcome is not none }
+
+  // Nor is anything changed once the database has been found unreadable, as a link is.
+  claim before Driver.change(_, _, _) { not was_unreadable() }
 
   // Each request is for an official step, and names just the steps that come before it.
   claim before Driver.change(_, change, _) {
@@ -117,11 +120,12 @@ pub fn visit(
   claim (migration.final_version() is none)
     == (migration.position is none
       or migration.unanswered is not none
-      or Driver.read_history returned :unreadable(_)
+      or was_unreadable()
       or has_seen_disagreement(goal.steps))
   claim migration.final_version() is not none
     or not last Driver.read_history returned :history(_)
     or has_seen_disagreement(goal.steps)
+    or Driver.change returned :unreadable(_)
 
   // A step that's still in doubt is remembered for the next visit.
   claim migration.unanswered is none
@@ -130,9 +134,7 @@ pub fn visit(
 
   // A hand repair is asked for if a history disagrees or can't be read, a change is refused or an
   // undo fails.
-  claim if has_seen_wrong_history(goal)
-      or Driver.read_history returned :unreadable(_)
-      or has_undo_failed() {
+  claim if has_seen_wrong_history(goal) or was_unreadable() or has_undo_failed() {
     migration.outcome is not none and migration.needs_repair()
   }
 
@@ -200,7 +202,7 @@ pub fn visit(
       or (is_last_reply_lost() and is_awaiting_last_change(migration))
     invariant has_only_risen(old migration, migration)
     invariant migration.outcome is none
-    invariant not Driver.read_history returned :unreadable(_) and not has_undo_failed()
+    invariant not was_unreadable() and not has_undo_failed()
     invariant (migration.failure is not none) == has_failed(old migration)
     invariant has_told_of_failure(old migration)
 
@@ -297,6 +299,7 @@ fn make_moves(
         if move.direction is :apply { tell_of_failure(after_failure) }
       }
       :other_history(recorded) => migration.note_other_history(goal, recorded)
+      :unreadable(reason) => migration.note_unreadable(reason)
       :lost | :timed_out | :canceled | :malformed => {
         wait_out(timing)
         return migration.note_lost_reply(move)

@@ -34,7 +34,7 @@ spec fn ended_rightly(now: Migration, was: Migration, goal: Goal) -> Bool {
       and step.is_irreversible
     some(:undo_failed(_)) => has_undo_failed()
     some(:disagrees(_)) => has_seen_disagreement(goal.steps)
-    some(:unreadable(_)) => Driver.read_history returned :unreadable(_)
+    some(:unreadable(_)) => was_unreadable()
     some(:changed_by_others) => version is some(known) and not is_our_doing(known, was)
     // A reply that was lost in an earlier visit can turn out to have been the last try.
     some(:gave_up(_)) => has_had_setback() or was.unanswered is not none
@@ -73,6 +73,7 @@ spec fn has_noted_failures(was: Migration, now: Migration) -> Bool {
     and (if Driver.change returned :other_history(_) {
       now.outcome is some(:disagrees(_) | :changed_by_others)
     })
+    and (if Driver.change returned :unreadable(_) { now.outcome is some(:unreadable(_)) })
     and (if was.outcome is not none { now == was and not Driver.change called })
     and (if was.outcome is none and now.failure is not none and not now.needs_repair() {
       now.position is some(position) and now.final_version() == position.start
@@ -92,8 +93,9 @@ spec fn has_noted_replies(was: Migration, now: Migration, goal: Goal) -> Bool {
     and last_reply_gave(version)
     and not has_lost_reply()
     and not has_seen_disagreement(goal.steps)
-  is_refused =
-    now.final_version() is none and now.unanswered is none and has_seen_disagreement(goal.steps)
+  is_refused = now.final_version() is none
+    and now.unanswered is none
+    and (has_seen_disagreement(goal.steps) or Driver.change returned :unreadable(_))
   is_untouched or is_in_doubt or is_answered or is_refused
 }
 

@@ -1543,3 +1543,28 @@ test "the folder of databases may be a link" with scenarios {
     expect version_of("ann") == 3 and version_of("bo") == 3
   })
 }
+
+// Runs twice with step 5 failing, for a customer of that name at version 1. Returns the second run.
+fn strand_and_rerun(name: Str) -> CommandResult {
+  write_plan("plan.json", [Server { name: "west", customers: [name] }])
+  write_troubles("t.json", [(name, [duplicate_key])])
+  _ = run_command("plan.json db --troubles t.json")
+  run_command("plan.json db --troubles t.json")
+}
+
+test "a name that's kept for temporary files is refused" with scenarios {
+  with_invoices([], [(".partial-tree-of-a", 1)], () => {
+    result = strand_and_rerun(".partial-tree-of-a")
+    expect result.exit_code == 2 and result.stdout == ""
+    expect result.stderr.contains(".partial-tree-of-a")
+    expect read_file("db/.partial-tree-of-a.json") == invoices_at(1)
+  })
+}
+
+test "a name that only looks like a temporary file's keeps its repair" with scenarios {
+  name: Text = each(".partial", ".PARTIAL-tree-of-a")
+  with_invoices([], [(name, 1)], () => {
+    result = strand_and_rerun(name)
+    expect result.exit_code == 3 and result.stdout.contains("an earlier run didn't finish")
+  })
+}

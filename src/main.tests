@@ -1568,3 +1568,37 @@ test "a name that only looks like a temporary file's keeps its repair" with scen
     expect result.exit_code == 3 and result.stdout.contains("an earlier run didn't finish")
   })
 }
+
+// Parts of names that mean something to a file system or to the library.
+table NamePart | text: Str {
+  letter       | "a"
+  dot          | "."
+  slash        | "/"
+  reserved     | ".partial-tree-of-"
+  in_capitals  | ".PARTIAL-TREE-OF-"
+  extension    | ".json"
+  saving       | ".0123456789abcdef.saving~"
+  record       | "open-repairs"
+  replacement  | "\u{FFFD}"
+  as_raw_bytes | "\u{10FEEF}\u{10FEBF}\u{10FEBD}"  // A file's name lists this as the one above.
+}
+
+type NameParts = List<NamePart> where 1 <= it.size <= 3
+
+test "every name is either refused as README.md says, or keeps its repair" (parts: NameParts)
+    with scenarios {
+  name = parts.map(part => part.text).join("")
+  with_invoices([], [], () => {
+    write_file("db/unused.json", "")
+    if name.starts_with(".partial-tree-of-") or name.contains("/") {
+      expect strand_and_rerun(name).exit_code == 2
+      return
+    }
+
+    scenarios.main_host().run_function(() => io.save("db/{name}.json", invoices_at(1)))
+    result = strand_and_rerun(name)
+    expect result.exit_code == 3 and result.stdout.contains("an earlier run didn't finish")
+    expect report_of("plan.json db", 0).contains("upgraded")
+    expect scenarios.main_host().run_function(() => io.list_names("db/open-repairs")).is_empty()
+  })
+}

@@ -142,8 +142,9 @@ demo/ has a sample of each.
   so with a comment: `{"name": "analyze", "up": "ANALYZE invoices", "down": "-- nothing to undo"}`.
   Each of the `servers` has a `name`, its `customers`, and `slots`, which is how many of its
   databases may be worked on at once (1 by default). The plan is the list of customers, and other
-  databases in the folder are ignored. Each of the `waves` needs a `name` of its own, and more
-  `customers` than its `may_miss`. They have to be on a server, and each is in one wave at most.
+  databases in the folder are ignored. A customer's name can't have a slash, or begin with
+  `.partial-tree-of-`. Each of the `waves` needs a `name` of its own, and more `customers` than its
+  `may_miss`. They have to be on a server, and each is in one wave at most.
 - **A stand-in database** is CUSTOMER.json. Its `history` has the `name` and `sql` of each step that
   it has had. One that's a symbolic link is `history can't be read`, wherever it leads. It gets no
   step, and doesn't count toward `--halt-after`. The folder of databases may be a link.

@@ -109,7 +109,8 @@ fn main() -> u8 {
     return refuse(if e.reason is :busy { "another run is using these databases" } else { "{e}" })
   }
 
-  earlier = record.load(folder) catch e { return refuse("{e}") }
+  listed = official.servers.flat_map(server => server.customers)
+  earlier = record.load(folder, listed) catch e { return refuse("{e}") }
   goal = Goal { steps: official.steps, target }
   with DiskTurns = stand_in.disk_turns(),
       Driver = StandIn { folder },

@@ -66,16 +66,12 @@ test "a database that disagrees or is damaged is left untouched" with scenarios 
 test "a missing database isn't created, and a name can't leave the folder" with scenarios {
   with_tool(() => {
     write_file("outside.json", database([]))
-    write_file(
-      "other.json",
-      """
-        \{"steps": {json.encode(sample_steps(1))},
-         "servers": [\{"name": "east", "customers": ["cy", "../outside"]}]}
-        """,
-    )
+    write_plan("other.json", [Server { name: "east", customers: ["cy", "../outside"] }])
+    expect refusal("other.json db").contains("../outside")
 
+    write_plan("other.json", [Server { name: "east", customers: ["cy"] }])
     result = run_command("other.json db")
-    expect result.exit_code == 3 and result.stdout.count("?  history can't be read") == 2
+    expect result.exit_code == 3 and result.stdout.count("?  history can't be read") == 1
     expect read_file("db/cy.json") is none and read_file("outside.json") == database([])
   })
 }
@@ -1600,5 +1596,21 @@ test "every name is either refused as README.md says, or keeps its repair" (part
     expect result.exit_code == 3 and result.stdout.contains("an earlier run didn't finish")
     expect report_of("plan.json db", 0).contains("upgraded")
     expect scenarios.main_host().run_function(() => io.list_names("db/open-repairs")).is_empty()
+  })
+}
+
+test "the first bad name is given, even if --only skips it" with scenarios {
+  (first, second): (Text, Text) =
+    each((".partial-tree-of-a", "north/ember"), ("north/ember", ".partial-tree-of-a"))
+  servers = [
+    Server { name: "east", customers: ["birch"] },
+    Server { name: "west", customers: [".partial", first, second] },
+  ]
+
+  with_invoices(servers, [("birch", 2)], () => {
+    result = run_command("plan.json db --only birch")
+    expect result.exit_code == 2 and result.stdout == ""
+    expect result.stderr.contains(first) and not result.stderr.contains(second)
+    expect read_file("db/birch.json") == invoices_at(2)
   })
 }

@@ -48,6 +48,16 @@ OnNoServer is Shown {
   }
 }
 
+const reserved_prefix = ".partial-tree-of-"
+
+pub data BadName { customer: Text }
+
+BadName is Shown {
+  fn text(self) -> LogLine {
+    "the name of the customer {@customer} can't have a slash or begin with {reserved_prefix}"
+  }
+}
+
 pub data BlankDown { step: Text }
 
 BlankDown is Shown {
@@ -70,9 +80,13 @@ pub fn parse(source: [u8]) -> Plan {
     fail e
   }
 
+  customers = plan.servers.flat_map(server => server.customers)
+  bad = customers.first_where(name => name.contains("/") or name.starts_with(reserved_prefix))
+  if bad is some(customer) { fail BadName { customer } }
+
   refuse_repeats(:step, plan.steps.map(step => step.name))
   refuse_repeats(:server, plan.servers.map(server => server.name))
-  refuse_repeats(:customer, plan.servers.flat_map(server => server.customers))
+  refuse_repeats(:customer, customers)
   check_waves(plan)
   plan
 }

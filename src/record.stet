@@ -1,11 +1,12 @@
 // The record of open repairs. Each is a file of its own, open-repairs/CUSTOMER.json, so saving one
 // never touches another. Every database's name ends in .json, so none can clash with that folder.
-import file_trees
 import io
 import json
 import printf
 import semaphore { Semaphore, with_permit }
+import system
 import tasks
+import ./plan { Name }
 import ./repair { Repair }
 
 pub data Damaged { file: Path, error: json.Error }
@@ -17,17 +18,22 @@ Damaged is Shown {
 fn folder_in(databases: Path) -> Path { "{databases}/open-repairs" }
 fn file_of(databases: Path, customer: Str) -> Path { "{folder_in(databases)}/{customer}.json" }
 
-// Returns the open repairs, by customer.
-pub fn load(databases: Path) -> Map<Text, Repair> {
+// Returns the open repairs, by customer. What's left of an unfinished save never ends in .json.
+pub fn load(databases: Path, customers: [Name]) -> Map<Text, Repair> {
   var repairs = Map<Text, Repair>()
   if not io.exists(folder_in(databases)) { return repairs }
   for name in io.list_names(folder_in(databases)) {
-    if file_trees.is_unfinished(name) { continue }
     customer = name.strip_suffix(".json") else continue
     file = file_of(databases, customer)
     repairs[customer] = json.decode_saved<Repair>(io.read(file)) catch json.Error(error) {
       fail Damaged { file, error }
     }
+  }
+
+  // A few names can be spelled in two ways, and a listing may not use the plan's.
+  for customer in customers {
+    listed = system.decode_file_name(system.encode_file_name(customer) else continue)
+    if repairs.get(listed) is some(repair) { repairs[customer] = repair }
   }
 
   repairs

@@ -1614,3 +1614,29 @@ test "the first bad name is given, even if --only skips it" with scenarios {
     expect read_file("db/birch.json") == invoices_at(2)
   })
 }
+
+test "however the folder is spelled, it's the same run" with scenarios {
+  with_tool(() => {
+    folder = each("db/.", "./db/./.", "db//.", "db/./", "db/../db/.")
+    strand_bo()
+    write_troubles("t.json", [("bo", [error_on("apply", "s3", "bad SQL")])])
+    expect report_of("plan.json {folder} --troubles t.json", 3).contains(earlier_repair_of_bo)
+    expect report_of("plan.json {folder}", 0).contains("2    3  upgraded")
+    expect version_of("bo") == 3 and read_file("db/open-repairs/bo.json") is none
+
+    write_file("t.json", `{"ann": [{"on": "read", "effect": {"slow": 20000}}]}`)
+    (first, second) = each((folder, "db"), ("db", folder))
+    process = start_command("plan.json {first} --troubles t.json")
+    wait(10s)
+    expect run_command("plan.json {second}")
+      == CommandResult { exit_code: 2, stderr: "migrate: another run is using these databases\n" }
+    expect process.wait_for_exit(1m) == 0
+  })
+}
+
+test "a folder that can't be used is named" with scenarios {
+  with_tool(() => {
+    folder = each("nowhere", "plan.json") + each("", "/", "/.")
+    expect refusal("plan.json {folder}").contains(folder)
+  })
+}

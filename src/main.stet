@@ -81,7 +81,7 @@ fn main() -> u8 {
   // out. So it's only for the messages with which the program ends, and as `progress.print`'s last
   // resort. The two that take a lock would log only if their wait had no end.
   claim never uses Stderr except [cli.report, io.report, progress.print]
-  claim never uses Log except [cli.report, io.report, progress.print, io.lock, io.update]
+  claim never uses Log except [cli.report, io.report, progress.print, io.Folder.lock, io.update]
   claim never uses Console except [cli.read, cli.report, io.write_stdout]
 
   options = cli.read<Options>("migrate") catch e { return cli.report(e) }
@@ -105,7 +105,7 @@ fn main() -> u8 {
 
   // Two runs at once would each use all of a server's slots.
   folder = options.databases.path()
-  _lock = io.lock("{folder}/", wait: 0s) catch e {
+  _lock = io.Folder.open_to_edit(folder).lock(wait: 0s) catch e {
     return refuse(if e.reason is :busy { "another run is using these databases" } else { "{e}" })
   }
 

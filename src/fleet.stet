@@ -136,20 +136,27 @@ type State {
   brake: Brake,
   is_stopping: Bool = false,
 }
-  // A customer is in the schedule just from the start of its wave until it has an outcome.
+  // A customer is in the schedule just from the start of its wave until it has an outcome. After an
+  // interrupt, that's only if it has a loose end or its turn is running.
   claim every number: Size {
+    is_wanted =
+      not @is_stopping or has_loose_end(@customers, number) or @schedule.running_of(number) > 0
     @schedule.turns_of(number)
-      == if is_in_wave(@customers, number, @wave) and is_unfinished(@customers, number) {
-        1
-      } else {
-        0
-      }
+      == if is_in_wave(@customers, number, @wave)
+          and is_unfinished(@customers, number)
+          and is_wanted {
+            1
+          } else {
+            0
+          }
   }
 
-  // Everyone in an earlier wave has an outcome, and in a later one only the skipped have.
+  // Everyone in an earlier wave has an outcome, and in a later one they're skipped or yet to start.
   claim every customer in @customers {
     (if customer.wave < @wave { customer.migration.outcome is not none })
-      and (if customer.wave > @wave { customer.migration.outcome is none | some(:skipped) })
+      and (if customer.wave > @wave {
+        customer.migration == Migration() or customer.migration == Migration.skipped()
+      })
   }
 
   // The run doesn't end before the wave of anyone who isn't skipped.
@@ -230,6 +237,10 @@ spec fn is_in_wave(customers: [Customer], number: Int, wave: Int) -> Bool {
 
 spec fn is_unfinished(customers: [Customer], number: Int) -> Bool {
   customers.get(number) is some(customer) and customer.migration.outcome is none
+}
+
+spec fn has_loose_end(customers: [Customer], number: Int) -> Bool {
+  customers.get(number) is some(customer) and customer.migration.has_loose_end()
 }
 
 fn State.new(servers: [Server], waves: [Wave], only: Set<Text>?, pace: Pace) -> State {
@@ -346,6 +357,7 @@ fn State.next(edit self) -> Next {
 
 // Judges the wave, and begins the next. That's done even after a halt, so that everyone is read.
 fn State.end_wave(edit self) -> Halt? {
+  proved require not @is_stopping
   proved require @wave < @last_wave and every number: Size { @schedule.turns_of(number) == 0 }
 
   halt = @brake.judge(@waves[@wave], @missed, @skipped[@wave])
@@ -384,6 +396,10 @@ fn State.end_turn(edit self, turn: Turn, take migration: Migration) {
 fn State.stop(edit self) {
   var kept = Set<Size>()
   for number, customer in @customers {
+    invariant every other: Size {
+      kept.has(other) == (other < number and has_loose_end(@customers, other))
+    }
+
     if customer.migration.has_loose_end() { kept.add(number) }
   }
 

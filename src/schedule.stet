@@ -40,10 +40,18 @@ pub type Schedule {
 
 // How many times the customer is in a line, ready, running or set aside.
 pub spec fn Schedule.turns_of(self, customer: Int) -> Int {
-  @servers.sum(server => server.line.count(waiting => waiting == customer))
+  in_line(@servers, customer)
     + @ready.count(turn => turn.customer == customer)
     + @running.count(turn => turn.customer == customer)
     + @set_aside.count(revisit => revisit.turn.customer == customer)
+}
+
+pub spec fn Schedule.running_of(self, customer: Int) -> Int {
+  @running.count(turn => turn.customer == customer)
+}
+
+spec fn in_line(servers: [Server], customer: Int) -> Int {
+  servers.sum(server => server.line.count(waiting => waiting == customer))
 }
 
 pub type Next = start(Turn) | wait(Duration) | done
@@ -124,10 +132,58 @@ pub fn Schedule.next(edit self, now: MonotonicTime) -> Next {
 
 // Drops every turn that isn't running, unless its customer is one of these.
 pub fn Schedule.keep_only(edit self, kept: Set<Size>) {
+  claim @running == old @running
+  claim every customer: Size { 0 <= @running_of(customer) <= (old self).turns_of(customer) }
+  claim every customer: Size {
+    @turns_of(customer)
+      == if kept.has(customer) { (old self).turns_of(customer) } else { @running_of(customer) }
+  }
+
   @set_aside.retain(revisit => kept.has(revisit.turn.customer))
-  for edit server in @servers { server.line.retain(customer => kept.has(customer)) }
-  for turn in replace(edit @ready, Deque()) {
-    if kept.has(turn.customer) { @ready.push_back(turn) } else { @pass_on_slot(turn.server) }
+  prove every customer: Size {
+    @set_aside.count(revisit => revisit.turn.customer == customer)
+      == if kept.has(customer) {
+        (old @set_aside).count(revisit => revisit.turn.customer == customer)
+      } else {
+        0
+      }
+  }
+
+  for at, edit server in @servers {
+    invariant every customer: Size {
+      in_line(@servers, customer)
+        == if kept.has(customer) {
+          in_line(old @servers, customer)
+        } else {
+          in_line(@servers[at..], customer)
+        }
+    }
+
+    server.line.retain(customer => kept.has(customer))
+  }
+
+  var dropped = @ready.filter(turn => not kept.has(turn.customer))
+  @ready.retain(turn => kept.has(turn.customer))
+  prove every customer: Size {
+    @ready.count(turn => turn.customer == customer)
+      == if kept.has(customer) { (old @ready).count(turn => turn.customer == customer) } else { 0 }
+  }
+
+  while dropped.pop_front() is some(turn) {
+    invariant every index, server in @servers {
+      server.taken <= server.slots
+        and server.taken
+          == @ready.count(other => other.server == index)
+            + @running.count(other => other.server == index)
+            + dropped.count(other => other.server == index)
+    }
+
+    invariant every customer: Size {
+      @turns_of(customer)
+        == if kept.has(customer) { (old self).turns_of(customer) } else { @running_of(customer) }
+    }
+
+    pass_on_slot(edit @servers, edit @ready, turn)
   }
 }
 
@@ -140,13 +196,13 @@ pub fn Schedule.finish(edit self, turn: Turn) {
   claim (old self).turns_of(turn.customer) == 1
 
   @running.swap_remove(@running.find(turn) else panic("only a running turn can end"))
-  @pass_on_slot(turn.server)
+  pass_on_slot(edit @servers, edit @ready, turn)
 }
 
-fn Schedule.pass_on_slot(edit self, index: Size) {
-  edit server = @servers[index]
+fn pass_on_slot(edit servers: List<Server>, edit ready: Deque<Turn>, turn: Turn) {
+  edit server = servers[turn.server]
   if server.line.pop_front() is some(customer) {
-    @ready.push_back(Turn { customer, server: index })
+    ready.push_back(Turn { customer, server: turn.server })
   } else {
     server.taken -= 1
   }

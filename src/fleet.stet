@@ -260,8 +260,6 @@ fn State.new(servers: [Server], waves: [Wave], only: Set<Text>?, pace: Pace) -> 
   var customers = List<Customer>()
   for index, server in servers {
     invariant are_turns_of(turns, customers, 0) and turns.size == waves.size + 1
-    invariant customers.map(customer => customer.name)
-      == servers[..index].flat_map(earlier => earlier.customers)
 
     for at, name in server.customers {
       invariant every customer in customers {

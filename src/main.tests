@@ -1640,3 +1640,54 @@ test "a folder that can't be used is named" with scenarios {
     expect refusal("plan.json {folder}").contains(folder)
   })
 }
+
+test "a repair is opened, listed and closed through a folder that ends in a dot" with scenarios {
+  name: Text = each("ember", ".partial")
+  servers = [
+    Server { name: "east", slots: 2, customers: ["birch"] },
+    Server { name: "west", customers: [name] },
+  ]
+
+  with_invoices(servers, [("birch", 2), (name, 1)], () => {
+    write_troubles("fails.json", [(name, [duplicate_key])])
+    (first, second) = each(("db/.", "db"), ("db", "db/."))
+    expect report_of("plan.json {first} --troubles fails.json", 3) == """
+      CUSTOMER  SERVER  FROM  NOW  RESULT
+      birch     east       2    5  upgraded
+      {name.pad_end(8)}  west       1    3  rollback stopped at an irreversible step
+
+      Hand repairs
+        {name} on west
+          step 5 (unique_number) failed: duplicate key
+          step 3 (drop_total) is irreversible
+          to do: fix the failure and run again, or restore version 1 by hand
+
+      At version 5: 1 of 2. Hand repairs: 1.
+
+      """
+
+    expect report_of("plan.json {second} --troubles fails.json", 3) == """
+      CUSTOMER  SERVER  FROM  NOW  RESULT
+      birch     east       5    5  already at the target
+      {name.pad_end(8)}  west       3    3  rolled back: step 5 (unique_number) failed: duplicate key
+
+      Hand repairs
+        {name} on west
+          an earlier run didn't finish its rollback
+          step 5 (unique_number) failed: duplicate key
+          to do: fix the failure and run again, or restore version 1 by hand
+
+      At version 5: 1 of 2. Hand repairs: 1.
+
+      """
+
+    expect report_of("plan.json ./db/./.", 0) == """
+      CUSTOMER  SERVER  FROM  NOW  RESULT
+      birch     east       5    5  already at the target
+      {name.pad_end(8)}  west       3    5  upgraded
+
+      At version 5: 2 of 2. Hand repairs: 0.
+
+      """
+  })
+}

@@ -1,12 +1,7 @@
 # Notes
 
 ## Open questions
-- **May `--only` jump the waves?** Its ticket says that the named customers go "without waiting for
-  anyone else", but it doesn't mention waves, and rule 10 forbids a step ahead of the canaries. So
-  rule 10 is kept. A skipped customer can't be read (rule 13), so it counts as a miss in its wave,
-  even if it's really at the target. A named customer is `held back` if an earlier wave then has
-  more misses than its `may_miss`. To get it through, name the earlier waves' customers too. If
-  `--only` should ignore waves, rule 10 needs that exception.
+None.
 
 ## Rules that must always hold
 1. A database whose history disagrees with the official step list is left untouched.
@@ -25,6 +20,8 @@
    One that finished opens no repair.
 9. A remembered repair never changes what is sent to a database.
 10. No step is applied to a customer until every earlier wave has ended within its `may_miss`.
+    `--only` may not jump the waves. A skipped customer isn't read, so it counts as a miss in its
+    wave, even if it's really at the target.
 11. Once the run has halted, no request to apply a step is sent.
 12. A halt never cuts a rollback short, or leaves a lost reply unsettled that would otherwise have
     been settled.
@@ -84,6 +81,6 @@
   out of tries first is given up on.
 - After an interrupt, no wave is judged or begun. The brake still counts, and can hold back the
   databases that are under way.
-- A database that's under way at an interrupt goes on past a lost reply, if the next read settles it.
-  One that's revisited afterward to settle a step is `interrupted` even if the run has halted, or is
-  given up on if that lost step was its last try.
+- A database that's under way at an interrupt goes on past a lost reply, if the next read settles
+  it. One that's revisited afterward to settle a step is `interrupted` even if the run has halted,
+  or is given up on if that lost step was its last try.

@@ -172,6 +172,13 @@ A repair is saved before the first undo, so it outlasts a run that's killed in t
 in the moment between the failure and that save leaves none. A record that's damaged or can't be
 read stops the start. If it can't be saved, the run goes on, and standard error says so.
 
+## Take care
+- **Editing a step's `up`** makes the history disagree for every database that already has it.
+- **A canary that's already at the target** passes without trying the release.
+- **A step that times out** doesn't count toward `--halt-after`.
+- **A renamed customer's open repair** has to be renamed too, in open-repairs/, or it's no longer
+  shown.
+
 ## What's proved
 A *visit* is one stretch of work on one database, until it has its result or is set aside. Each part
 below is proved by itself, and the next section says what that leaves out.
@@ -180,6 +187,8 @@ About the requests in a visit, whatever the database answers. A *change* applies
 - No change is sent unless the history last read from that database agrees with the official steps.
   Once a history has disagreed, or a change has been refused because of the history, that database
   gets no more changes.
+- Once the driver has said that a database can't be read, as it does of a link, the visit sends it no
+  change, and asks for a hand repair.
 - After a lost reply, no change is sent to that database until its history has been read again.
 - Each change starts from the version that the database last gave. So no step is skipped, and no
   step is applied that a reply or a history has shown as done.
@@ -192,7 +201,9 @@ About the requests in a visit, whatever the database answers. A *change* applies
 - No change is sent to a database that's at a version which this run's changes don't explain.
 - A visit goes on until the database is at or past the target, or is back at FROM or at an
   irreversible step. It ends sooner only at a busy or lost request, a failed undo, a halt, or a
-  history that disagrees, can't be read or was changed by someone else.
+  history that disagrees, can't be read or was changed by someone else, or as the next line says.
+- A visit that begins after an interrupt applies no step. Only such a visit ends as `interrupted`,
+  and only below the target, with no failed step and no step in doubt.
 - Just before it applies a step, a visit asks whether the run has halted, and goes on only if not.
 - A database is held back only after a halt, and only if it's below the target with no failed step
   and no step in doubt. So a visit never drops a rollback or a lost reply because of a halt.
@@ -224,8 +235,11 @@ About the schedule:
 - A plan that lists a server or a customer twice is refused.
 - A server never has more visits going on than it has slots, and a database that's set aside holds
   no slot.
-- No customer is dropped from the schedule before it has its result. The schedule doesn't end before
-  everyone has one, unless it's told to stop, as it is by Ctrl-C.
+- Until an interrupt, no customer is dropped from the schedule before it has its result, and the
+  schedule doesn't end before everyone has one.
+- After a first interrupt, the schedule holds just the visits that are under way, and the customers
+  with an unfinished rollback or a step in doubt. It doesn't end while there's one of those. Nobody
+  else gets a visit, and no wave is begun.
 - A customer never has two visits at once, and gets none after its result.
 - The progress that a visit makes is kept, and changes no other customer's.
 
@@ -253,7 +267,9 @@ About `--only`:
   - that a visit gets the customer that the schedule chose, with that customer's progress;
   - that visits use the run's own brake, and that nothing waits between asking it and sending a step;
   - that a halt doesn't stop the schedule, so that a database which was set aside still finishes its
-    rollback, or has its lost reply settled.
+    rollback, or has its lost reply settled;
+  - which signals count as a first and a second interrupt, and that only the second cuts the work
+    short.
 - The proofs are about what the driver answers. That a database really is at that version rests on
   the promises in src/driver.stet, and on nobody changing it after its last answer. An edit by
   someone else that leaves an official history of an expected length can't be noticed.
@@ -288,5 +304,9 @@ About `--only`:
 - The number of tries, the pause before a revisit and the limit on jobs.
 - The report's other columns, the layout of its table, its list of hand repairs, its line about a
   halt, and printing it.
-- Reading the files, interrupts, the refusal of a second run, and the stand-in, including its file
-  lock, crashes and disk errors.
+- That one interrupt, with any hangups, leaves each database as a whole run would, or else with
+  nothing to repair. Troubles and times are drawn, and a script closes a real terminal.
+- That a link is noticed, whenever it's made, and that nothing is changed through it.
+- The limit on customers' names, and that the names which are accepted keep their repairs.
+- Reading the files, the spellings of the folder, the refusal of a second run, and the stand-in,
+  including its file lock, crashes and disk errors.

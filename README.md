@@ -202,8 +202,8 @@ About the requests in a visit, whatever the database answers. A *change* applies
 - A visit goes on until the database is at or past the target, or is back at FROM or at an
   irreversible step. It ends sooner only at a busy or lost request, a failed undo, a halt, or a
   history that disagrees, can't be read or was changed by someone else, or as the next line says.
-- A visit that begins after an interrupt applies no step. Only such a visit ends as `interrupted`,
-  and only below the target, with no failed step and no step in doubt.
+- A visit that begins after an interrupt applies no step. It ends for that reason only if the
+  database is below the target, with no failed step and no step in doubt.
 - Just before it applies a step, a visit asks whether the run has halted, and goes on only if not.
 - A database is held back only after a halt, and only if it's below the target with no failed step
   and no step in doubt. So a visit never drops a rollback or a lost reply because of a halt.

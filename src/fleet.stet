@@ -239,8 +239,11 @@ spec fn is_unfinished(customers: [Customer], number: Int) -> Bool {
   customers.get(number) is some(customer) and customer.migration.outcome is none
 }
 
+// Its rollback is unfinished, or a step is in doubt.
 spec fn has_loose_end(customers: [Customer], number: Int) -> Bool {
-  customers.get(number) is some(customer) and customer.migration.has_loose_end()
+  customers.get(number) is some(customer)
+    and customer.migration.outcome is none
+    and (customer.migration.failure is not none or customer.migration.unanswered is not none)
 }
 
 fn State.new(servers: [Server], waves: [Wave], only: Set<Text>?, pace: Pace) -> State {
@@ -325,7 +328,7 @@ fn State.next(edit self) -> Next {
   // After an interrupt, nobody else gets a turn, and no wave is judged or begun.
   claim if result is :start(turn, follows_interrupt) {
     follows_interrupt == @is_stopping
-      and (not @is_stopping or @customers[turn.customer].migration.has_loose_end())
+      and (not @is_stopping or has_loose_end(@customers, turn.customer))
   }
 
   claim if @is_stopping { @wave == old @wave }

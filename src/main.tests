@@ -8,32 +8,15 @@ import server/scenarios {
 }
 import ./history { Entry }
 import ./plan { Plan, Server, Step, Wave }
+import ./runs/machine {
+  canaries, database, demo_servers, demo_versions, hotfixed, invoices_at, refusal, report_of,
+  row_of, second_run_refused, version_of, west, with_ann_and_bo, with_invoices, with_plan,
+  write_plan,
+}
 import ./samples { history_at, invoice_steps, sample_steps }
 
-fn database(recorded: [Entry]) -> Text { `{"history":` + json.encode(recorded) + "}" }
-
-// The version in a customer's file, which has to hold an official history.
-fn version_of(customer: Str) -> Int {
-  contents = read_file("db/{customer}.json") else panic("the file is gone")
-  recorded = json.parse(contents).at("history").decode<List<Entry>>()
-  expect recorded == history_at(recorded.size)
-  recorded.size
-}
-
-// There are three steps, of which the first is irreversible. Ann is at version 0, and Bo at 1.
-fn with_tool(scene: fn()) {
-  servers = [Server { name: "east", slots: 2, customers: ["ann", "bo"] }]
-  official = json.encode(Plan { steps: sample_steps(3, irreversible: [1]), servers })
-  scenarios.run(main, autostart: false, () => {
-    write_file("plan.json", official)
-    write_file("db/ann.json", database([]))
-    write_file("db/bo.json", database(history_at(1)))
-    scene()
-  })
-}
-
 test "every customer reaches the target, which is the last step by default" with scenarios {
-  with_tool(() => {
+  with_ann_and_bo(() => {
     expect run_command("plan.json db --target 1 --jobs 1") == CommandResult {
       stdout: """
         CUSTOMER  SERVER  FROM  NOW  RESULT
@@ -53,7 +36,7 @@ test "every customer reaches the target, which is the last step by default" with
 }
 
 test "a database that disagrees or is damaged is left untouched" with scenarios {
-  with_tool(() => {
+  with_ann_and_bo(() => {
     contents = each(database([Entry { name: "s2", sql: "up 2" }]), `{"history": [`, "", "\{}")
     write_file("db/ann.json", contents)
     result = run_command("plan.json db")
@@ -64,7 +47,7 @@ test "a database that disagrees or is damaged is left untouched" with scenarios 
 }
 
 test "a missing database isn't created, and a name can't leave the folder" with scenarios {
-  with_tool(() => {
+  with_ann_and_bo(() => {
     write_file("outside.json", database([]))
     write_plan("other.json", [Server { name: "east", customers: ["cy", "../outside"] }])
     expect refusal("other.json db").contains("../outside")
@@ -76,14 +59,8 @@ test "a missing database isn't created, and a name can't leave the folder" with 
   })
 }
 
-fn refusal(arguments: Str) -> Text {
-  result = run_command(arguments)
-  expect result.exit_code == 2 and result.stdout == "" and version_of("ann") == 0
-  result.stderr
-}
-
 test "a bad plan or option is refused before anything is changed" with scenarios {
-  with_tool(() => {
+  with_ann_and_bo(() => {
     write_file("twice.json", `{"steps": [], "servers": [{"name": "s", "customers": ["a", "a"]}]}`)
     expect refusal("twice.json db") == "migrate: twice.json: the customer a is listed twice\n"
     expect refusal("none.json db") == "migrate: \"none.json\": no such file or folder\n"
@@ -97,20 +74,15 @@ test "a bad plan or option is refused before anything is changed" with scenarios
 }
 
 test "of two runs at once, one may be refused" with scenarios {
-  with_tool(() => {
+  with_ann_and_bo(() => {
     results = simulate(only: [], () => tasks.map_index(2, _ => run_command("plan.json db")))
-    refused = CommandResult {
-      exit_code: 2,
-      stderr: "migrate: another run is using these databases\n",
-    }
-
-    expect results.all(result => result.exit_code == 0 or result == refused)
+    expect results.all(result => result.exit_code == 0 or result == second_run_refused)
     expect version_of("ann") == 3 and version_of("bo") == 3
   })
 }
 
 test "after a crash or a disk error, the report is true and the next run finishes" with scenarios {
-  with_tool(() => {
+  with_ann_and_bo(() => {
     first = simulate(() => run_command("plan.json db"))
     for line in first.stdout.lines() {
       if line.words().list() is [name, "east", _, now, ..] and now != "?" {
@@ -124,7 +96,7 @@ test "after a crash or a disk error, the report is true and the next run finishe
 }
 
 test "a report that can't be printed has its own exit code" with scenarios {
-  with_tool(() => {
+  with_ann_and_bo(() => {
     process = start_command("plan.json db")
     process.close_output()
     expect process.wait_for_exit(1m) == 4
@@ -136,11 +108,11 @@ fn ann_with(troubles_of_ann: Str) -> Text {
   write_file("troubles.json", `{"ann": [` + troubles_of_ann + "]}")
   result = run_command("plan.json db --troubles troubles.json --tries 3")
   expect version_of("bo") == 3
-  result.stdout.lines()[1].words().list()[2..].join(" ")
+  row_of("ann", result.stdout)
 }
 
 test "a trouble that passes in time makes no difference" with scenarios {
-  with_tool(() => {
+  with_ann_and_bo(() => {
     request = each(`"on": "read"`, `"on": "apply", "step": "s2"`)
     effect = each(`"busy"`, `"lost_request"`, `"lost_reply"`, `{"slow": 900}`, `{"slow": 31000}`)
     expect ann_with("\{{request}, \"effect\": {effect}, \"times\": 2}") == "0 3 upgraded"
@@ -157,7 +129,7 @@ table Lasting | troubles: Str                                     | row: Str    
 }
 
 test "a trouble that lasts is reported" with scenarios {
-  with_tool(() => {
+  with_ann_and_bo(() => {
     case = each(Lasting.all)
     expect ann_with(case.troubles) == case.row
     expect version_of("ann") == case.version
@@ -165,7 +137,7 @@ test "a trouble that lasts is reported" with scenarios {
 }
 
 test "a failed database is walked back to its irreversible step" with scenarios {
-  with_tool(() => {
+  with_ann_and_bo(() => {
     failure = `{"on": "apply", "step": "s3", "effect": {"error": "duplicate key"}}`
     on_undo = each(`"busy"`, `"lost_request"`, `"lost_reply"`)
     expect ann_with(failure + `, {"on": "undo", "times": 1, "effect": ` + on_undo + "}")
@@ -180,7 +152,7 @@ test "a failed database is walked back to its irreversible step" with scenarios 
 }
 
 test "troubles with a name that isn't in the plan are refused" with scenarios {
-  with_tool(() => {
+  with_ann_and_bo(() => {
     write_file("t.json", `{"anne": []}`)
     expect refusal("plan.json db --troubles t.json")
       == "migrate: t.json: the plan has no customer anne\n"
@@ -198,10 +170,9 @@ fn start_slow_run() -> HostProcess {
 }
 
 test "a second run is refused for as long as the first is going" with scenarios {
-  with_tool(() => {
+  with_ann_and_bo(() => {
     process = start_slow_run()
-    expect run_command("plan.json db")
-      == CommandResult { exit_code: 2, stderr: "migrate: another run is using these databases\n" }
+    expect run_command("plan.json db") == second_run_refused
 
     expect version_of("ann") == 1 and version_of("bo") == 1
     expect process.wait_for_exit(1m) == 0
@@ -210,7 +181,7 @@ test "a second run is refused for as long as the first is going" with scenarios 
 }
 
 test "an interrupt lets the database that's under way finish, and starts no other" with scenarios {
-  with_tool(() => {
+  with_ann_and_bo(() => {
     process = start_slow_run()
     process.signal(each(:int, :term, :hup))
     expect process.wait_for_exit(1m) == 1
@@ -225,7 +196,7 @@ test "an interrupt lets the database that's under way finish, and starts no othe
 }
 
 test "a second interrupt stops at once, and reports the step that's in doubt" with scenarios {
-  with_tool(() => {
+  with_ann_and_bo(() => {
     process = start_slow_run()
     process.signal(:int)
     wait(1s)
@@ -236,7 +207,7 @@ test "a second interrupt stops at once, and reports the step that's in doubt" wi
 }
 
 test "an interrupt doesn't wait for a database that's set aside" with scenarios {
-  with_tool(() => {
+  with_ann_and_bo(() => {
     write_file("t.json", `{"ann": [{"on": "apply", "step": "s2", "effect": "busy"}]}`)
     process = start_command("plan.json db --troubles t.json --revisit-after 1h")
     wait(10s)
@@ -248,7 +219,7 @@ test "an interrupt doesn't wait for a database that's set aside" with scenarios 
 }
 
 test "a history that's edited during a step isn't overwritten" with scenarios {
-  with_tool(() => {
+  with_ann_and_bo(() => {
     process = start_slow_run()
     edited = database([Entry { name: "s1", sql: "patched" }])
     write_file("db/ann.json", edited)
@@ -258,17 +229,10 @@ test "a history that's edited during a step isn't overwritten" with scenarios {
   })
 }
 
-fn invoices_at(version: Size) -> Text {
-  database(invoice_steps[..version].map(step => Entry.of(step)))
-}
-
-const west = Server { name: "west", customers: ["ember"] }
-
 test "a plan with a blank down is refused, and the step is named" with scenarios {
-  official = json.encode(Plan { steps: invoice_steps, servers: [west] })
-  scenarios.run(main, autostart: false, () => {
+  with_invoices([west], [("ember", 1)], () => {
+    official = read_file("plan.json") else panic("there's no plan")
     write_file("plan.json", official.replace(`"irreversible":true`, `"down":" \t"`))
-    write_file("db/ember.json", invoices_at(1))
     result = run_command("plan.json db")
     expect result.exit_code == 2 and result.stdout == ""
     expect result.stderr.starts_with("migrate: plan.json: the step drop_total has a blank down")
@@ -276,18 +240,10 @@ test "a plan with a blank down is refused, and the step is named" with scenarios
   })
 }
 
-fn report_of(arguments: Str, exit_code: Int) -> Text {
-  result = run_command(arguments)
-  expect result.exit_code == exit_code
-  result.stdout
-}
-
 test "a rollback crosses a step whose down is only a comment" with scenarios {
   analyze = Step { name: "analyze", up: "ANALYZE invoices", down: "-- nothing to undo" }
   official = Plan { steps: [invoice_steps[0], analyze, invoice_steps[1]], servers: [west] }
-  scenarios.run(main, autostart: false, () => {
-    write_file("plan.json", json.encode(official))
-    write_file("db/ember.json", invoices_at(1))
+  with_plan(official, [("ember", 1)], () => {
     write_file(
       "fails.json",
       `{"ember": [{"on": "apply", "step": "add_cents", "effect": {"error": "disk full"}}]}`,
@@ -315,21 +271,16 @@ fn write_troubles(file: Str, by_customer: [(Text, List<Text>)]) {
 
 test "an unfinished rollback is in every later report, until its repair closes" with scenarios {
   servers = [Server { name: "east", customers: ["birch", "cobalt"] }, west]
-  duplicate = error_on("apply", "unique_number", "duplicate key")
-  scenarios.run(main, autostart: false, () => {
-    write_file("plan.json", json.encode(Plan { steps: invoice_steps, servers }))
+  with_invoices(servers, [("birch", 3), ("cobalt", 3), ("ember", 1)], () => {
     write_file("four_steps.json", json.encode(Plan { steps: invoice_steps[..4], servers }))
-    write_file("db/birch.json", invoices_at(3))
-    write_file("db/cobalt.json", invoices_at(3))
-    write_file("db/ember.json", invoices_at(1))
     write_file("busy.json", `{"ember": [{"on": "read", "effect": "busy"}]}`)
     write_troubles("fails.json", [
-      ("birch", [duplicate, error_on("undo", "add_number", "column in use")]),
-      ("cobalt", [duplicate]),
-      ("ember", [duplicate]),
+      ("birch", [duplicate_key, error_on("undo", "add_number", "column in use")]),
+      ("cobalt", [duplicate_key]),
+      ("ember", [duplicate_key]),
     ])
     write_troubles("other.json", [
-      ("birch", [duplicate]),
+      ("birch", [duplicate_key]),
       ("ember", [error_on("apply", "add_number", "disk full")]),
     ])
 
@@ -459,7 +410,7 @@ const earlier_repair_of_bo = """
   """
 
 test "a repair outlasts a run that's stopped during the rollback" with scenarios {
-  with_tool(() => {
+  with_ann_and_bo(() => {
     process = start_slow_rollback()
     match each("kill", "power cut", "two interrupts") {
       "kill" => process.signal(:kill)
@@ -491,7 +442,7 @@ fn blind_report(exit_code: Int) -> Text {
 }
 
 test "a repair that FROM closes stays closed, even if that run is killed" with scenarios {
-  with_tool(() => {
+  with_ann_and_bo(() => {
     strand_bo()
     expect blind_report(3).contains(earlier_repair_of_bo)
     write_file("db/bo.json", database(history_at(1)))
@@ -504,7 +455,7 @@ test "a repair that FROM closes stays closed, even if that run is killed" with s
 }
 
 test "a rollback that finished leaves no repair, even if the run is then killed" with scenarios {
-  with_tool(() => {
+  with_ann_and_bo(() => {
     slow = `{"on": "apply", "effect": {"slow": 20000}}`
     write_troubles("t.json", [("ann", [slow]), ("bo", [error_on("apply", "s3", "bad SQL")])])
     process = start_command("plan.json db --troubles t.json")
@@ -515,7 +466,7 @@ test "a rollback that finished leaves no repair, even if the run is then killed"
 }
 
 test "a repair closes where an interrupt leaves a database that's set aside" with scenarios {
-  with_tool(() => {
+  with_ann_and_bo(() => {
     write_file("db/open-repairs/bo.json", `{"failed_step": 2, "failure": "x", "restore": 0}`)
     write_file("t.json", `{"bo": [{"on": "apply", "step": "s3", "effect": "busy"}]}`)
     process = start_command("plan.json db --troubles t.json --revisit-after 1h")
@@ -527,7 +478,7 @@ test "a repair closes where an interrupt leaves a database that's set aside" wit
 }
 
 test "a record that's damaged or can't be read stops the start" with scenarios {
-  with_tool(() => {
+  with_ann_and_bo(() => {
     (file, named) = each(
       ("db/open-repairs/bo.json", "open-repairs/bo.json"),
       ("db/open-repairs/not_in_plan.json", "open-repairs/not_in_plan.json"),
@@ -541,7 +492,7 @@ test "a record that's damaged or can't be read stops the start" with scenarios {
 }
 
 test "if the record can't be saved, the rollback goes on and says so" with scenarios {
-  with_tool(() => {
+  with_ann_and_bo(() => {
     slow = `{"on": "read", "effect": {"slow": 20000}}`
     write_troubles("t.json", [("bo", [slow, error_on("apply", "s3", "bad SQL")])])
     process = start_command("plan.json db --troubles t.json")
@@ -554,7 +505,7 @@ test "if the record can't be saved, the rollback goes on and says so" with scena
 }
 
 test "no crash or disk error loses a repair whose failure is being replaced" with scenarios {
-  with_tool(() => {
+  with_ann_and_bo(() => {
     strand_bo()
     write_troubles("t.json", [("bo", [error_on("apply", "s3", "worse SQL")])])
     _ = simulate(() => run_command("plan.json db --troubles t.json"))
@@ -610,10 +561,8 @@ test "over several runs, the repairs agree with a model" (start: Version, runs: 
     with scenarios {
   steps = sample_steps(5, irreversible: [2])
   servers = [Server { name: "east", slots: 2, customers: ["ann", "bo"] }]
-  scenarios.run(main, autostart: false, () => {
-    write_file("plan.json", json.encode(Plan { steps, servers }))
+  with_plan(Plan { steps, servers }, [("ann", start), ("bo", start)], () => {
     write_file("nobody.json", json.encode(Plan { steps, servers: [] }))
-    for name in ["ann", "bo"] { write_file("db/{name}.json", database(history_at(start))) }
 
     var open: OpenRepair? = none
     for index, run in runs {
@@ -670,26 +619,8 @@ fn closes(open: OpenRepair?, version: Int, target: Int) -> Bool {
     and (version == target or version >= repair.step or version <= repair.restore)
 }
 
-fn write_plan(file: Str, servers: [Server], waves: [Wave] = []) {
-  write_file(file, json.encode(Plan { steps: invoice_steps, servers, waves }))
-}
-
-// Writes the demo's steps to plan.json, and a database at each of these versions.
-fn with_invoices(servers: [Server], versions: [(Text, Size)], scene: fn()) {
-  scenarios.run(main, autostart: false, () => {
-    write_plan("plan.json", servers)
-    for (name, version) in versions { write_file("db/{name}.json", invoices_at(version)) }
-    scene()
-  })
-}
-
 const short_waits = "--lock-timeout 10ms --revisit-after 100ms"
 const duplicate_key = error_on("apply", "unique_number", "duplicate key")
-
-const hotfixed = database([
-  Entry.of(invoice_steps[0]),
-  Entry { name: "hotfix", sql: "UPDATE invoices SET total = 0" },
-])
 
 test "the brake counts only failed steps, and the rest are still read" with scenarios {
   servers = [
@@ -801,7 +732,7 @@ test "the brake stops those that are partway up, but no rollback and no settling
 }
 
 test "a halt that holds nobody back is only on standard error" with scenarios {
-  with_tool(() => {
+  with_ann_and_bo(() => {
     slow = `{"on": "apply", "step": "s3", "effect": {"slow": 9000}}`
     late = `{"on": "read", "effect": {"slow": 1000}}`
     write_troubles("t.json", [("ann", [slow]), ("bo", [late, error_on("apply", "s3", "bad SQL")])])
@@ -811,26 +742,11 @@ test "a halt that holds nobody back is only on standard error" with scenarios {
   })
 }
 
-const demo_servers: List<Server> = [
-  Server { name: "east", slots: 2, customers: ["acme", "birch", "cobalt", "delta"] },
-  Server { name: "west", customers: ["ember", "fjord", "grove"] },
-]
-
 test "canaries that miss halt a bad release, and the next run finishes it" with scenarios {
-  versions: List<(Text, Size)> = [
-    ("acme", 0),
-    ("birch", 2),
-    ("cobalt", 3),
-    ("delta", 5),
-    ("ember", 1),
-    ("fjord", 3),
-  ]
-  with_invoices(demo_servers, versions, () => {
-    write_plan("plan.json", demo_servers, [
-      Wave { name: "canaries", customers: ["fjord", "cobalt"] },
-    ])
+  with_invoices(demo_servers, demo_versions, () => {
+    write_plan("plan.json", demo_servers, [canaries])
     write_file("db/grove.json", hotfixed)
-    write_troubles("t.json", versions.map(((name, _)) => (name, [duplicate_key])))
+    write_troubles("t.json", demo_versions.map(((name, _)) => (name, [duplicate_key])))
     result = run_command("plan.json db --troubles t.json")
     expect result.exit_code == 3 and result.stdout == """
       CUSTOMER  SERVER  FROM  NOW  RESULT
@@ -968,7 +884,7 @@ test "an interrupt isn't a halt, and begins no further wave" with scenarios {
 
 test "busy and lost requests, and an earlier run's repair, don't count toward the brake"
     with scenarios {
-  with_tool(() => {
+  with_ann_and_bo(() => {
     strand_bo()
     write_file("db/ann.json", database([]))
     effect = each(`"busy"`, `"lost_request"`)
@@ -980,7 +896,7 @@ test "busy and lost requests, and an earlier run's repair, don't count toward th
 }
 
 test "a customer whose undo fails too counts once toward the brake" with scenarios {
-  with_tool(() => {
+  with_ann_and_bo(() => {
     write_troubles("t.json", [
       ("ann", [error_on("apply", "s3", "bad SQL"), error_on("undo", "s2", "in use")]),
     ])
@@ -1017,16 +933,6 @@ test "with --only, another database that's missing, damaged or locked doesn't ma
       """
   })
 }
-
-const demo_versions: List<(Text, Size)> = [
-  ("acme", 0),
-  ("birch", 2),
-  ("cobalt", 3),
-  ("delta", 5),
-  ("ember", 1),
-  ("fjord", 3),
-  ("grove", 4),
-]
 
 test "only the named customers move, and a skipped one's repair is still listed" with scenarios {
   with_invoices(demo_servers, demo_versions, () => {
@@ -1152,7 +1058,7 @@ test "the brake holds back the named customers, and the others stay skipped" wit
 }
 
 test "a skipped customer stays skipped after an interrupt" with scenarios {
-  with_tool(() => {
+  with_ann_and_bo(() => {
     write_file("t.json", `{"ann": [{"on": "apply", "step": "s2", "effect": {"slow": 20000}}]}`)
     process = start_command("plan.json db --troubles t.json --only ann")
     (interrupts, exit_code) = each((1, 0), (2, 3))
@@ -1167,14 +1073,14 @@ test "a skipped customer stays skipped after an interrupt" with scenarios {
 }
 
 test "naming everyone still counts them as named" with scenarios {
-  with_tool(() => {
+  with_ann_and_bo(() => {
     expect report_of("plan.json db --only bo --only ann", 0)
       .ends_with("At version 3: 2 of 2 named. Hand repairs: 0.\n")
   })
 }
 
 test "every name that isn't a customer's is given, once" with scenarios {
-  with_tool(() => {
+  with_ann_and_bo(() => {
     expect refusal("plan.json db --only an --only ann --only east --only an --only ann,bo") == """
       migrate: --only: the plan has no customer an
       migrate: --only: the plan has no customer east
@@ -1183,8 +1089,6 @@ test "every name that isn't a customer's is given, once" with scenarios {
       """
   })
 }
-
-const canaries = Wave { name: "canaries", customers: ["fjord", "cobalt"] }
 
 test "--only doesn't get past a wave whose skipped customers are too many misses" with scenarios {
   with_invoices(demo_servers, demo_versions, () => {
@@ -1220,7 +1124,7 @@ test "a wave isn't judged if no named customer comes after it" with scenarios {
 }
 
 test "no crash or disk error touches a skipped customer's database or repair" with scenarios {
-  with_tool(() => {
+  with_ann_and_bo(() => {
     // A read would close this repair, since Bo is at the version to restore.
     by_hand = `{ "restore": 1, "failed_step": 3, "failure": "step 3 (s3) failed: bad SQL" }`
     write_file("db/open-repairs/bo.json", by_hand)
@@ -1286,7 +1190,7 @@ test "once a run is interrupted, hangups make no difference to it" (
   after: Seconds,
   gaps: [Seconds; 3],
 ) with scenarios {
-  with_tool(() => {
+  with_ann_and_bo(() => {
     script = snags.map(snag => snag.trouble()) + [error_on("apply", "s3", "bad SQL")]
     write_troubles("t.json", [("ann", script), ("bo", script)])
     write_file("twin/ann.json", database([]))
@@ -1308,7 +1212,7 @@ test "once a run is interrupted, hangups make no difference to it" (
 }
 
 test "after any interrupt and any hangups, a Ctrl-C or SIGTERM stops at once" with scenarios {
-  with_tool(() => {
+  with_ann_and_bo(() => {
     process = start_slow_run()
     process.signal(each(Interrupt.all).signal)
     for _ in 0..each(0..3) {
@@ -1333,12 +1237,6 @@ test "one interrupt in the pause of a rollback lets it finish" with scenarios {
   })
 }
 
-// The customer's row of the report, from FROM on.
-fn row_of(customer: Str, report: Str) -> Text {
-  row = report.lines().first_where(line => line.starts_with("{customer} ")) else panic("no row")
-  row.words().list()[2..].join(" ")
-}
-
 test "one interrupt leaves each database as a whole run would, or else with nothing to repair" (
   of_ann: [Snag; 3],
   of_bo: [Snag; 3],
@@ -1347,7 +1245,7 @@ test "one interrupt leaves each database as a whole run would, or else with noth
   first: Interrupt,
   after: Seconds,
 ) with scenarios {
-  with_tool(() => {
+  with_ann_and_bo(() => {
     failure: List<Text> = if has_failure { [error_on("apply", "s3", "bad SQL")] } else { [] }
     write_troubles("t.json", [
       ("ann", of_ann.map(snag => snag.trouble()) + failure),
@@ -1403,7 +1301,7 @@ table Doubt    | on: Str | step: Str | effect: Str    | options: Str | row: Str 
 }
 
 test "after an interrupt, a step in doubt is settled, and no other is applied" with scenarios {
-  with_tool(() => {
+  with_ann_and_bo(() => {
     case = each(Doubt.all)
     process = start_doubt(case.on, case.step, case.effect, case.options)
     process.signal(:int)
@@ -1416,7 +1314,7 @@ test "after an interrupt, a step in doubt is settled, and no other is applied" w
 }
 
 test "a second interrupt stops at once, in a pause or in a revisit" with scenarios {
-  with_tool(() => {
+  with_ann_and_bo(() => {
     busy = `{"on": "undo", "effect": "busy"}`
     script = [error_on("apply", "s3", "bad SQL"), busy]
     write_troubles("t.json", [("ann", script), ("bo", script)])
@@ -1501,7 +1399,7 @@ table Linking | trouble: Str                                    | from: Str {
 
 test "wherever a link leads and whenever it's made, it's reported and nothing goes through it"
     with scenarios {
-  with_tool(() => {
+  with_ann_and_bo(() => {
     (file, target): (Str, Path) = each(
       ("db/other.json", "other.json"),
       ("db/below/other.json", "below/other.json"),
@@ -1533,7 +1431,7 @@ test "wherever a link leads and whenever it's made, it's reported and nothing go
 }
 
 test "the folder of databases may be a link" with scenarios {
-  with_tool(() => {
+  with_ann_and_bo(() => {
     scenarios.main_host().run_function(() => file_details.make_symlink("db", "linked"))
     expect run_command("plan.json linked").exit_code == 0
     expect version_of("ann") == 3 and version_of("bo") == 3
@@ -1616,7 +1514,7 @@ test "the first bad name is given, even if --only skips it" with scenarios {
 }
 
 test "however the folder is spelled, it's the same run" with scenarios {
-  with_tool(() => {
+  with_ann_and_bo(() => {
     folder = each("db/.", "./db/./.", "db//.", "db/./", "db/../db/.")
     strand_bo()
     write_troubles("t.json", [("bo", [error_on("apply", "s3", "bad SQL")])])
@@ -1628,14 +1526,13 @@ test "however the folder is spelled, it's the same run" with scenarios {
     (first, second) = each((folder, "db"), ("db", folder))
     process = start_command("plan.json {first} --troubles t.json")
     wait(10s)
-    expect run_command("plan.json {second}")
-      == CommandResult { exit_code: 2, stderr: "migrate: another run is using these databases\n" }
+    expect run_command("plan.json {second}") == second_run_refused
     expect process.wait_for_exit(1m) == 0
   })
 }
 
 test "a folder that can't be used is named" with scenarios {
-  with_tool(() => {
+  with_ann_and_bo(() => {
     folder = each("nowhere", "plan.json") + each("", "/", "/.")
     expect refusal("plan.json {folder}").contains(folder)
   })

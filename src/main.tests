@@ -13,6 +13,10 @@ import ./runs/machine {
   row_of, second_run_refused, version_of, west, with_ann_and_bo, with_invoices, with_plan,
   write_plan,
 }
+import ./runs/trouble {
+  Effect, Request, Trouble, bad_sql, duplicate_key, long_delay, on_apply, on_read, on_undo,
+  write_troubles,
+}
 import ./samples { history_at, invoice_steps, sample_steps }
 
 test "every customer reaches the target, which is the last step by default" with scenarios {
@@ -104,8 +108,8 @@ test "a report that can't be printed has its own exit code" with scenarios {
 }
 
 // Runs with these troubles for Ann, and returns her row of the report. Bo has to be unharmed.
-fn ann_with(troubles_of_ann: Str) -> Text {
-  write_file("troubles.json", `{"ann": [` + troubles_of_ann + "]}")
+fn ann_with(troubles: List<Trouble>) -> Text {
+  write_troubles("troubles.json", [("ann", troubles)])
   result = run_command("plan.json db --troubles troubles.json --tries 3")
   expect version_of("bo") == 3
   row_of("ann", result.stdout)
@@ -113,57 +117,56 @@ fn ann_with(troubles_of_ann: Str) -> Text {
 
 test "a trouble that passes in time makes no difference" with scenarios {
   with_ann_and_bo(() => {
-    request = each(`"on": "read"`, `"on": "apply", "step": "s2"`)
-    effect = each(`"busy"`, `"lost_request"`, `"lost_reply"`, `{"slow": 900}`, `{"slow": 31000}`)
-    expect ann_with("\{{request}, \"effect\": {effect}, \"times\": 2}") == "0 3 upgraded"
+    effect: Effect = each(:busy, :lost_request, :lost_reply, :slow(900ms), :slow(31s))
+    passing = each(on_read(effect, times: 2), on_apply(effect, "s2", times: 2))
+    expect ann_with([passing]) == "0 3 upgraded"
     expect version_of("ann") == 3
   })
 }
 
-table Lasting | troubles: Str                                     | row: Str                    | version: Int {
-  locked      | `{"on": "apply", "step": "s2", "effect": "busy"}` | "0 1 gave up: still busy"   | 1
-  too_slow    | `{"on": "apply", "effect": {"slow": 30000}}`      | "0 0 gave up: no reply"     | 0
-  deaf        | `{"on": "apply", "effect": "lost_request"}`       | "0 0 gave up: no reply"     | 0
-  mute        | `{"on": "apply", "effect": "lost_reply"}`         | "0 3 upgraded"              | 3
-  unreadable  | `{"on": "read", "effect": {"error": "no"}}`       | "? ? history can't be read" | 0
+table Lasting | trouble: Trouble        | row: Str                    | version: Int {
+  locked      | on_apply(:busy, "s2")   | "0 1 gave up: still busy"   | 1
+  too_slow    | on_apply(:slow(30s))    | "0 0 gave up: no reply"     | 0
+  deaf        | on_apply(:lost_request) | "0 0 gave up: no reply"     | 0
+  mute        | on_apply(:lost_reply)   | "0 3 upgraded"              | 3
+  unreadable  | on_read(:error("no"))   | "? ? history can't be read" | 0
 }
 
 test "a trouble that lasts is reported" with scenarios {
   with_ann_and_bo(() => {
     case = each(Lasting.all)
-    expect ann_with(case.troubles) == case.row
+    expect ann_with([case.trouble]) == case.row
     expect version_of("ann") == case.version
   })
 }
 
 test "a failed database is walked back to its irreversible step" with scenarios {
   with_ann_and_bo(() => {
-    failure = `{"on": "apply", "step": "s3", "effect": {"error": "duplicate key"}}`
-    on_undo = each(`"busy"`, `"lost_request"`, `"lost_reply"`)
-    expect ann_with(failure + `, {"on": "undo", "times": 1, "effect": ` + on_undo + "}")
+    failure = on_apply(:error("duplicate key"), "s3")
+    effect: Effect = each(:busy, :lost_request, :lost_reply)
+    expect ann_with([failure, on_undo(effect, times: 1)])
       == "0 1 rollback stopped at an irreversible step"
     expect version_of("ann") == 1
 
-    expect ann_with(failure) == "1 1 rolled back: step 3 (s3) failed: duplicate key"
-    expect ann_with(failure + `, {"on": "undo", "effect": {"error": "in use"}}`)
-      == "1 2 rollback failed"
+    expect ann_with([failure]) == "1 1 rolled back: step 3 (s3) failed: duplicate key"
+    expect ann_with([failure, on_undo(:error("in use"))]) == "1 2 rollback failed"
     expect version_of("ann") == 2
   })
 }
 
 test "troubles with a name that isn't in the plan are refused" with scenarios {
   with_ann_and_bo(() => {
-    write_file("t.json", `{"anne": []}`)
+    write_troubles("t.json", [("anne", [])])
     expect refusal("plan.json db --troubles t.json")
       == "migrate: t.json: the plan has no customer anne\n"
-    write_file("t.json", `{"ann": [{"on": "apply", "step": "s9", "effect": "busy"}]}`)
+    write_troubles("t.json", [("ann", [on_apply(:busy, "s9")])])
     expect refusal("plan.json db --troubles t.json") == "migrate: t.json: the plan has no step s9\n"
   })
 }
 
 // Starts a run of one job, and returns while Ann's second step is under way.
 fn start_slow_run() -> HostProcess {
-  write_file("t.json", `{"ann": [{"on": "apply", "step": "s2", "effect": {"slow": 20000}}]}`)
+  write_troubles("t.json", [("ann", [on_apply(long_delay, "s2")])])
   process = start_command("plan.json db --troubles t.json --jobs 1")
   wait(10s)
   process
@@ -208,7 +211,7 @@ test "a second interrupt stops at once, and reports the step that's in doubt" wi
 
 test "an interrupt doesn't wait for a database that's set aside" with scenarios {
   with_ann_and_bo(() => {
-    write_file("t.json", `{"ann": [{"on": "apply", "step": "s2", "effect": "busy"}]}`)
+    write_troubles("t.json", [("ann", [on_apply(:busy, "s2")])])
     process = start_command("plan.json db --troubles t.json --revisit-after 1h")
     wait(10s)
     process.signal(:int)
@@ -244,10 +247,7 @@ test "a rollback crosses a step whose down is only a comment" with scenarios {
   analyze = Step { name: "analyze", up: "ANALYZE invoices", down: "-- nothing to undo" }
   official = Plan { steps: [invoice_steps[0], analyze, invoice_steps[1]], servers: [west] }
   with_plan(official, [("ember", 1)], () => {
-    write_file(
-      "fails.json",
-      `{"ember": [{"on": "apply", "step": "add_cents", "effect": {"error": "disk full"}}]}`,
-    )
+    write_troubles("fails.json", [("ember", [on_apply(:error("disk full"), "add_cents")])])
     expect report_of("plan.json db --troubles fails.json", 1) == """
       CUSTOMER  SERVER  FROM  NOW  RESULT
       ember     west       1    1  rolled back: step 3 (add_cents) failed: disk full
@@ -258,30 +258,19 @@ test "a rollback crosses a step whose down is only a comment" with scenarios {
   })
 }
 
-fn error_on(request: Str, step: Str, reason: Str) -> Text {
-  """
-    \{"on": "{request}", "step": "{step}", "effect": \{"error": "{reason}"}}
-    """
-}
-
-fn write_troubles(file: Str, by_customer: [(Text, List<Text>)]) {
-  members = by_customer.map(((name, list)) => "{json.quote(name)}: [{list.join(", ")}]")
-  write_file(file, "\{{members.join(", ")}}")
-}
-
 test "an unfinished rollback is in every later report, until its repair closes" with scenarios {
   servers = [Server { name: "east", customers: ["birch", "cobalt"] }, west]
   with_invoices(servers, [("birch", 3), ("cobalt", 3), ("ember", 1)], () => {
     write_file("four_steps.json", json.encode(Plan { steps: invoice_steps[..4], servers }))
-    write_file("busy.json", `{"ember": [{"on": "read", "effect": "busy"}]}`)
+    write_troubles("busy.json", [("ember", [on_read(:busy)])])
     write_troubles("fails.json", [
-      ("birch", [duplicate_key, error_on("undo", "add_number", "column in use")]),
+      ("birch", [duplicate_key, on_undo(:error("column in use"), "add_number")]),
       ("cobalt", [duplicate_key]),
       ("ember", [duplicate_key]),
     ])
     write_troubles("other.json", [
       ("birch", [duplicate_key]),
-      ("ember", [error_on("apply", "add_number", "disk full")]),
+      ("ember", [on_apply(:error("disk full"), "add_number")]),
     ])
 
     // Two rollbacks don't finish, and one does.
@@ -391,11 +380,9 @@ test "an unfinished rollback is in every later report, until its repair closes" 
   })
 }
 
-const slow_undo = `{"on": "undo", "effect": {"slow": 20000}}`
-
 // Returns while the first undo of Bo's rollback is under way.
 fn start_slow_rollback() -> HostProcess {
-  write_troubles("t.json", [("bo", [error_on("apply", "s3", "bad SQL"), slow_undo])])
+  write_troubles("t.json", [("bo", [bad_sql, on_undo(long_delay)])])
   process = start_command("plan.json db --troubles t.json")
   wait(10s)
   process
@@ -428,15 +415,13 @@ test "a repair outlasts a run that's stopped during the rollback" with scenarios
 }
 
 fn strand_bo() {
-  write_troubles("t.json", [
-    ("bo", [error_on("apply", "s3", "bad SQL"), error_on("undo", "s2", "in use")]),
-  ])
+  write_troubles("t.json", [("bo", [bad_sql, on_undo(:error("in use"), "s2")])])
   expect report_of("plan.json db --troubles t.json", 3).contains("rollback failed")
 }
 
 // A run that reads no database closes nothing, so it shows what the record holds.
 fn blind_report(exit_code: Int) -> Text {
-  busy = `{"on": "read", "effect": "busy"}`
+  busy = on_read(:busy)
   write_troubles("busy.json", [("ann", [busy]), ("bo", [busy])])
   report_of("plan.json db --troubles busy.json --tries 1", exit_code)
 }
@@ -446,7 +431,7 @@ test "a repair that FROM closes stays closed, even if that run is killed" with s
     strand_bo()
     expect blind_report(3).contains(earlier_repair_of_bo)
     write_file("db/bo.json", database(history_at(1)))
-    write_file("t.json", `{"bo": [{"on": "apply", "step": "s3", "effect": {"slow": 20000}}]}`)
+    write_troubles("t.json", [("bo", [on_apply(long_delay, "s3")])])
     process = start_command("plan.json db --troubles t.json")
     wait(10s)
     process.signal(:kill)
@@ -456,8 +441,8 @@ test "a repair that FROM closes stays closed, even if that run is killed" with s
 
 test "a rollback that finished leaves no repair, even if the run is then killed" with scenarios {
   with_ann_and_bo(() => {
-    slow = `{"on": "apply", "effect": {"slow": 20000}}`
-    write_troubles("t.json", [("ann", [slow]), ("bo", [error_on("apply", "s3", "bad SQL")])])
+    slow = on_apply(long_delay)
+    write_troubles("t.json", [("ann", [slow]), ("bo", [bad_sql])])
     process = start_command("plan.json db --troubles t.json")
     wait(10s)
     process.signal(:kill)
@@ -468,7 +453,7 @@ test "a rollback that finished leaves no repair, even if the run is then killed"
 test "a repair closes where an interrupt leaves a database that's set aside" with scenarios {
   with_ann_and_bo(() => {
     write_file("db/open-repairs/bo.json", `{"failed_step": 2, "failure": "x", "restore": 0}`)
-    write_file("t.json", `{"bo": [{"on": "apply", "step": "s3", "effect": "busy"}]}`)
+    write_troubles("t.json", [("bo", [on_apply(:busy, "s3")])])
     process = start_command("plan.json db --troubles t.json --revisit-after 1h")
     wait(10s)
     process.signal(:int)
@@ -493,8 +478,8 @@ test "a record that's damaged or can't be read stops the start" with scenarios {
 
 test "if the record can't be saved, the rollback goes on and says so" with scenarios {
   with_ann_and_bo(() => {
-    slow = `{"on": "read", "effect": {"slow": 20000}}`
-    write_troubles("t.json", [("bo", [slow, error_on("apply", "s3", "bad SQL")])])
+    slow = on_read(long_delay)
+    write_troubles("t.json", [("bo", [slow, bad_sql])])
     process = start_command("plan.json db --troubles t.json")
     wait(10s)
     write_file("db/open-repairs", "in the way")
@@ -507,7 +492,7 @@ test "if the record can't be saved, the rollback goes on and says so" with scena
 test "no crash or disk error loses a repair whose failure is being replaced" with scenarios {
   with_ann_and_bo(() => {
     strand_bo()
-    write_troubles("t.json", [("bo", [error_on("apply", "s3", "worse SQL")])])
+    write_troubles("t.json", [("bo", [on_apply(:error("worse SQL"), "s3")])])
     _ = simulate(() => run_command("plan.json db --troubles t.json"))
     expect blind_report(3).replace("worse", "bad").contains(earlier_repair_of_bo)
   })
@@ -532,17 +517,15 @@ data OpenRepair { step: Int, restore: Int, failure: Text }
 
 // Gives Ann and Bo the same troubles. Returns none if the run was killed.
 fn perform(run: Run, target: Int, reason: Str) -> CommandResult? {
-  first: List<Text> = match run.mishap {
-    :never_read => [`{"on": "read", "effect": "busy"}`]
-    :undo_fails => [`{"on": "undo", "effect": {"error": "in use"}}`]
-    :killed_in_undo => [slow_undo]
-    :killed_in_step(step) => [
-      `{"on": "apply", "effect": {"slow": 20000}, "step": "` + step.name + `"}`,
-    ]
+  first: List<Trouble> = match run.mishap {
+    :never_read => [on_read(:busy)]
+    :undo_fails => [on_undo(:error("in use"))]
+    :killed_in_undo => [on_undo(long_delay)]
+    :killed_in_step(step) => [on_apply(long_delay, step.name)]
     :nothing | :set_by_hand(_) | :target(_) | :not_in_plan => []
   }
 
-  script = first + [error_on("apply", run.failing.name, reason)]
+  script = first + [on_apply(:error(reason), run.failing.name)]
   write_troubles("t.json", [("ann", script), ("bo", script)])
   process = start_command("plan.json db --troubles t.json --tries 1 --target {target}")
   wait(10s)
@@ -620,7 +603,6 @@ fn closes(open: OpenRepair?, version: Int, target: Int) -> Bool {
 }
 
 const short_waits = "--lock-timeout 10ms --revisit-after 100ms"
-const duplicate_key = error_on("apply", "unique_number", "duplicate key")
 
 test "the brake counts only failed steps, and the rest are still read" with scenarios {
   servers = [
@@ -698,15 +680,15 @@ test "the brake stops those that are partway up, but no rollback and no settling
       (
         "acme",
         [
-          `{"on": "apply", "step": "add_number", "effect": {"slow": 800}}`,
+          on_apply(:slow(800ms), "add_number"),
           duplicate_key,
-          `{"on": "undo", "effect": "busy", "times": 1}`,
-          `{"on": "undo", "effect": {"slow": 2500}}`,
+          on_undo(:busy, times: 1),
+          on_undo(:slow(2500ms)),
         ],
       ),
-      ("birch", [`{"on": "apply", "step": "add_cents", "effect": {"slow": 2000}}`]),
-      ("ember", [`{"on": "apply", "effect": "lost_reply", "times": 1}`]),
-      ("fjord", [`{"on": "apply", "effect": "lost_request", "times": 1}`]),
+      ("birch", [on_apply(:slow(2s), "add_cents")]),
+      ("ember", [on_apply(:lost_reply, times: 1)]),
+      ("fjord", [on_apply(:lost_request, times: 1)]),
     ])
 
     result =
@@ -733,9 +715,9 @@ test "the brake stops those that are partway up, but no rollback and no settling
 
 test "a halt that holds nobody back is only on standard error" with scenarios {
   with_ann_and_bo(() => {
-    slow = `{"on": "apply", "step": "s3", "effect": {"slow": 9000}}`
-    late = `{"on": "read", "effect": {"slow": 1000}}`
-    write_troubles("t.json", [("ann", [slow]), ("bo", [late, error_on("apply", "s3", "bad SQL")])])
+    slow = on_apply(:slow(9s), "s3")
+    late = on_read(:slow(1s))
+    write_troubles("t.json", [("ann", [slow]), ("bo", [late, bad_sql])])
     result = run_command("plan.json db --troubles t.json --halt-after 1")
     expect result.stderr.count("Halted") == 1 and not result.stdout.contains("Halted")
     expect result.exit_code == 1 and version_of("ann") == 3
@@ -809,9 +791,9 @@ test "each wave is judged by its own customers and its own may_miss" with scenar
       Wave { name: "large", customers: ["cobalt", "delta", "ember"], may_miss: 1 },
     ])
     write_troubles("t.json", [
-      ("birch", [error_on("apply", "add_number", "disk full")]),
-      ("cobalt", [`{"on": "read", "effect": "busy"}`]),
-      ("delta", [`{"on": "apply", "step": "add_number", "effect": "busy"}`]),
+      ("birch", [on_apply(:error("disk full"), "add_number")]),
+      ("cobalt", [on_read(:busy)]),
+      ("delta", [on_apply(:busy, "add_number")]),
     ])
 
     expect report_of("plan.json db --troubles t.json {short_waits} --target 4 --tries 2", 1) == """
@@ -836,8 +818,8 @@ test "if the brake comes before the end of a bad wave, it's the cause" with scen
   with_invoices(servers, [("acme", 0), ("birch", 4), ("ember", 2)], () => {
     write_plan("plan.json", servers, [Wave { name: "canaries", customers: ["birch"] }])
     write_troubles("t.json", [
-      ("birch", [`{"on": "apply", "effect": "busy", "times": 3}`, duplicate_key]),
-      ("ember", [`{"on": "read", "effect": "busy", "times": 1}`]),
+      ("birch", [on_apply(:busy, times: 3), duplicate_key]),
+      ("ember", [on_read(:busy, times: 1)]),
     ])
 
     result = run_command("plan.json db --troubles t.json {short_waits} --halt-after 1")
@@ -871,7 +853,7 @@ test "a wave's customer that's on no server is refused" with scenarios {
 test "an interrupt isn't a halt, and begins no further wave" with scenarios {
   with_invoices(demo_servers, [("acme", 0), ("fjord", 3)], () => {
     write_plan("plan.json", demo_servers, [Wave { name: "canary", customers: ["fjord"] }])
-    slow = `{"on": "apply", "step": "add_number", "effect": {"slow": 20000}}`
+    slow = on_apply(long_delay, "add_number")
     write_troubles("t.json", [("fjord", each([slow], [slow, duplicate_key]))])
     process = start_command("plan.json db --troubles t.json")
     wait(10s)
@@ -887,8 +869,8 @@ test "busy and lost requests, and an earlier run's repair, don't count toward th
   with_ann_and_bo(() => {
     strand_bo()
     write_file("db/ann.json", database([]))
-    effect = each(`"busy"`, `"lost_request"`)
-    write_troubles("t.json", [("ann", [`{"on": "apply", "effect": ` + effect + "}"])])
+    effect: Effect = each(:busy, :lost_request)
+    write_troubles("t.json", [("ann", [on_apply(effect)])])
     result = run_command("plan.json db --troubles t.json --tries 1 --jobs 1 --halt-after 1")
     expect result.stdout.contains("gave up") and version_of("bo") == 3
     expect not result.stderr.contains("Halted")
@@ -897,9 +879,7 @@ test "busy and lost requests, and an earlier run's repair, don't count toward th
 
 test "a customer whose undo fails too counts once toward the brake" with scenarios {
   with_ann_and_bo(() => {
-    write_troubles("t.json", [
-      ("ann", [error_on("apply", "s3", "bad SQL"), error_on("undo", "s2", "in use")]),
-    ])
+    write_troubles("t.json", [("ann", [bad_sql, on_undo(:error("in use"), "s2")])])
     expect report_of("plan.json db --troubles t.json --jobs 1 --halt-after 2", 3)
       .contains("rollback failed")
     expect version_of("bo") == 3
@@ -911,10 +891,7 @@ test "with --only, another database that's missing, damaged or locked doesn't ma
   with_invoices(demo_servers, [("birch", 2), ("cobalt", 3), ("delta", 5), ("ember", 1)], () => {
     write_file("db/fjord.json", "\{\n")
     write_file("db/grove.json", hotfixed)
-    write_troubles("busy.json", [
-      ("cobalt", [`{"on": "read", "effect": "busy"}`]),
-      ("ember", [`{"on": "read", "effect": "lost_request"}`]),
-    ])
+    write_troubles("busy.json", [("cobalt", [on_read(:busy)]), ("ember", [on_read(:lost_request)])])
 
     result = run_command("plan.json db --troubles busy.json --only birch")
     expect result.exit_code == 0 and result.stderr == "birch: upgraded\n"
@@ -1059,7 +1036,7 @@ test "the brake holds back the named customers, and the others stay skipped" wit
 
 test "a skipped customer stays skipped after an interrupt" with scenarios {
   with_ann_and_bo(() => {
-    write_file("t.json", `{"ann": [{"on": "apply", "step": "s2", "effect": {"slow": 20000}}]}`)
+    write_troubles("t.json", [("ann", [on_apply(long_delay, "s2")])])
     process = start_command("plan.json db --troubles t.json --only ann")
     (interrupts, exit_code) = each((1, 0), (2, 3))
     for _ in 0..interrupts {
@@ -1128,16 +1105,16 @@ test "no crash or disk error touches a skipped customer's database or repair" wi
     // A read would close this repair, since Bo is at the version to restore.
     by_hand = `{ "restore": 1, "failed_step": 3, "failure": "step 3 (s3) failed: bad SQL" }`
     write_file("db/open-repairs/bo.json", by_hand)
-    write_troubles("t.json", [("ann", [error_on("apply", "s3", "bad SQL")])])
+    write_troubles("t.json", [("ann", [bad_sql])])
     _ = simulate(() => run_command("plan.json db --troubles t.json --only ann"))
     expect report_of("plan.json db --only ann", 3).contains(earlier_repair_of_bo)
     expect read_file("db/open-repairs/bo.json") == by_hand and version_of("bo") == 1
   })
 }
 
-// Returns while the undo of Cobalt's step 4 is under way or set aside, as `on_undo` decides.
-fn start_rollback_of_cobalt(on_undo: Str) -> HostProcess {
-  write_troubles("t.json", [("cobalt", [duplicate_key, on_undo])])
+// Returns while the undo of Cobalt's step 4 is under way or set aside, as `in_undo` decides.
+fn start_rollback_of_cobalt(in_undo: Trouble) -> HostProcess {
+  write_troubles("t.json", [("cobalt", [duplicate_key, in_undo])])
   process = start_command("plan.json db --only cobalt --troubles t.json")
   wait(3s)
   process
@@ -1152,7 +1129,7 @@ fn expect_cobalt_rolled_back(process: HostProcess) {
 
 test "a hangup after an interrupt lets the rollback finish" with scenarios {
   with_invoices(demo_servers, demo_versions, () => {
-    process = start_rollback_of_cobalt(slow_undo)
+    process = start_rollback_of_cobalt(on_undo(long_delay))
     process.signal(each(:hup, :int, :term))
     wait(1ms)
     process.signal(:hup)
@@ -1161,19 +1138,18 @@ test "a hangup after an interrupt lets the rollback finish" with scenarios {
 }
 
 // Something that holds up a customer's requests so many times, and then passes.
-data Snag { on: SnagRequest, effect: SnagEffect, times: Few }
-type SnagRequest = read | apply | undo
+data Snag { on: Request, kind: SnagKind, times: Few }
 type Few = Int where 1 <= it <= 3
 
-table SnagEffect | json: Str {
-  busy           | `"busy"`
-  lost_request   | `"lost_request"`
-  lost_reply     | `"lost_reply"`
-  slow           | `{"slow": 3000}`
+table SnagKind | effect: Effect {
+  busy         | :busy
+  lost_request | :lost_request
+  lost_reply   | :lost_reply
+  slow         | :slow(3s)
 }
 
-fn Snag.trouble(self) -> Text {
-  "\{\"on\": \"{@on.name}\", \"effect\": {@effect.json}, \"times\": {@times}}"
+fn troubles_of(snags: [Snag]) -> List<Trouble> {
+  snags.map(snag => Trouble { on: snag.on, effect: snag.kind.effect, times: snag.times })
 }
 
 table Interrupt | signal: SignalKind {
@@ -1191,7 +1167,7 @@ test "once a run is interrupted, hangups make no difference to it" (
   gaps: [Seconds; 3],
 ) with scenarios {
   with_ann_and_bo(() => {
-    script = snags.map(snag => snag.trouble()) + [error_on("apply", "s3", "bad SQL")]
+    script = troubles_of(snags) + [bad_sql]
     write_troubles("t.json", [("ann", script), ("bo", script)])
     write_file("twin/ann.json", database([]))
     write_file("twin/bo.json", database(history_at(1)))
@@ -1226,11 +1202,9 @@ test "after any interrupt and any hangups, a Ctrl-C or SIGTERM stops at once" wi
   })
 }
 
-const busy_undo = `{"on": "undo", "effect": "busy", "times": 1}`
-
 test "one interrupt in the pause of a rollback lets it finish" with scenarios {
   with_invoices(demo_servers, demo_versions, () => {
-    process = start_rollback_of_cobalt(busy_undo)
+    process = start_rollback_of_cobalt(on_undo(:busy, times: 1))
     expect process.stderr() == "cobalt: set aside\n"
     process.signal(:int)
     expect_cobalt_rolled_back(process)
@@ -1246,10 +1220,10 @@ test "one interrupt leaves each database as a whole run would, or else with noth
   after: Seconds,
 ) with scenarios {
   with_ann_and_bo(() => {
-    failure: List<Text> = if has_failure { [error_on("apply", "s3", "bad SQL")] } else { [] }
+    failure: List<Trouble> = if has_failure { [bad_sql] } else { [] }
     write_troubles("t.json", [
-      ("ann", of_ann.map(snag => snag.trouble()) + failure),
-      ("bo", of_bo.map(snag => snag.trouble()) + failure),
+      ("ann", troubles_of(of_ann) + failure),
+      ("bo", troubles_of(of_bo) + failure),
     ])
     write_file("twin/ann.json", database([]))
     write_file("twin/bo.json", database(history_at(1)))
@@ -1274,15 +1248,15 @@ test "one interrupt leaves each database as a whole run would, or else with noth
 
 // A request of Ann's or its reply is lost, and the next two reads are busy. Returns in the first
 // pause, with that step still in doubt.
-fn start_doubt(on: Str, step: Str, effect: Str, options: Str) -> HostProcess {
+fn start_doubt(loss: Trouble, options: Str) -> HostProcess {
   write_troubles("t.json", [
     (
       "ann",
       [
-        "\{\"on\": \"{on}\", \"step\": \"{step}\", \"effect\": \"{effect}\", \"times\": 1}",
-        `{"on": "read", "effect": {"slow": 1}, "times": 1}`,
-        `{"on": "read", "effect": "busy", "times": 2}`,
-        error_on("apply", "s3", "bad SQL"),
+        Trouble { ..loss, times: 1 },
+        on_read(:slow(1ms), times: 1),
+        on_read(:busy, times: 2),
+        bad_sql,
       ],
     ),
   ])
@@ -1291,19 +1265,19 @@ fn start_doubt(on: Str, step: Str, effect: Str, options: Str) -> HostProcess {
   process
 }
 
-table Doubt    | on: Str | step: Str | effect: Str    | options: Str | row: Str {
-  not_applied  | "apply" | "s2"      | "lost_request" | "--target 2" | "0 1 interrupted"
-  applied      | "apply" | "s1"      | "lost_reply"   | "--target 2" | "0 1 interrupted"
-  last_applied | "apply" | "s2"      | "lost_reply"   | "--target 2" | "0 2 upgraded"
-  out_of_tries | "apply" | "s2"      | "lost_reply"   | "--tries 2"  | "0 ? gave up: still busy"
-  not_undone   | "undo"  | "s2"      | "lost_request" | "--tries 4"  | "0 1 rollback stopped at an irreversible step"
-  undone       | "undo"  | "s2"      | "lost_reply"   | "--tries 4"  | "0 1 rollback stopped at an irreversible step"
+table Doubt    | loss: Trouble                 | options: Str | row: Str {
+  not_applied  | on_apply(:lost_request, "s2") | "--target 2" | "0 1 interrupted"
+  applied      | on_apply(:lost_reply, "s1")   | "--target 2" | "0 1 interrupted"
+  last_applied | on_apply(:lost_reply, "s2")   | "--target 2" | "0 2 upgraded"
+  out_of_tries | on_apply(:lost_reply, "s2")   | "--tries 2"  | "0 ? gave up: still busy"
+  not_undone   | on_undo(:lost_request, "s2")  | "--tries 4"  | "0 1 rollback stopped at an irreversible step"
+  undone       | on_undo(:lost_reply, "s2")    | "--tries 4"  | "0 1 rollback stopped at an irreversible step"
 }
 
 test "after an interrupt, a step in doubt is settled, and no other is applied" with scenarios {
   with_ann_and_bo(() => {
     case = each(Doubt.all)
-    process = start_doubt(case.on, case.step, case.effect, case.options)
+    process = start_doubt(case.loss, case.options)
     process.signal(:int)
 
     // The pause of 5 s began 1 s ago.
@@ -1315,8 +1289,8 @@ test "after an interrupt, a step in doubt is settled, and no other is applied" w
 
 test "a second interrupt stops at once, in a pause or in a revisit" with scenarios {
   with_ann_and_bo(() => {
-    busy = `{"on": "undo", "effect": "busy"}`
-    script = [error_on("apply", "s3", "bad SQL"), busy]
+    busy = on_undo(:busy)
+    script = [bad_sql, busy]
     write_troubles("t.json", [("ann", script), ("bo", script)])
     pause = each("1h", "0s")
     process = start_command("plan.json db --troubles t.json --jobs 1 --revisit-after {pause}")
@@ -1334,11 +1308,11 @@ test "a rollback that's set aside after the interrupt is waited for, and nobody 
     with scenarios {
   servers = [Server { name: "east", customers: ["acme", "birch", "cobalt", "fjord"] }]
   with_invoices(servers, demo_versions, () => {
-    slow = `{"on": "apply", "step": "add_number", "effect": {"slow": 20000}}`
+    slow = on_apply(long_delay, "add_number")
     write_troubles("t.json", [
-      ("acme", [`{"on": "apply", "step": "add_cents", "effect": "busy", "times": 1}`]),
-      ("birch", [`{"on": "read", "effect": "busy", "times": 1}`]),
-      ("cobalt", [slow, duplicate_key, busy_undo]),
+      ("acme", [on_apply(:busy, "add_cents", times: 1)]),
+      ("birch", [on_read(:busy, times: 1)]),
+      ("cobalt", [slow, duplicate_key, on_undo(:busy, times: 1)]),
     ])
 
     pause = each("1s", "1m")
@@ -1389,12 +1363,12 @@ test "a database that's a link can't be read, and doesn't count toward the brake
 }
 
 // When Bo's database becomes a link: before the run, or 10 s into it, with that trouble.
-table Linking | trouble: Str                                    | from: Str {
-  at_start    | `{"on": "read", "effect": "busy", "times": 0}`  | "?"
-  in_read     | `{"on": "read", "effect": {"slow": 20000}}`     | "?"
-  in_step     | `{"on": "apply", "effect": {"slow": 20000}}`    | "1"
-  in_pause    | `{"on": "apply", "effect": "busy", "times": 1}` | "1"
-  in_undo     | `{"on": "undo", "effect": {"slow": 20000}}`     | "1"
+table Linking | trouble: Trouble          | from: Str {
+  at_start    | on_read(:busy, times: 0)  | "?"
+  in_read     | on_read(long_delay)       | "?"
+  in_step     | on_apply(long_delay)      | "1"
+  in_pause    | on_apply(:busy, times: 1) | "1"
+  in_undo     | on_undo(long_delay)       | "1"
 }
 
 test "wherever a link leads and whenever it's made, it's reported and nothing goes through it"
@@ -1412,7 +1386,7 @@ test "wherever a link leads and whenever it's made, it's reported and nothing go
     contents = database(history_at(each(1, 2, 3)))
     write_file(file, contents)
     case = each(Linking.all)
-    write_troubles("t.json", [("bo", [case.trouble, error_on("apply", "s3", "bad SQL")])])
+    write_troubles("t.json", [("bo", [case.trouble, bad_sql])])
     if case is :at_start { link_database("bo", target) }
     process = start_command("plan.json db --troubles t.json --revisit-after 20s --halt-after 1")
     wait(10s)
@@ -1517,12 +1491,12 @@ test "however the folder is spelled, it's the same run" with scenarios {
   with_ann_and_bo(() => {
     folder = each("db/.", "./db/./.", "db//.", "db/./", "db/../db/.")
     strand_bo()
-    write_troubles("t.json", [("bo", [error_on("apply", "s3", "bad SQL")])])
+    write_troubles("t.json", [("bo", [bad_sql])])
     expect report_of("plan.json {folder} --troubles t.json", 3).contains(earlier_repair_of_bo)
     expect report_of("plan.json {folder}", 0).contains("2    3  upgraded")
     expect version_of("bo") == 3 and read_file("db/open-repairs/bo.json") is none
 
-    write_file("t.json", `{"ann": [{"on": "read", "effect": {"slow": 20000}}]}`)
+    write_troubles("t.json", [("ann", [on_read(long_delay)])])
     (first, second) = each((folder, "db"), ("db", folder))
     process = start_command("plan.json {first} --troubles t.json")
     wait(10s)

@@ -15,7 +15,7 @@ import ./runs/machine {
 }
 import ./runs/trouble {
   Effect, Request, Trouble, bad_sql, duplicate_key, long_delay, on_apply, on_read, on_undo,
-  write_troubles,
+  earlier_repair_of_bo, start_run, start_slow_run, strand_bo, write_troubles,
 }
 import ./samples { history_at, invoice_steps, sample_steps }
 
@@ -164,14 +164,6 @@ test "troubles with a name that isn't in the plan are refused" with scenarios {
   })
 }
 
-// Starts a run of one job, and returns while Ann's second step is under way.
-fn start_slow_run() -> HostProcess {
-  write_troubles("t.json", [("ann", [on_apply(long_delay, "s2")])])
-  process = start_command("plan.json db --troubles t.json --jobs 1")
-  wait(10s)
-  process
-}
-
 test "a second run is refused for as long as the first is going" with scenarios {
   with_ann_and_bo(() => {
     process = start_slow_run()
@@ -211,9 +203,7 @@ test "a second interrupt stops at once, and reports the step that's in doubt" wi
 
 test "an interrupt doesn't wait for a database that's set aside" with scenarios {
   with_ann_and_bo(() => {
-    write_troubles("t.json", [("ann", [on_apply(:busy, "s2")])])
-    process = start_command("plan.json db --troubles t.json --revisit-after 1h")
-    wait(10s)
+    process = start_run([("ann", [on_apply(:busy, "s2")])], "--revisit-after 1h")
     process.signal(:int)
     expect process.wait_for_exit(1s) == 1
     expect process.stdout().lines()[1] == "ann       east       0    1  interrupted"
@@ -380,25 +370,9 @@ test "an unfinished rollback is in every later report, until its repair closes" 
   })
 }
 
-// Returns while the first undo of Bo's rollback is under way.
-fn start_slow_rollback() -> HostProcess {
-  write_troubles("t.json", [("bo", [bad_sql, on_undo(long_delay)])])
-  process = start_command("plan.json db --troubles t.json")
-  wait(10s)
-  process
-}
-
-const earlier_repair_of_bo = """
-  Hand repairs
-    bo on east
-      an earlier run didn't finish its rollback
-      step 3 (s3) failed: bad SQL
-      to do: fix the failure and run again, or restore version 1 by hand
-  """
-
 test "a repair outlasts a run that's stopped during the rollback" with scenarios {
   with_ann_and_bo(() => {
-    process = start_slow_rollback()
+    process = start_run([("bo", [bad_sql, on_undo(long_delay)])])
     match each("kill", "power cut", "two interrupts") {
       "kill" => process.signal(:kill)
       "power cut" => scenarios.power_loss()
@@ -414,11 +388,6 @@ test "a repair outlasts a run that's stopped during the rollback" with scenarios
   })
 }
 
-fn strand_bo() {
-  write_troubles("t.json", [("bo", [bad_sql, on_undo(:error("in use"), "s2")])])
-  expect report_of("plan.json db --troubles t.json", 3).contains("rollback failed")
-}
-
 // A run that reads no database closes nothing, so it shows what the record holds.
 fn blind_report(exit_code: Int) -> Text {
   busy = on_read(:busy)
@@ -431,9 +400,7 @@ test "a repair that FROM closes stays closed, even if that run is killed" with s
     strand_bo()
     expect blind_report(3).contains(earlier_repair_of_bo)
     write_file("db/bo.json", database(history_at(1)))
-    write_troubles("t.json", [("bo", [on_apply(long_delay, "s3")])])
-    process = start_command("plan.json db --troubles t.json")
-    wait(10s)
+    process = start_run([("bo", [on_apply(long_delay, "s3")])])
     process.signal(:kill)
     expect version_of("bo") == 2 and blind_report(1).contains("Hand repairs: 0.")
   })
@@ -441,10 +408,7 @@ test "a repair that FROM closes stays closed, even if that run is killed" with s
 
 test "a rollback that finished leaves no repair, even if the run is then killed" with scenarios {
   with_ann_and_bo(() => {
-    slow = on_apply(long_delay)
-    write_troubles("t.json", [("ann", [slow]), ("bo", [bad_sql])])
-    process = start_command("plan.json db --troubles t.json")
-    wait(10s)
+    process = start_run([("ann", [on_apply(long_delay)]), ("bo", [bad_sql])])
     process.signal(:kill)
     expect version_of("bo") == 1 and blind_report(1).contains("Hand repairs: 0.")
   })
@@ -453,9 +417,7 @@ test "a rollback that finished leaves no repair, even if the run is then killed"
 test "a repair closes where an interrupt leaves a database that's set aside" with scenarios {
   with_ann_and_bo(() => {
     write_file("db/open-repairs/bo.json", `{"failed_step": 2, "failure": "x", "restore": 0}`)
-    write_troubles("t.json", [("bo", [on_apply(:busy, "s3")])])
-    process = start_command("plan.json db --troubles t.json --revisit-after 1h")
-    wait(10s)
+    process = start_run([("bo", [on_apply(:busy, "s3")])], "--revisit-after 1h")
     process.signal(:int)
     expect process.wait_for_exit(1s) == 1
     expect version_of("bo") == 2 and blind_report(1).contains("Hand repairs: 0.")
@@ -478,10 +440,7 @@ test "a record that's damaged or can't be read stops the start" with scenarios {
 
 test "if the record can't be saved, the rollback goes on and says so" with scenarios {
   with_ann_and_bo(() => {
-    slow = on_read(long_delay)
-    write_troubles("t.json", [("bo", [slow, bad_sql])])
-    process = start_command("plan.json db --troubles t.json")
-    wait(10s)
+    process = start_run([("bo", [on_read(long_delay), bad_sql])])
     write_file("db/open-repairs", "in the way")
     expect process.wait_for_exit(1m) == 1
     expect process.stderr().count("bo: the repair record couldn't be saved: ") == 1
@@ -526,9 +485,7 @@ fn perform(run: Run, target: Int, reason: Str) -> CommandResult? {
   }
 
   script = first + [on_apply(:error(reason), run.failing.name)]
-  write_troubles("t.json", [("ann", script), ("bo", script)])
-  process = start_command("plan.json db --troubles t.json --tries 1 --target {target}")
-  wait(10s)
+  process = start_run([("ann", script), ("bo", script)], "--tries 1 --target {target}")
   if process.stdout().is_empty() {
     process.signal(:kill)
     return none
@@ -854,9 +811,7 @@ test "an interrupt isn't a halt, and begins no further wave" with scenarios {
   with_invoices(demo_servers, [("acme", 0), ("fjord", 3)], () => {
     write_plan("plan.json", demo_servers, [Wave { name: "canary", customers: ["fjord"] }])
     slow = on_apply(long_delay, "add_number")
-    write_troubles("t.json", [("fjord", each([slow], [slow, duplicate_key]))])
-    process = start_command("plan.json db --troubles t.json")
-    wait(10s)
+    process = start_run([("fjord", each([slow], [slow, duplicate_key]))])
     process.signal(:int)
     expect process.wait_for_exit(1m) == 1
     expect process.stdout().count("?  interrupted") == 6
@@ -1112,14 +1067,6 @@ test "no crash or disk error touches a skipped customer's database or repair" wi
   })
 }
 
-// Returns while the undo of Cobalt's step 4 is under way or set aside, as `in_undo` decides.
-fn start_rollback_of_cobalt(in_undo: Trouble) -> HostProcess {
-  write_troubles("t.json", [("cobalt", [duplicate_key, in_undo])])
-  process = start_command("plan.json db --only cobalt --troubles t.json")
-  wait(3s)
-  process
-}
-
 fn expect_cobalt_rolled_back(process: HostProcess) {
   expect process.wait_for_exit(1m) == 1
   expect process.stdout().lines()[3]
@@ -1129,7 +1076,8 @@ fn expect_cobalt_rolled_back(process: HostProcess) {
 
 test "a hangup after an interrupt lets the rollback finish" with scenarios {
   with_invoices(demo_servers, demo_versions, () => {
-    process = start_rollback_of_cobalt(on_undo(long_delay))
+    troubles: List<Trouble> = [duplicate_key, on_undo(long_delay)]
+    process = start_run([("cobalt", troubles)], "--only cobalt", running_for: 3s)
     process.signal(each(:hup, :int, :term))
     wait(1ms)
     process.signal(:hup)
@@ -1160,6 +1108,12 @@ table Interrupt | signal: SignalKind {
 
 type Seconds = Int where 0 <= it <= 20
 
+// A second folder with the same databases, for a run to compare with.
+fn write_twin_folder() {
+  write_file("twin/ann.json", database([]))
+  write_file("twin/bo.json", database(history_at(1)))
+}
+
 test "once a run is interrupted, hangups make no difference to it" (
   snags: [Snag; 3],
   first: Interrupt,
@@ -1169,8 +1123,7 @@ test "once a run is interrupted, hangups make no difference to it" (
   with_ann_and_bo(() => {
     script = troubles_of(snags) + [bad_sql]
     write_troubles("t.json", [("ann", script), ("bo", script)])
-    write_file("twin/ann.json", database([]))
-    write_file("twin/bo.json", database(history_at(1)))
+    write_twin_folder()
 
     options = "--troubles t.json --reply-timeout 4s --jobs 1"
     (process, twin) =
@@ -1204,7 +1157,8 @@ test "after any interrupt and any hangups, a Ctrl-C or SIGTERM stops at once" wi
 
 test "one interrupt in the pause of a rollback lets it finish" with scenarios {
   with_invoices(demo_servers, demo_versions, () => {
-    process = start_rollback_of_cobalt(on_undo(:busy, times: 1))
+    troubles: List<Trouble> = [duplicate_key, on_undo(:busy, times: 1)]
+    process = start_run([("cobalt", troubles)], "--only cobalt", running_for: 3s)
     expect process.stderr() == "cobalt: set aside\n"
     process.signal(:int)
     expect_cobalt_rolled_back(process)
@@ -1225,8 +1179,7 @@ test "one interrupt leaves each database as a whole run would, or else with noth
       ("ann", troubles_of(of_ann) + failure),
       ("bo", troubles_of(of_bo) + failure),
     ])
-    write_file("twin/ann.json", database([]))
-    write_file("twin/bo.json", database(history_at(1)))
+    write_twin_folder()
 
     options = "--troubles t.json --reply-timeout 4s --tries 4 --jobs {jobs}"
     whole = run_command("plan.json twin {options}").stdout
@@ -1246,25 +1199,6 @@ test "one interrupt leaves each database as a whole run would, or else with noth
   })
 }
 
-// A request of Ann's or its reply is lost, and the next two reads are busy. Returns in the first
-// pause, with that step still in doubt.
-fn start_doubt(loss: Trouble, options: Str) -> HostProcess {
-  write_troubles("t.json", [
-    (
-      "ann",
-      [
-        Trouble { ..loss, times: 1 },
-        on_read(:slow(1ms), times: 1),
-        on_read(:busy, times: 2),
-        bad_sql,
-      ],
-    ),
-  ])
-  process = start_command("plan.json db --troubles t.json --reply-timeout 4s {options}")
-  wait(7s)
-  process
-}
-
 table Doubt    | loss: Trouble                 | options: Str | row: Str {
   not_applied  | on_apply(:lost_request, "s2") | "--target 2" | "0 1 interrupted"
   applied      | on_apply(:lost_reply, "s1")   | "--target 2" | "0 1 interrupted"
@@ -1277,7 +1211,17 @@ table Doubt    | loss: Trouble                 | options: Str | row: Str {
 test "after an interrupt, a step in doubt is settled, and no other is applied" with scenarios {
   with_ann_and_bo(() => {
     case = each(Doubt.all)
-    process = start_doubt(case.loss, case.options)
+
+    // The request or its reply is lost, and the next two reads are busy. So in the first pause,
+    // that step is still in doubt.
+    troubles: List<Trouble> = [
+      Trouble { ..case.loss, times: 1 },
+      on_read(:slow(1ms), times: 1),
+      on_read(:busy, times: 2),
+      bad_sql,
+    ]
+
+    process = start_run([("ann", troubles)], "--reply-timeout 4s {case.options}", running_for: 7s)
     process.signal(:int)
 
     // The pause of 5 s began 1 s ago.
@@ -1289,12 +1233,13 @@ test "after an interrupt, a step in doubt is settled, and no other is applied" w
 
 test "a second interrupt stops at once, in a pause or in a revisit" with scenarios {
   with_ann_and_bo(() => {
-    busy = on_undo(:busy)
-    script = [bad_sql, busy]
-    write_troubles("t.json", [("ann", script), ("bo", script)])
+    script: List<Trouble> = [bad_sql, on_undo(:busy)]
     pause = each("1h", "0s")
-    process = start_command("plan.json db --troubles t.json --jobs 1 --revisit-after {pause}")
-    wait(5s)
+    process = start_run(
+      [("ann", script), ("bo", script)],
+      "--jobs 1 --revisit-after {pause}",
+      running_for: 5s,
+    )
     process.signal(:int)
     expect process.wait_for_exit(2s) is none
     process.signal(:term)
@@ -1308,16 +1253,14 @@ test "a rollback that's set aside after the interrupt is waited for, and nobody 
     with scenarios {
   servers = [Server { name: "east", customers: ["acme", "birch", "cobalt", "fjord"] }]
   with_invoices(servers, demo_versions, () => {
-    slow = on_apply(long_delay, "add_number")
-    write_troubles("t.json", [
+    troubles: List<(Text, List<Trouble>)> = [
       ("acme", [on_apply(:busy, "add_cents", times: 1)]),
       ("birch", [on_read(:busy, times: 1)]),
-      ("cobalt", [slow, duplicate_key, on_undo(:busy, times: 1)]),
-    ])
+      ("cobalt", [on_apply(long_delay, "add_number"), duplicate_key, on_undo(:busy, times: 1)]),
+    ]
 
     pause = each("1s", "1m")
-    process = start_command("plan.json db --troubles t.json --revisit-after {pause}")
-    wait(10s)
+    process = start_run(troubles, "--revisit-after {pause}")
     process.signal(:int)
     expect process.wait_for_exit(2m) == 1 and process.stdout() == """
       CUSTOMER  SERVER  FROM  NOW  RESULT
@@ -1386,10 +1329,8 @@ test "wherever a link leads and whenever it's made, it's reported and nothing go
     contents = database(history_at(each(1, 2, 3)))
     write_file(file, contents)
     case = each(Linking.all)
-    write_troubles("t.json", [("bo", [case.trouble, bad_sql])])
     if case is :at_start { link_database("bo", target) }
-    process = start_command("plan.json db --troubles t.json --revisit-after 20s --halt-after 1")
-    wait(10s)
+    process = start_run([("bo", [case.trouble, bad_sql])], "--revisit-after 20s --halt-after 1")
     if case is not :at_start { link_database("bo", target) }
 
     expect process.wait_for_exit(20s) == 3

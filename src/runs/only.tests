@@ -1,6 +1,6 @@
 // Migrating just the customers that --only names.
 import server/scenarios { CommandResult, read_file, run_command, write_file }
-import ../plan { Wave }
+import ../plan { Server, Wave }
 import ./machine {
   canaries, demo_servers, demo_versions, hotfixed, refusal, report_of, version_of, with_ann_and_bo,
   with_invoices, write_plan,
@@ -198,6 +198,53 @@ test "--only doesn't get past a wave whose skipped customers are too many misses
   })
 }
 
+test "a skipped canary is a miss even if it's at the target, until it's named" with scenarios {
+  servers = [
+    Server { name: "east", slots: 2, customers: ["acme", "birch", "cobalt"] },
+    Server { name: "west", customers: ["ember", "fjord"] },
+  ]
+
+  versions: List<(Text, Size)> = [
+    ("acme", 0),
+    ("birch", 2),
+    ("cobalt", 3),
+    ("ember", 1),
+    ("fjord", 5),
+  ]
+  with_invoices(servers, versions, () => {
+    write_plan("plan.json", servers, [canaries])
+    expect report_of("plan.json db --only birch --only cobalt", 1) == """
+      CUSTOMER  SERVER  FROM  NOW  RESULT
+      acme      east       ?    ?  skipped
+      birch     east       2    2  held back
+      cobalt    east       3    5  upgraded
+      ember     west       ?    ?  skipped
+      fjord     west       ?    ?  skipped
+
+      Halted after wave canaries: 1 of 2 missed the target, counting 1 that --only skipped. Held back: 1.
+      At version 5: 1 of 2 named. Hand repairs: 0.
+
+      """
+
+    expect run_command("plan.json db --target 6") == CommandResult {
+      exit_code: 2,
+      stderr: "migrate: --target is 6, but the last version is 5\n",
+    }
+
+    expect report_of("plan.json db --only birch --only cobalt --only fjord", 0) == """
+      CUSTOMER  SERVER  FROM  NOW  RESULT
+      acme      east       ?    ?  skipped
+      birch     east       2    5  upgraded
+      cobalt    east       5    5  already at the target
+      ember     west       ?    ?  skipped
+      fjord     west       5    5  already at the target
+
+      At version 5: 3 of 3 named. Hand repairs: 0.
+
+      """
+  })
+}
+
 test "a wave isn't judged if no named customer comes after it" with scenarios {
   with_invoices(demo_servers, demo_versions, () => {
     write_plan("plan.json", demo_servers, [canaries, Wave { name: "early", customers: ["acme"] }])
@@ -215,5 +262,12 @@ test "no crash or disk error touches a skipped customer's database or repair" wi
     _ = simulate(() => run_command("plan.json db --troubles t.json --only ann"))
     expect report_of("plan.json db --only ann", 3).contains(earlier_repair_of_bo)
     expect read_file("db/open-repairs/bo.json") == by_hand and version_of("bo") == 1
+  })
+}
+
+test "a damaged repair stops the start, even if it's not a named customer's" with scenarios {
+  with_ann_and_bo(() => {
+    write_file("db/open-repairs/{each("zinnia", "bo")}.json", "\{\n")
+    expect refusal("plan.json db --only ann").contains("damaged")
   })
 }

@@ -19,10 +19,17 @@ pub data Customer { name: Text, server: Text, wave: Size = 0, migration: Migrati
 // `is_by_name` says that --only chose the customers, even if it skipped none.
 pub data Results { customers: List<Customer>, halt: Halt? = none, is_by_name: Bool = false }
 
+// Is told what happens while the run goes on. `interrupted` is for the first interrupt.
+pub port Announcer {
+  visit_ended(customer: Customer)
+  halted(cause: Halt)
+  interrupted()
+}
+
 // Returns the customers in the order that the servers list them. After an interrupt, some may have
 // no outcome. If there's an `only`, those that aren't in it are skipped. `wait_for_interrupt`
 // returns none if it's canceled. `checkpoint` is given a customer's name and progress before each
-// change and after each visit. `after_halt` mustn't wait.
+// change and after each visit.
 pub fn migrate(
   servers: [Server],
   waves: [Wave],
@@ -30,10 +37,7 @@ pub fn migrate(
   goal: Goal,
   pace: Pace,
   wait_for_interrupt: concurrent fn() -> SignalKind?,
-  after_first_interrupt: concurrent fn(),
   checkpoint: concurrent fn(Str, Migration),
-  after_visit: concurrent fn(Customer),
-  after_halt: concurrent fn(Halt),
 ) -> Results {
   // So the claims of `visit` cover every change.
   claim never uses Driver except [visit]
@@ -43,9 +47,9 @@ pub fn migrate(
     tasks.cancel_when(
       () => tasks.each_index(
         min(pace.jobs, usable_slots),
-        _ => take_turns(goal, pace.patience, checkpoint, after_visit, after_halt),
+        _ => take_turns(goal, pace.patience, checkpoint),
       ),
-      () => watch_for_interrupts(wait_for_interrupt, after_first_interrupt),
+      () => watch_for_interrupts(wait_for_interrupt),
     )
     Results { ..Board.results(), is_by_name: only is not none }
   }
@@ -54,20 +58,14 @@ pub fn migrate(
 // The first interrupt lets the visits that are under way finish, and loose ends be tied up. This
 // returns at the second, which cancels all that. A hangup is never the second, since one lost
 // terminal sends several.
-fn watch_for_interrupts(wait_for_interrupt: fn() -> SignalKind?, after_first: fn()) {
+fn watch_for_interrupts(wait_for_interrupt: fn() -> SignalKind?) {
   if wait_for_interrupt() is none { return }
   Board.stop()
-  after_first()
+  Announcer.interrupted()
   while wait_for_interrupt() is some(:hup) {}
 }
 
-fn take_turns(
-  goal: Goal,
-  patience: Patience,
-  checkpoint: fn(Str, Migration),
-  after_visit: fn(Customer),
-  after_halt: fn(Halt),
-) {
+fn take_turns(goal: Goal, patience: Patience, checkpoint: fn(Str, Migration)) {
   // A visit is for the turn that this task was given, and starts from that customer's progress.
   claim before Board.customer(turn) { last Board.next returned :start(given, _) and given == turn }
   claim before visit(migration, name, _, _, _, _, _, follows_interrupt) {
@@ -106,15 +104,15 @@ fn take_turns(
           goal,
           patience,
           so_far => checkpoint(name, so_far),
-          () => if Board.note_failure() is some(cause) { after_halt(cause) },
+          () => if Board.note_failure() is some(cause) { Announcer.halted(cause) },
           () => Board.is_halted(),
           follows_interrupt,
         )
         checkpoint(name, customer.migration)
-        after_visit(customer)
+        Announcer.visit_ended(customer)
         Board.end_turn(turn, customer.migration)
       }
-      :wave_ended(halt) => if halt is some(cause) { after_halt(cause) }
+      :wave_ended(halt) => if halt is some(cause) { Announcer.halted(cause) }
       :wait(time) => if board_changed.wait(time) is :canceled { return }
       :done => return
     }

@@ -1,5 +1,6 @@
 import sim
 import tasks
+import ./fake_announcer { FakeAnnouncer }
 import ./fake_driver { FakeDatabase, FakeDriver, OutsideEdit, Span, database_at, most_at_once }
 import ./history { Entry }
 import ./migration { Outcome }
@@ -24,7 +25,7 @@ fn run_waves(
   speed: Pace,
   only: Set<Text>? = none,
 ) -> Results {
-  migrate(servers, waves, only, goal, speed, no_interrupt, () => {}, (_, _) => {}, _ => {}, _ => {})
+  migrate(servers, waves, only, goal, speed, no_interrupt, (_, _) => {})
 }
 
 const two_servers: List<Server> = [
@@ -358,16 +359,8 @@ fn expect_rollout(members: [Member], may_miss: [Group], target: Version, only: S
   }
 }
 
-// When the run said that it had halted.
-shared port Announced = Times { note, list }
-
-type Times { times: List<MonotonicTime> = [] }
-
-fn Times.note(edit self) { @times.push(Clock.monotonic()) }
-fn Times.list(self) -> List<MonotonicTime> { @times }
-
 test "whatever is lost or late, a halt stops every step and no rollback"
-    with Announced = Times {},
+    with Announcer = FakeAnnouncer {},
       Driver = driver_of([
         database_at(2, ["apply s4"], busy: ["undo s3"]),
         database_at(0, busy: ["apply s3"]),
@@ -386,22 +379,19 @@ test "whatever is lost or late, a halt stops every step and no rollback"
       Goal { steps: sample_steps(4), target: 4 },
       Pace { ..pace(4), halt_after: limit },
       no_interrupt,
-      () => {},
       (_, _) => { _ = tasks.sleep(300ms) },
-      _ => {},
-      _ => Announced.note(),
     )
   )
 
   failures = results.customers.count(customer => customer.migration.failure is not none)
-  expect Announced.list().size == if results.halt is none { 0 } else { 1 }
+  expect Announcer.halts.size == if results.halt is none { 0 } else { 1 }
   expect if results.halt is some(:by_brake(_)) {
     failures >= limit
   } else {
     results.halt is not none or failures < limit
   }
 
-  for halted_at in Announced.list() {
+  for halted_at in Announcer.halts {
     expect Driver.applies.all(sent => sent.deadline - pace(4).patience.reply_timeout <= halted_at)
   }
 
@@ -468,10 +458,7 @@ test "whatever is lost or late, one interrupt leaves no rollback unfinished and 
       Goal { steps: sample_steps(4), target: 4 },
       pace(3),
       () => if tasks.sleep(delay) is :woke { :hup } else { none },
-      () => {},
       (_, _) => {},
-      _ => {},
-      _ => {},
     )
   )
 

@@ -3,14 +3,14 @@ import cli
 import io
 import sockets
 import ./driver { Driver }
-import ./fleet { Jobs, Pace, Results }
+import ./fleet { Announcer, Jobs, Pace, Results }
 import ./halt { Limit }
 import ./migration { Goal, Tries }
 import ./plan
-import ./progress
+import ./progress { Backlog }
 import ./record { Record, SaveTurns }
 import ./repair { Repair }
-import ./report
+import ./report { Commentary }
 import ./stand_in { DiskTurns, StandIn }
 import ./troubles { Script, Troubled, Troubles }
 import ./visit { Patience }
@@ -46,7 +46,7 @@ const report_lost: u8 = 4
 
 // These are the fleet's goal and result, and the repairs that the record held before it.
 spec fn is_this_run(results: Results, repairs: Map<Text, Repair>, goal: Goal) -> Bool {
-  last fleet.migrate(_, _, _, given, _, _, _, _, _, _) returned found
+  last fleet.migrate(_, _, _, given, _, _, _) returned found
     and given == goal
     and found == results
     and last record.load returned loaded
@@ -65,7 +65,7 @@ fn main() -> u8 {
   }
 
   // The fleet is given just the names on the command line, and only if they're all in the plan.
-  claim before fleet.migrate(_, _, only, _, _, _, _, _, _, _) {
+  claim before fleet.migrate(_, _, only, _, _, _, _) {
     last plan.Plan.unknown_customers(_, names) returned unknown
       and unknown.is_empty()
       and last cli.read<Options> returned options
@@ -117,11 +117,13 @@ fn main() -> u8 {
       Troubles = script,
       Driver = Troubled {},
       Record = record.Contents(earlier),
-      SaveTurns = record.save_turns() {
+      SaveTurns = record.save_turns(),
+      Backlog = progress.empty_backlog(),
+      Announcer = Commentary { goal } {
     // A hangup mustn't end the program once the work is over, either, or the report would be lost.
     sockets.ignore_signals([:hup], () => {
       finished = sockets.receive_signals([:int, :term, :hup], signals => {
-        progress.print_during(say => {
+        progress.print_during(() => {
           results = fleet.migrate(
             official.servers,
             official.waves,
@@ -129,21 +131,21 @@ fn main() -> u8 {
             goal,
             options.pace(),
             () => signals.next(),
-            () => say(
-              "finishing the databases that are under way; interrupt again to stop at once"
-            ),
             (name, migration) => {
-              record.keep(folder, name, repair.open_so_far(earlier.get(name), migration, goal), say)
+              record.keep(
+                folder,
+                name,
+                repair.open_so_far(earlier.get(name), migration, goal),
+                progress.say,
+              )
             },
-            customer => say(report.progress_line(customer, goal)),
-            cause => say("{cause.sentence()} No further step will be applied."),
           )
 
           // Only now is it known where an interrupt left each database. Failed saves are retried
           // too.
           for customer in results.customers {
             open = repair.left_open(earlier.get(customer.name), customer.migration, goal)
-            record.keep(folder, customer.name, open, say)
+            record.keep(folder, customer.name, open, progress.say)
           }
 
           results

@@ -10,21 +10,29 @@ import unix { Stderr }
 // How long the lines that are left may take, once the work is over. The report says it all again.
 const time_for_last_lines = 2s
 
-// Runs `work`, and gives it a function that prints a line and never waits.
-pub fn print_during<R: Owned>(work: fn(concurrent fn(Str)) -> R) -> R {
-  Queue<Text>.new(Size.largest()).with_handle(
-    lines => tasks.cancel_when(
-      () => {
-        result = work(line => _ = queue.try_put(lines, line))
-        queue.close(lines)
-        _ = tasks.sleep(time_for_last_lines)  // Writing the last line cuts this short.
-        result
-      },
-      () => {
-        stream = Exec.standard_stream(:error)
-        while queue.pop(lines) is :ok(line) { print(stream, line) }
-      },
-    )
+// The lines that are still to be written.
+pub shared port Backlog = Queue<Text> { handle }
+
+pub fn empty_backlog() -> Queue<Text> { Queue<Text>.new(Size.largest()) }
+
+fn backlog(take request: queue.Request<Text>) -> queue.Response<Text> { Backlog.handle(request) }
+
+// Adds a line for `print_during` to write, and never waits.
+pub fn say(line: Str) { _ = queue.try_put(backlog, line) }
+
+// Runs `work`, and writes what it says meanwhile.
+pub fn print_during<R: Owned>(work: fn() -> R) -> R {
+  tasks.cancel_when(
+    () => {
+      result = work()
+      queue.close(backlog)
+      _ = tasks.sleep(time_for_last_lines)  // Writing the last line cuts this short.
+      result
+    },
+    () => {
+      stream = Exec.standard_stream(:error)
+      while queue.pop(backlog) is :ok(line) { print(stream, line) }
+    },
   )
 }
 

@@ -1,10 +1,32 @@
-// The final report: each customer's version, and what has to be repaired by hand.
+// What the operator is told: lines of progress, and then the report, with each customer's version
+// and what has to be repaired by hand.
 import printf
 import unicode
-import ./fleet { Customer, Results }
+import ./fleet { Announcer, Customer, Results }
+import ./halt { Halt }
 import ./history { Disagreement }
 import ./migration { Goal, Migration, Move, Outcome, failure_text, step_text }
+import ./progress
 import ./repair { Repair, carried_over }
+
+// Words the lines of progress.
+pub data Commentary { goal: Goal }
+
+pub Commentary is Announcer {
+  fn visit_ended(self, customer: Customer) {
+    migration = customer.migration
+    state = if migration.outcome is none { "set aside" } else { result_text(migration, @goal) }
+    progress.say(printf.replace_control_chars("{customer.name}: {state}"))
+  }
+
+  fn halted(self, cause: Halt) {
+    progress.say("{cause.sentence()} No further step will be applied.")
+  }
+
+  fn interrupted(self) {
+    progress.say("finishing the databases that are under way; interrupt again to stop at once")
+  }
+}
 
 pub table Verdict | exit_code: u8 {
   all_at_target   | 0
@@ -80,13 +102,6 @@ spec fn is_row_of(cells: [Text], customer: Customer) -> Bool {
     } else {
       now == "?"
     }
-}
-
-// Says how a visit ended, while the run goes on.
-pub fn progress_line(customer: Customer, goal: Goal) -> Text {
-  migration = customer.migration
-  state = if migration.outcome is none { "set aside" } else { result_text(migration, goal) }
-  printf.replace_control_chars("{customer.name}: {state}")
 }
 
 fn row(customer: Customer, goal: Goal) -> List<Text> {

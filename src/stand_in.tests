@@ -1,6 +1,7 @@
 // These tests hold the real lock on a database's file, with no script of troubles.
 import system { FakeDisk }
-import ./fleet { Pace }
+import ./fake_announcer { FakeAnnouncer }
+import ./fleet { Announcer, Pace }
 import ./migration { Goal }
 import ./plan { Name, Server, Step }
 import ./samples { history_at, no_interrupt, sample_steps }
@@ -98,10 +99,7 @@ test "a locked database is set aside and revisited, or given up on, and isn't ro
       Goal { steps, target: 3 },
       pace,
       no_interrupt,
-      () => {},
       (_, _) => {},
-      _ => {},
-      _ => {},
     ).customers
   })
 
@@ -136,7 +134,8 @@ fn keep_locked(name: Str) {
 
 fn crowd(size: Size) -> List<Name> { List.filled_by(size, index => "c{index}") }
 
-test "a server full of locked databases doesn't hold up another server" {
+test "a server full of locked databases doesn't hold up another server"
+    with Announcer = FakeAnnouncer {} {
   locked = crowd(40)
   servers = [
     Server { name: "east", slots: 40, customers: locked },
@@ -146,18 +145,17 @@ test "a server full of locked databases doesn't hold up another server" {
   patience = Patience { lock_timeout: 2s, reply_timeout: 3s, tries: 2 }
   customers = while_all_locked(locked, () => {
     began = Clock.monotonic()
-    fleet.migrate(
+    results = fleet.migrate(
       servers,
       [],
       none,
       Goal { steps, target: 3 },
       Pace { jobs: 41, revisit_after: 5s, patience },
       no_interrupt,
-      () => {},
       (_, _) => {},
-      customer => if customer.name == "ann" { expect Clock.monotonic() - began < 1s },
-      _ => {},
-    ).customers
+    )
+    expect Announcer.last_visits["ann"] - began < 1s
+    results.customers
   })
 
   expect customers[..40].all(customer => customer.migration.outcome == :gave_up(:busy))

@@ -12,12 +12,9 @@ pub spec fn was_unreadable() -> Bool {
 
 // A history isn't the official one, whether it was read or came with a refusal.
 pub spec fn has_seen_disagreement(steps: [Step]) -> Bool {
-  was_read = any Driver.read_history(_, _) returned :history(recorded) {
-    not agrees(recorded, steps)
-  }
+  was_read = any Driver.read_history returned :history(recorded) { not agrees(recorded, steps) }
 
-  was_read
-    or any Driver.change(_, _, _) returned :other_history(recorded) { not agrees(recorded, steps) }
+  was_read or any Driver.change returned :other_history(recorded) { not agrees(recorded, steps) }
 }
 
 pub spec fn has_lost_reply() -> Bool {
@@ -53,7 +50,7 @@ pub spec fn last_reply_gave(version: Int) -> Bool {
 
 // No history has had more steps than this, and no later step has been reported as applied.
 pub spec fn no_answer_is_past(version: Int) -> Bool {
-  histories_stop_there = every Driver.read_history(_, _) returned reply {
+  histories_stop_there = every Driver.read_history returned reply {
     if reply is :history(recorded) { recorded.size <= version }
   }
 

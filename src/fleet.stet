@@ -6,7 +6,7 @@ import ./halt { Brake, Halt, Limit }
 import ./migration { Goal, Migration }
 import ./plan { Server, Wave, wave_indexes }
 import ./schedule { Schedule, Turn }
-import ./visit { Patience, visit }
+import ./visit { Assignment, Patience, SharedBrake, visit }
 
 pub type Jobs = Int where it >= 1
 
@@ -28,7 +28,7 @@ pub port Announcer {
 
 // Returns the customers in the order that the servers list them. After an interrupt, some may have
 // no outcome. If there's an `only`, those that aren't in it are skipped. `wait_for_interrupt`
-// returns none if it's canceled. `checkpoint` is given a customer's name and progress before each
+// returns none if it's canceled. `save_repair` is given a customer's name and progress before each
 // change and after each visit.
 pub fn migrate(
   servers: [Server],
@@ -37,17 +37,17 @@ pub fn migrate(
   goal: Goal,
   pace: Pace,
   wait_for_interrupt: concurrent fn() -> SignalKind?,
-  checkpoint: concurrent fn(Str, Migration),
+  save_repair: concurrent fn(Str, Migration),
 ) -> Results {
   // So the claims of `visit` cover every change.
   claim never uses Driver except [visit]
 
   usable_slots = servers.sum(server => min(server.slots, server.customers.size))
-  with Board = State(servers, waves, only, pace) {
+  with Board = State(servers, waves, only, pace), SharedBrake = BoardBrake {} {
     tasks.cancel_when(
       () => tasks.each_index(
         min(pace.jobs, usable_slots),
-        _ => take_turns(goal, pace.patience, checkpoint),
+        _ => take_turns(goal, pace.patience, save_repair),
       ),
       () => watch_for_interrupts(wait_for_interrupt),
     )
@@ -65,22 +65,22 @@ fn watch_for_interrupts(wait_for_interrupt: fn() -> SignalKind?) {
   while wait_for_interrupt() is some(:hup) {}
 }
 
-fn take_turns(goal: Goal, patience: Patience, checkpoint: fn(Str, Migration)) {
+fn take_turns(goal: Goal, patience: Patience, save_repair: fn(Str, Migration)) {
   // A visit is for the turn that this task was given, and starts from that customer's progress.
   claim before Board.customer(turn) { last Board.next returned :start(given, _) and given == turn }
-  claim before visit(migration, name, _, _, _, _, _, follows_interrupt) {
+  claim before visit(migration, assignment) {
     last Board.customer(_) returned customer
-      and customer.name == name
+      and customer.name == assignment.customer
       and customer.migration == migration
       and last Board.next returned :start(_, is_stopping)
-      and follows_interrupt == is_stopping
+      and assignment.follows_interrupt == is_stopping
   }
 
   // What the visit left is handed back, under the same turn.
   claim before Board.end_turn(turn, migration) {
     last Board.next returned :start(given, _)
       and given == turn
-      and last visit(visited, _, _, _, _, _, _, _) returned _
+      and last visit(migration: visited) returned _
       and visited == migration
   }
 
@@ -91,24 +91,15 @@ fn take_turns(goal: Goal, patience: Patience, checkpoint: fn(Str, Migration)) {
     }
   }
 
-  claim before visit(_, _, _, _, _, _, _, _) { visit.visit.calls.size == Board.end_turn.calls.size }
+  claim before visit.visit { visit.visit.calls.size == Board.end_turn.calls.size }
 
   while not tasks.is_canceled() {
     match Board.next() {
       :start(turn, follows_interrupt) => {
         var customer = Board.customer(turn)
-        name = customer.name
-        visit(
-          edit customer.migration,
-          name,
-          goal,
-          patience,
-          so_far => checkpoint(name, so_far),
-          () => if Board.note_failure() is some(cause) { Announcer.halted(cause) },
-          () => Board.is_halted(),
-          follows_interrupt,
-        )
-        checkpoint(name, customer.migration)
+        assignment = Assignment { customer: customer.name, goal, patience, follows_interrupt }
+        visit(edit customer.migration, assignment, save_repair)
+        save_repair(customer.name, customer.migration)
         Announcer.visit_ended(customer)
         Board.end_turn(turn, customer.migration)
       }
@@ -117,6 +108,17 @@ fn take_turns(goal: Goal, patience: Patience, checkpoint: fn(Str, Migration)) {
       :done => return
     }
   }
+}
+
+// The visits' brake is the one on the board, which a wave can also pull.
+data BoardBrake {}
+
+BoardBrake is SharedBrake {
+  fn note_failure(self) {
+    if Board.note_failure() is some(cause) { Announcer.halted(cause) }
+  }
+
+  fn is_halted(self) -> Bool { Board.is_halted() }
 }
 
 // What the tasks share.

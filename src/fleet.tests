@@ -6,7 +6,7 @@ import ./history { Entry }
 import ./migration { Outcome }
 import ./plan { Name }
 import ./report
-import ./samples { history_at, no_interrupt, sample_steps }
+import ./samples { history_at, no_interrupt, sample_steps, save_nothing }
 
 fn pace(jobs: Jobs) -> Pace {
   patience = Patience { lock_timeout: 2s, reply_timeout: 30s, tries: 3 }
@@ -25,7 +25,7 @@ fn run_waves(
   speed: Pace,
   only: Set<Text>? = none,
 ) -> Results {
-  migrate(servers, waves, only, goal, speed, no_interrupt, (_, _) => {})
+  migrate(servers, waves, only, goal, speed, no_interrupt, save_nothing)
 }
 
 const two_servers: List<Server> = [
@@ -458,7 +458,7 @@ test "whatever is lost or late, one interrupt leaves no rollback unfinished and 
       Goal { steps: sample_steps(4), target: 4 },
       pace(3),
       () => if tasks.sleep(delay) is :woke { :hup } else { none },
-      (_, _) => {},
+      save_nothing,
     )
   )
 

@@ -2,6 +2,7 @@
 import tasks
 import unix { SignalKind }
 import ./history { Entry }
+import ./migration { Migration }
 import ./plan { Step }
 
 // Makes the steps s1, s2 and so on, of which those with the listed numbers are irreversible.
@@ -26,6 +27,9 @@ pub fn no_interrupt() -> SignalKind? {
   _ = tasks.sleep(forever)
   none
 }
+
+// For a test that keeps no record of repairs.
+pub fn save_nothing(_customer: Str, _migration: Migration) {}
 
 // The steps of the demo.
 pub const invoice_steps: List<Step> = [

@@ -4,7 +4,7 @@ import ./fake_announcer { FakeAnnouncer }
 import ./fleet { Announcer, Pace }
 import ./migration { Goal }
 import ./plan { Name, Server, Step }
-import ./samples { history_at, no_interrupt, sample_steps }
+import ./samples { history_at, no_interrupt, sample_steps, save_nothing }
 import ./visit { Patience }
 
 fn contents_at(version: Size) -> List<u8> {
@@ -99,7 +99,7 @@ test "a locked database is set aside and revisited, or given up on, and isn't ro
       Goal { steps, target: 3 },
       pace,
       no_interrupt,
-      (_, _) => {},
+      save_nothing,
     ).customers
   })
 
@@ -152,7 +152,7 @@ test "a server full of locked databases doesn't hold up another server"
       Goal { steps, target: 3 },
       Pace { jobs: 41, revisit_after: 5s, patience },
       no_interrupt,
-      (_, _) => {},
+      save_nothing,
     )
     expect Announcer.last_visits["ann"] - began < 1s
     results.customers

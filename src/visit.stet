@@ -17,19 +17,26 @@ fn Patience.timing(self) -> Timing {
   Timing { lock_timeout: @lock_timeout, deadline: Clock.monotonic() + @reply_timeout }
 }
 
-// If the migration has no outcome afterward, the database has to be visited again later.
-// `after_failure` is called the moment that a step fails. Neither it nor `is_halted` may wait.
-// A visit that `follows_interrupt` settles a lost reply and goes on with a rollback, but no more.
-pub fn visit(
-  edit migration: Migration,
+// What a visit is to do. One that `follows_interrupt` settles a lost reply and goes on with a
+// rollback, but no more.
+pub data Assignment {
   customer: Str,
-  goal: Goal,
+  goal: read Goal,
   patience: Patience,
-  before_change: fn(Migration),
-  after_failure: fn(),
-  is_halted: fn() -> Bool,
-  follows_interrupt: Bool,
-) {
+  follows_interrupt: Bool = false,
+}
+
+// The run's brake, which all its visits share. It's told the moment that a step fails.
+pub port SharedBrake {
+  note_failure()
+  is_halted() -> Bool
+}
+
+// If the migration has no outcome afterward, the database has to be visited again later.
+// `save_repair` is given the customer and its progress before each change.
+pub fn visit(edit migration: Migration, assignment: Assignment, save_repair: fn(Str, Migration)) {
+  spec goal = assignment.goal
+
   // A database that has its outcome is never visited again.
   require migration.outcome is none
 
@@ -40,11 +47,11 @@ pub fn visit(
   }
 
   // Once any answer has shown a wrong history, nothing is changed, and there's no later visit.
-  claim before Driver.change(_, _, _) { not has_seen_wrong_history(goal) }
+  claim before Driver.change { not has_seen_wrong_history(goal) }
   claim if has_seen_wrong_history(goal) { migration.outcome is not none }
 
   // Nor is anything changed once the database has been found unreadable, as a link is.
-  claim before Driver.change(_, _, _) { not was_unreadable() }
+  claim before Driver.change { not was_unreadable() }
 
   // Each request is for an official step, and names just the steps that come before it.
   claim before Driver.change(_, change, _) {
@@ -73,9 +80,7 @@ pub fn visit(
       if old migration.position is some(position) {
         change.earlier.size >= position.start
       } else {
-        any Driver.read_history(_, _) returned :history(recorded) {
-          change.earlier.size >= recorded.size
-        }
+        any Driver.read_history returned :history(recorded) { change.earlier.size >= recorded.size }
       }
     }
   }
@@ -83,14 +88,14 @@ pub fn visit(
   claim keeps_start(old migration.position, migration.position)
 
   // After a lost reply, nothing more is sent until the history has been read again.
-  claim before Driver.change(_, _, _) { are_lost_replies_settled() }
+  claim before Driver.change { are_lost_replies_settled() }
 
   // Every request is for this customer.
-  claim before Driver.read_history(asked, _) { asked == customer }
-  claim before Driver.change(changed, _, _) { changed == customer }
+  claim before Driver.read_history(asked, _) { asked == assignment.customer }
+  claim before Driver.change(changed, _, _) { changed == assignment.customer }
 
   // The history is read at the start, and after that only to settle a lost reply.
-  claim before Driver.read_history(_, _) { not Driver.change called or is_last_reply_lost() }
+  claim before Driver.read_history { not Driver.change called or is_last_reply_lost() }
 
   // Each change starts from the version that the database last gave. So none is skipped, and one
   // that the history shows as done isn't sent again.
@@ -165,7 +170,7 @@ pub fn visit(
   // Before each undo, the caller is shown that a rollback is under way, so that it can save that.
   claim before Driver.change(_, change, _) {
     if change.direction is :undo {
-      last show_progress(shown, _) returned _
+      last call_save_repair(migration: shown) returned _
         and shown.outcome is none
         and shown.failure is not none
         and shown.final_version() != shown.position?.start
@@ -179,23 +184,23 @@ pub fn visit(
 
   // A visit that begins after an interrupt applies no step, and only such a visit is cut short.
   claim before Driver.change(_, change, _) {
-    if follows_interrupt { change.direction is :undo }
+    if assignment.follows_interrupt { change.direction is :undo }
   }
 
-  claim if migration.outcome is some(:interrupted) { follows_interrupt }
+  claim if migration.outcome is some(:interrupted) { assignment.follows_interrupt }
 
   // A failed step is told of once, before anything else is done.
-  claim before show_progress(_, _) { has_told_of_failure(old migration) }
+  claim before call_save_repair { has_told_of_failure(old migration) }
   claim has_told_of_failure(old migration)
 
   // A visit ends only for a reason, and its outcome gives the true one. So a database that keeps
   // answering reaches the target, or is walked back as far as it may be.
   claim ended_rightly(migration, old migration, goal)
 
-  while read_history(edit migration, customer, goal, patience) {
+  while read_history(edit migration, assignment) {
     invariant keeps_start(old migration.position, migration.position)
     invariant not has_seen_wrong_history(goal)
-    invariant every Driver.change(changed, _, _) returned _ { changed == customer }
+    invariant every Driver.change(changed, _, _) returned _ { changed == assignment.customer }
     invariant (not Driver.change called
         and not Driver.read_history called
         and migration == old migration)
@@ -206,22 +211,14 @@ pub fn visit(
     invariant (migration.failure is not none) == has_failed(old migration)
     invariant has_told_of_failure(old migration)
 
-    make_moves(
-      edit migration,
-      customer,
-      goal,
-      patience,
-      before_change,
-      after_failure,
-      is_halted,
-      follows_interrupt,
-    )
+    make_moves(edit migration, assignment, save_repair)
     if migration.unanswered is none { return }
   }
 }
 
 // Returns false if the history couldn't be read.
-fn read_history(edit migration: Migration, customer: Str, goal: Goal, patience: Patience) -> Bool {
+fn read_history(edit migration: Migration, assignment: Assignment) -> Bool {
+  Assignment { customer, goal, patience, .. } = assignment
   timing = patience.timing()
   reply = tasks.limit_waits(patience.reply_timeout, () => Driver.read_history(customer, timing))
   match reply {
@@ -238,29 +235,21 @@ fn read_history(edit migration: Migration, customer: Str, goal: Goal, patience: 
 }
 
 // Runs steps until there's an outcome, the database is busy or a reply is lost.
-fn make_moves(
-  edit migration: Migration,
-  customer: Str,
-  goal: Goal,
-  patience: Patience,
-  before_change: fn(Migration),
-  after_failure: fn(),
-  is_halted: fn() -> Bool,
-  follows_interrupt: Bool,
-) {
-  claim before Driver.change(_, _, _) { not has_lost_reply() }
+fn make_moves(edit migration: Migration, assignment: Assignment, save_repair: fn(Str, Migration)) {
+  claim before Driver.change { not has_lost_reply() }
 
   claim has_noted_failures(old migration, migration)
   claim if (old migration).outcome is none
       and (old migration).position is not none
       and (old migration).unanswered is none {
-    ended_rightly(migration, old migration, goal)
+    ended_rightly(migration, old migration, assignment.goal)
   }
 
-  claim has_noted_replies(old migration, migration, goal)
+  claim has_noted_replies(old migration, migration, assignment.goal)
   claim keeps_start(old migration.position, migration.position)
   claim has_only_risen(old migration, migration)
 
+  Assignment { customer, goal, patience, follows_interrupt } = assignment
   while migration.next_move(goal) is some(move) {
     invariant not has_lost_reply()
     invariant if (old migration).outcome is none and migration.outcome is not none {
@@ -286,8 +275,8 @@ fn make_moves(
     if move.direction is :apply and follows_interrupt { return migration.interrupt() }
 
     // This may wait, so it comes before the request's time starts, and before the look for a halt.
-    show_progress(migration, before_change)
-    if move.direction is :apply and ask_if_halted(is_halted) { return migration.hold_back() }
+    call_save_repair(save_repair, customer, migration)
+    if move.direction is :apply and SharedBrake.is_halted() { return migration.hold_back() }
 
     change = change_for(move, goal)
     timing = patience.timing()
@@ -296,7 +285,7 @@ fn make_moves(
       :busy => return migration.note_setback(:busy, patience.tries)
       :failed(reason) => {
         migration.note_failure(move, reason)
-        if move.direction is :apply { tell_of_failure(after_failure) }
+        if move.direction is :apply { SharedBrake.note_failure() }
       }
       :other_history(recorded) => migration.note_other_history(goal, recorded)
       :unreadable(reason) => migration.note_unreadable(reason)
@@ -312,10 +301,10 @@ fn make_moves(
 // server's slot isn't really free, and the history can't show that a step won't happen.
 fn wait_out(timing: Timing) { _ = tasks.sleep(timing.deadline - Clock.monotonic()) }
 
-// A claim can name these calls, and not a closure's.
-fn show_progress(migration: Migration, to: fn(Migration)) { to(migration) }
-fn tell_of_failure(to: fn()) { to() }
-fn ask_if_halted(is_halted: fn() -> Bool) -> Bool { is_halted() }
+// A claim can name this function's calls, and not a closure's.
+fn call_save_repair(save_repair: fn(Str, Migration), customer: Str, migration: Migration) {
+  save_repair(customer, migration)
+}
 
 fn change_for(move: Move, goal: Goal) -> Change {
   index = move.number - 1

@@ -1,16 +1,38 @@
 import ./fake_driver { FakeDatabase, FakeDriver, database_at }
 import ./history { Entry }
 import ./migration { Move, Position, StepFailure }
-import ./samples { history_at, sample_steps }
+import ./samples { history_at, sample_steps, save_nothing }
 
 fn only(take database: FakeDatabase) -> FakeDriver {
   FakeDriver { databases: Map.of_pairs([("ann", database)]) }
 }
 
+// Halts the run once it has sent so many changes, or at that time.
+shared type FakeBrake {
+  halt_after_changes: Int? = none,
+  halt_at: MonotonicTime? = none,
+  told_after: List<Int> = [],  // How many changes had been sent at each failure.
+}
+
+FakeBrake is SharedBrake {
+  fn note_failure(edit self) { @told_after.push(Driver.change.calls.size) }
+
+  fn is_halted(self) -> Bool {
+    (@halt_after_changes is some(changes) and Driver.change.calls.size >= changes)
+      or (@halt_at is some(time) and Clock.monotonic() >= time)
+  }
+}
+
+with SharedBrake = FakeBrake {}
+
 const patience = Patience { lock_timeout: 2s, reply_timeout: 30s, tries: 3 }
 
-fn visit_ann(edit migration: Migration, goal: Goal) {
-  visit(edit migration, "ann", goal, patience, _ => {}, () => {}, () => false, false)
+fn visit_ann(
+  edit migration: Migration,
+  goal: Goal,
+  save_repair: fn(Str, Migration) = save_nothing,
+) {
+  visit(edit migration, Assignment { customer: "ann", goal, patience }, save_repair)
 }
 
 fn first_visit(target: Size, irreversible: [Int] = []) -> Migration {
@@ -210,20 +232,9 @@ const three_steps = Goal { steps: sample_steps(3), target: 3 }
 
 // Visits until there's an outcome, in a run that halts once it has sent that many changes.
 fn halted_after(changes: Int) -> Migration {
+  SharedBrake.halt_after_changes = changes
   var migration = Migration()
-  while migration.outcome is none {
-    visit(
-      edit migration,
-      "ann",
-      three_steps,
-      patience,
-      _ => {},
-      () => {},
-      () => Driver.change.calls.size >= changes,
-      false,
-    )
-  }
-
+  while migration.outcome is none { visit_ann(edit migration, three_steps) }
   migration
 }
 
@@ -244,17 +255,8 @@ test "a database that needs no more steps isn't held back" with Driver = only(da
 test "a halt that comes while progress is being saved stops that step"
     with Driver = only(database_at(0)) {
   var migration = Migration()
-  halt_at = Clock.monotonic() + 1m
-  visit(
-    edit migration,
-    "ann",
-    three_steps,
-    patience,
-    _ => { _ = tasks.sleep(2m) },
-    () => {},
-    () => Clock.monotonic() >= halt_at,
-    false,
-  )
+  SharedBrake.halt_at = Clock.monotonic() + 1m
+  visit_ann(edit migration, three_steps, save_repair: (_, _) => { _ = tasks.sleep(2m) })
   expect Driver.requests == ["read"] and migration.outcome == :held_back
 }
 
@@ -273,16 +275,7 @@ test "a lost reply is settled after a halt" with Driver = only(database_at(0)) {
 
 test "a failed step is told of once, before its rollback, and a failed undo isn't"
     with Driver = only(database_at(0, ["apply s3", "undo s1"])) {
-  var migration = Migration(), told_after = List<Int>()
-  visit(
-    edit migration,
-    "ann",
-    three_steps,
-    patience,
-    _ => {},
-    () => told_after.push(Driver.change.calls.size),
-    () => false,
-    false,
-  )
-  expect migration.outcome is some(:undo_failed(_)) and told_after == [3]
+  var migration = Migration()
+  visit_ann(edit migration, three_steps)
+  expect migration.outcome is some(:undo_failed(_)) and SharedBrake.told_after == [3]
 }

@@ -6,7 +6,7 @@ spec fn keeps_start(was: Position?, now: Position?) -> Bool {
   if was is some(first) {
     now?.start == first.start
   } else if now is some(position) {
-    any Driver.read_history(_, _) returned :history(recorded) { recorded.size == position.start }
+    any Driver.read_history returned :history(recorded) { recorded.size == position.start }
   } else {
     true
   }
@@ -42,7 +42,7 @@ spec fn ended_rightly(now: Migration, was: Migration, goal: Goal) -> Bool {
     some(:held_back) => now.failure is none
       and version is some(known)
       and known < goal.target
-      and last ask_if_halted returned true
+      and last SharedBrake.is_halted returned true
     some(:interrupted) => now.failure is none and version is some(known) and known < goal.target
     some(:skipped) => false
     none => has_had_setback()
@@ -106,13 +106,13 @@ spec fn has_seen_wrong_history(goal: Goal) -> Bool {
 
 // The run hadn't halted when that was last asked, and no request or save has come since.
 spec fn is_cleared_to_apply() -> Bool {
-  last ask_if_halted returned false
-    and after Driver.read_history(_, _) returned _ { ask_if_halted called }
-    and after Driver.change(_, _, _) returned _ { ask_if_halted called }
-    and after show_progress(_, _) returned _ { ask_if_halted called }
+  last SharedBrake.is_halted returned false
+    and after Driver.read_history returned _ { SharedBrake.is_halted called }
+    and after Driver.change returned _ { SharedBrake.is_halted called }
+    and after call_save_repair returned _ { SharedBrake.is_halted called }
 }
 
-// The caller has been told once if the customer's first failure has come, and otherwise not at all.
+// The brake has been told once if the customer's first failure has come, and otherwise not at all.
 spec fn has_told_of_failure(was: Migration) -> Bool {
-  tell_of_failure.calls.size == if was.failure is none and has_failed(was) { 1 } else { 0 }
+  SharedBrake.note_failure.calls.size == if was.failure is none and has_failed(was) { 1 } else { 0 }
 }

@@ -4,7 +4,8 @@ import unix { SignalKind }
 import ./driver { Driver }
 import ./halt { Brake, Halt, Limit }
 import ./migration { Goal, Migration }
-import ./plan { Server, Wave, wave_indexes }
+import ./plan { Wave, wave_indexes }
+import ./rollout { Rollout }
 import ./schedule { Schedule, Turn }
 import ./visit { Assignment, Patience, SharedBrake, visit }
 
@@ -16,8 +17,7 @@ pub data Pace { jobs: Jobs, revisit_after: Duration, patience: Patience, halt_af
 // `wave` is an index. The customers in no wave have the one after the last wave's.
 pub data Customer { name: Text, server: Text, wave: Size = 0, migration: Migration = Migration() }
 
-// `is_by_name` says that --only chose the customers, even if it skipped none.
-pub data Results { customers: List<Customer>, halt: Halt? = none, is_by_name: Bool = false }
+pub data Results { customers: List<Customer>, halt: Halt? = none }
 
 // Is told what happens while the run goes on. `interrupted` is for the first interrupt.
 pub port Announcer {
@@ -27,14 +27,10 @@ pub port Announcer {
 }
 
 // Returns the customers in the order that the servers list them. After an interrupt, some may have
-// no outcome. If there's an `only`, those that aren't in it are skipped. `wait_for_interrupt`
-// returns none if it's canceled. `save_repair` is given a customer's name and progress before each
-// change and after each visit.
+// no outcome. `wait_for_interrupt` returns none if it's canceled. `save_repair` is given a
+// customer's name and progress before each change and after each visit.
 pub fn migrate(
-  servers: [Server],
-  waves: [Wave],
-  only: Set<Text>?,
-  goal: Goal,
+  rollout: Rollout,
   pace: Pace,
   wait_for_interrupt: concurrent fn() -> SignalKind?,
   save_repair: concurrent fn(Str, Migration),
@@ -42,16 +38,16 @@ pub fn migrate(
   // So the claims of `visit` cover every change.
   claim never uses Driver except [visit]
 
-  usable_slots = servers.sum(server => min(server.slots, server.customers.size))
-  with Board = State(servers, waves, only, pace), SharedBrake = BoardBrake {} {
+  usable_slots = rollout.servers.sum(server => min(server.slots, server.customers.size))
+  with Board = State(rollout, pace), SharedBrake = BoardBrake {} {
     tasks.cancel_when(
       () => tasks.each_index(
         min(pace.jobs, usable_slots),
-        _ => take_turns(goal, pace.patience, save_repair),
+        _ => take_turns(rollout.goal, pace.patience, save_repair),
       ),
       () => watch_for_interrupts(wait_for_interrupt),
     )
-    Results { ..Board.results(), is_by_name: only is not none }
+    Board.results()
   }
 }
 
@@ -246,17 +242,18 @@ spec fn has_loose_end(customers: [Customer], number: Int) -> Bool {
     and (customer.migration.failure is not none or customer.migration.unanswered is not none)
 }
 
-fn State.new(servers: [Server], waves: [Wave], only: Set<Text>?, pace: Pace) -> State {
-  claim not result.is_stopping and result.wave == 0 and result.waves == waves
+fn State.new(rollout: Rollout, pace: Pace) -> State {
+  claim not result.is_stopping and result.wave == 0 and result.waves == rollout.waves
   claim result.brake.halt is none and result.brake.limit == pace.halt_after
   claim every customer in result.customers {
-    is_listed(customer, waves) and starts_rightly(customer, only)
+    is_listed(customer, rollout.waves) and starts_rightly(customer, rollout.only)
   }
 
-  claim if only is none { result.last_wave == waves.size }
+  claim if rollout.only is none { result.last_wave == rollout.waves.size }
   claim result.customers.map(customer => customer.name)
-    == servers.flat_map(server => server.customers)
+    == rollout.servers.flat_map(server => server.customers)
 
+  Rollout { servers, waves, only, .. } = rollout
   indexes = wave_indexes(waves)
   var turns = List.filled(waves.size + 1, List<Turn>())
   var skipped = List.filled(waves.size + 1, Size(0))
@@ -275,7 +272,7 @@ fn State.new(servers: [Server], waves: [Wave], only: Set<Text>?, pace: Pace) -> 
         == servers[..index].flat_map(earlier => earlier.customers) + server.customers[..at]
 
       wave = indexes.get(name) else waves.size
-      if only is some(named) and not named.has(name) {
+      if rollout.skips(name) {
         skipped[wave] += 1
         customers.push(Customer { name, server: server.name, wave, migration: Migration.skipped() })
       } else {

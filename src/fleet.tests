@@ -4,7 +4,7 @@ import ./fake_announcer { FakeAnnouncer }
 import ./fake_driver { FakeDatabase, FakeDriver, OutsideEdit, Span, database_at, most_at_once }
 import ./history { Entry }
 import ./migration { Outcome }
-import ./plan { Name }
+import ./plan { Name, Server }
 import ./report
 import ./samples { history_at, no_interrupt, sample_steps, save_nothing }
 
@@ -13,19 +13,13 @@ fn pace(jobs: Jobs) -> Pace {
   Pace { jobs, revisit_after: 10s, patience }
 }
 
-fn run(servers: [Server], goal: Goal, speed: Pace) -> List<Customer> {
-  run_waves(servers, [], goal, speed).customers
+fn run(rollout: Rollout, speed: Pace) -> Results {
+  migrate(rollout, speed, wait_for_interrupt: no_interrupt, save_repair: save_nothing)
 }
 
-// Migrates with no interrupt.
-fn run_waves(
-  servers: [Server],
-  waves: [Wave],
-  goal: Goal,
-  speed: Pace,
-  only: Set<Text>? = none,
-) -> Results {
-  migrate(servers, waves, only, goal, speed, no_interrupt, save_nothing)
+// That many sample steps, with the last as the target.
+fn goal_of(count: Size, irreversible: [Int] = []) -> Goal {
+  Goal { steps: sample_steps(count, irreversible), target: count }
 }
 
 const two_servers: List<Server> = [
@@ -52,7 +46,7 @@ fn expect_within_slots(spans: [Span], servers: [Server]) {
 test "several customers advance at once, within the slots and the jobs"
     with Driver = driver_of(List.filled(6, database_at(0))) {
   jobs: Jobs = each(1, 2, 3, 100)
-  customers = run(two_servers, Goal { steps: sample_steps(2), target: 2 }, pace(jobs))
+  customers = run(Rollout { goal: goal_of(2), servers: two_servers }, pace(jobs)).customers
   expect customers.map(customer => customer.name) == everyone
   expect customers.all(customer => customer.migration.outcome == :at_target)
   for spans in [Driver.reads, Driver.changes, Driver.reads + Driver.changes] {
@@ -65,7 +59,7 @@ test "several customers advance at once, within the slots and the jobs"
 test "others go ahead while a busy database is set aside"
     with Driver = driver_of([database_at(0, busy: ["apply s1"]), database_at(0)]) {
   servers = [Server { name: "east", customers: ["ann", "bo"] }]
-  customers = run(servers, Goal { steps: sample_steps(1), target: 1 }, pace(4))
+  customers = run(Rollout { goal: goal_of(1), servers }, pace(4)).customers
   expect customers.all(customer => customer.migration.outcome == :at_target)
   expect Driver.changes.map(span => span.customer) == ["ann", "bo", "ann"]
   expect Driver.changes[2].from - Driver.changes[0].until >= 10s
@@ -76,7 +70,7 @@ test "a read that breaks keeps its slot until its deadline"
   servers = [Server { name: "east", customers: ["ann", "bo"] }]
   customers = simulate(
     replay: "error(the_connection_breaks_while_the_read_runs, 1)",
-    () => run(servers, Goal { steps: sample_steps(1), target: 1 }, pace(4)),
+    () => run(Rollout { goal: goal_of(1), servers }, pace(4)).customers,
   )
 
   expect customers.all(customer => customer.migration.outcome == :at_target)
@@ -85,14 +79,14 @@ test "a read that breaks keeps its slot until its deadline"
 }
 
 test "a plan with no customers is done at once" with Driver = driver_of([]) {
-  expect run([], Goal { steps: [], target: 0 }, pace(4)).is_empty()
+  expect run(Rollout { goal: goal_of(0), servers: [] }, pace(4)).customers.is_empty()
 }
 
 const patched: List<Entry> = [Entry { name: "s1", sql: "patched" }]
 
 // The report's rows, as "name server from now", and the names under its hand repairs.
 fn read_report(customers: [Customer], goal: Goal) -> (List<Text>, List<Text>) {
-  lines = report.render(Results { customers }, Map(), goal)
+  lines = report.render(Results { customers }, Map(), Rollout { goal, servers: [] })
     .lines()
     .map(line => line.words().map(word => "{word}"))
   rows = lines[1..].split_where(words => words.is_empty())
@@ -112,9 +106,9 @@ test "a database that's missing, or edited by someone else, is reported and hold
   })
 
   servers = [Server { name: "east", customers: ["ann", "bo", "gone", "cy"] }]
-  goal = Goal { steps: sample_steps(3), target: 3 }
+  goal = goal_of(3)
   with Driver = driver_of(databases + [database_at(1)]) {
-    (rows, repairs) = read_report(run(servers, goal, pace(4)), goal)
+    (rows, repairs) = read_report(run(Rollout { goal, servers }, pace(4)).customers, goal)
     expect rows == ["ann east 0 0", "bo east 0 ?", "gone east ? ?", "cy east 1 3"]
     expect repairs == ["ann", "bo", "gone"]
     expect Driver.databases["ann"].history == [] and Driver.databases["bo"].history == patched
@@ -134,8 +128,8 @@ fn mixed_fleet() -> FakeDriver {
 
 test "whatever is lost or late, the rules hold and the results are true"
     with Driver = mixed_fleet() {
-  goal = Goal { steps: sample_steps(4, irreversible: [2]), target: 4 }
-  customers = simulate(() => run(two_servers, goal, pace(4)))
+  goal = goal_of(4, irreversible: [2])
+  customers = simulate(() => run(Rollout { goal, servers: two_servers }, pace(4)).customers)
 
   expect customers.map(customer => customer.name) == everyone
   expect Driver.databases["di"].history == patched
@@ -216,7 +210,7 @@ test "the final versions and the report agree with a model" (
   servers = [Server { name: "east", slots: 2, customers: everyone[..cases.size] }]
   with Driver = driver_of(cases.map(case => database_for(case))) {
     goal = Goal { steps: sample_steps(4, irreversible), target }
-    customers = run(servers, goal, pace(4))
+    customers = run(Rollout { goal, servers }, pace(4)).customers
     (rows, repairs) = read_report(customers, goal)
     expect customers.size == cases.size and rows.size == cases.size
     for index, customer in customers {
@@ -242,7 +236,7 @@ test "a wave waits for one that's set aside, and goes in the server's order"
     Wave { name: "first", customers: ["di", "bo"] },
     Wave { name: "second", customers: ["cy"] },
   ]
-  results = run_waves(servers, waves, Goal { steps: sample_steps(1), target: 1 }, pace(4))
+  results = run(Rollout { goal: goal_of(1), servers, waves }, pace(4))
   expect Driver.reads.map(span => span.customer) == ["bo", "di", "bo", "cy", "ann"]
   expect results.customers.all(customer => customer.migration.outcome == :at_target)
   expect results.halt is none
@@ -251,7 +245,7 @@ test "a wave waits for one that's set aside, and goes in the server's order"
 test "after a wave of one, the rest get all their slots and jobs"
     with Driver = driver_of(List.filled(6, database_at(0))) {
   waves = [Wave { name: "canary", customers: ["flo"] }]
-  _ = run_waves(two_servers, waves, Goal { steps: sample_steps(2), target: 2 }, pace(8))
+  _ = run(Rollout { goal: goal_of(2), servers: two_servers, waves }, pace(8))
   expect most_at_once(Driver.changes, everyone) == 3
 }
 
@@ -306,7 +300,7 @@ fn expect_rollout(members: [Member], may_miss: [Group], target: Version, only: S
   waves = waves_of(members, may_miss)
   with Driver = driver_of(members.map(member => database_for(member.case))) {
     goal = Goal { steps: sample_steps(4, irreversible: [2]), target }
-    results = run_waves(two_servers, waves, goal, pace(4), only)
+    results = run(Rollout { goal, servers: two_servers, waves, only }, pace(4))
 
     // The first wave in which too many fall short is the last to get a step.
     var last_group = 3, first_halt: Halt? = none
@@ -373,13 +367,10 @@ test "whatever is lost or late, a halt stops every step and no rollback"
   canaries = Wave { name: "canaries", customers: ["ann", "bo", "ed"], may_miss }
   results = simulate(
     () => migrate(
-      two_servers,
-      [canaries],
-      none,
-      Goal { steps: sample_steps(4), target: 4 },
+      Rollout { goal: goal_of(4), servers: two_servers, waves: [canaries] },
       Pace { ..pace(4), halt_after: limit },
-      no_interrupt,
-      (_, _) => { _ = tasks.sleep(300ms) },
+      wait_for_interrupt: no_interrupt,
+      save_repair: (_, _) => { _ = tasks.sleep(300ms) },
     )
   )
 
@@ -419,17 +410,18 @@ test "whatever is lost or late, a halt stops every step and no rollback"
 test "a named customer gets no step ahead of a canary that's skipped"
     with Driver = driver_of(List.filled(6, database_at(0))) {
   waves = [Wave { name: "canary", customers: ["flo"] }]
-  goal = Goal { steps: sample_steps(1), target: 1 }
-  results = run_waves(two_servers, waves, goal, pace(4), only: Set.of(["ann"]))
+  goal = goal_of(1)
+  results = run(Rollout { goal, servers: two_servers, waves, only: Set.of(["ann"]) }, pace(4))
   expect results.customers[0].migration.outcome == :held_back and Driver.requests == ["read"]
 }
 
 test "whatever is lost or late, only the named customers get requests" with Driver = mixed_fleet() {
   named: List<Text> = ["ann", "bo", "cy", "ed"]
   waves = [Wave { name: "canaries", customers: ["di", "ed"], may_miss: 1 }]
-  goal = Goal { steps: sample_steps(4, irreversible: [2]), target: 4 }
+  goal = goal_of(4, irreversible: [2])
   speed = Pace { ..pace(4), halt_after: 1 }
-  results = simulate(() => run_waves(two_servers, waves, goal, speed, Set.of(named)))
+  rollout = Rollout { goal, servers: two_servers, waves, only: Set.of(named) }
+  results = simulate(() => run(rollout, speed))
 
   spans = Driver.reads + Driver.changes
   expect spans.all(span => named.has(span.customer))
@@ -452,13 +444,10 @@ test "whatever is lost or late, one interrupt leaves no rollback unfinished and 
   delay = each(2500ms, 6500ms, 15500ms)
   results = simulate(
     () => migrate(
-      two_servers,
-      [],
-      none,
-      Goal { steps: sample_steps(4), target: 4 },
+      Rollout { goal: goal_of(4), servers: two_servers },
       pace(3),
-      () => if tasks.sleep(delay) is :woke { :hup } else { none },
-      save_nothing,
+      wait_for_interrupt: () => if tasks.sleep(delay) is :woke { :hup } else { none },
+      save_repair: save_nothing,
     )
   )
 
@@ -479,8 +468,8 @@ test "a database that turns unreadable gets nothing more, and doesn't count towa
     with Driver = driver_of([database_at(0), database_at(0)]) {
   Driver.change.answer_next(:unreadable("a link"))
   servers = [Server { name: "east", customers: ["ann", "bo"] }]
-  goal = Goal { steps: sample_steps(2), target: 2 }
-  customers = run(servers, goal, Pace { ..pace(1), halt_after: 1 })
+  goal = goal_of(2)
+  customers = run(Rollout { goal, servers }, Pace { ..pace(1), halt_after: 1 }).customers
   expect read_report(customers, goal) == (["ann east 0 ?", "bo east 0 2"], ["ann"])
   expect Driver.change.calls.map(call => call.args.customer) == ["ann", "bo", "bo"]
 }

@@ -11,6 +11,7 @@ import ./progress { Backlog }
 import ./record { Record, SaveTurns }
 import ./repair { Repair }
 import ./report { Commentary }
+import ./rollout { Rollout }
 import ./stand_in { DiskTurns, StandIn }
 import ./troubles { Script, Troubled, Troubles }
 import ./visit { Patience }
@@ -46,8 +47,8 @@ const report_lost: u8 = 4
 
 // These are the fleet's goal and result, and the repairs that the record held before it.
 spec fn is_this_run(results: Results, repairs: Map<Text, Repair>, goal: Goal) -> Bool {
-  last fleet.migrate(_, _, _, given, _, _, _) returned found
-    and given == goal
+  last fleet.migrate(rollout: given) returned found
+    and given.goal == goal
     and found == results
     and last record.load returned loaded
     and identical(loaded, repairs)
@@ -57,7 +58,12 @@ fn main() -> u8 {
   // Only the fleet talks to the databases, and the report and the exit code are about its result.
   claim never uses Driver except [fleet.migrate]
   claim fleet.migrate.calls.size <= 1
-  claim before report.render(results, repairs, goal) { is_this_run(results, repairs, goal) }
+  claim before report.render(results, repairs, shown) {
+    is_this_run(results, repairs, shown.goal)
+      and last fleet.migrate(rollout: given) returned _
+      and given.only == shown.only
+  }
+
   claim before report.verdict(customers, repairs, goal) {
     last fleet.migrate returned results
       and results.customers == customers
@@ -65,12 +71,12 @@ fn main() -> u8 {
   }
 
   // The fleet is given just the names on the command line, and only if they're all in the plan.
-  claim before fleet.migrate(_, _, only, _, _, _, _) {
+  claim before fleet.migrate(rollout: given) {
     last plan.Plan.unknown_customers(_, names) returned unknown
       and unknown.is_empty()
       and last cli.read<Options> returned options
       and names == options.only
-      and if only is some(named) { named == Set.of(names) } else { names.is_empty() }
+      and if given.only is some(named) { named == Set.of(names) } else { names.is_empty() }
   }
 
   claim result == report_lost
@@ -112,6 +118,7 @@ fn main() -> u8 {
   listed = official.servers.flat_map(server => server.customers)
   earlier = record.load(folder, listed) catch e { return refuse("{e}") }
   goal = Goal { steps: official.steps, target }
+  rollout = Rollout { goal, servers: official.servers, waves: official.waves, only }
   with DiskTurns = stand_in.disk_turns(),
       Driver = StandIn { folder },
       Troubles = script,
@@ -125,13 +132,10 @@ fn main() -> u8 {
       finished = sockets.receive_signals([:int, :term, :hup], signals => {
         progress.print_during(() => {
           results = fleet.migrate(
-            official.servers,
-            official.waves,
-            only,
-            goal,
+            rollout,
             options.pace(),
-            () => signals.next(),
-            (name, migration) => {
+            wait_for_interrupt: () => signals.next(),
+            save_repair: (name, migration) => {
               record.keep(
                 folder,
                 name,
@@ -152,7 +156,7 @@ fn main() -> u8 {
         })
       })
 
-      io.write_stdout(report.render(finished, earlier, goal)) catch e {
+      io.write_stdout(report.render(finished, earlier, rollout)) catch e {
         return io.report(report_lost, "migrate: the report was lost: {e}")
       }
 

@@ -8,6 +8,7 @@ import ./history { Disagreement }
 import ./migration { Goal, Migration, Move, Outcome, failure_text, step_text }
 import ./progress
 import ./repair { Repair, carried_over }
+import ./rollout { Rollout }
 
 // Words the lines of progress.
 pub data Commentary { goal: Goal }
@@ -59,7 +60,7 @@ fn needs_repair(customer: Customer, earlier: Map<Text, Repair>, goal: Goal) -> B
 fn is_at_target(customer: Customer) -> Bool { customer.migration.outcome is some(:at_target) }
 fn is_skipped(customer: Customer) -> Bool { customer.migration.is_skipped() }
 
-pub fn render(results: Results, earlier: Map<Text, Repair>, goal: Goal) -> Text {
+pub fn render(results: Results, earlier: Map<Text, Repair>, rollout: Rollout) -> Text {
   // The report begins with a table, which has one row for each customer, with its final version.
   claim any unicode.format_table(_, _) returned text { result.starts_with(text) }
   claim before unicode.format_table(rows, _) {
@@ -68,6 +69,7 @@ pub fn render(results: Results, earlier: Map<Text, Repair>, goal: Goal) -> Text 
   }
 
   customers = results.customers
+  goal = rollout.goal
   var rows: List<List<Text>> = [["CUSTOMER", "SERVER", "FROM", "NOW", "RESULT"]]
   for customer in customers { rows.push(row(customer, goal)) }
   var report = unicode.format_table(rows, [:left, :left, :right, :right])
@@ -89,7 +91,7 @@ pub fn render(results: Results, earlier: Map<Text, Repair>, goal: Goal) -> Text 
   }
 
   var arrived = "{customers.count(is_at_target)} of {customers.size - customers.count(is_skipped)}"
-  if results.is_by_name { arrived.add(" named") }
+  if rollout.only is not none { arrived.add(" named") }
   report + "At version {goal.target}: {arrived}. Hand repairs: {broken.size}.\n"
 }
 

@@ -2,6 +2,7 @@ import ./history { Entry }
 import ./samples { history_at, sample_steps }
 
 const goal = Goal { steps: sample_steps(4, irreversible: [2]), target: 3 }
+const to_everyone = Rollout { goal, servers: [] }
 
 // A migration that has read this history, and then had that many moves go through.
 fn after(recorded: [Entry], moves: Int = 0) -> Migration {
@@ -35,7 +36,7 @@ test "results that need no repair take a line each" {
     customer("ed", busy),
   ]
 
-  expect render(Results { customers }, Map(), goal) == """
+  expect render(Results { customers }, Map(), to_everyone) == """
     CUSTOMER  SERVER  FROM  NOW  RESULT
     ann       east       1    3  upgraded
     bo        east       3    3  already at the target
@@ -70,7 +71,7 @@ test "each repair says what happened and what to do" {
     customer("flo", after([Entry { name: "hot\nfix", sql: "" }])),
   ]
 
-  expect render(Results { customers }, Map(), goal) == """
+  expect render(Results { customers }, Map(), to_everyone) == """
     CUSTOMER  SERVER  FROM  NOW  RESULT
     ann       east       0    2  rollback stopped at an irreversible step
     bo        east       0    1  rollback failed
@@ -131,7 +132,7 @@ test "an earlier repair comes first, and this run's lines follow" {
 
   stranded = Repair { failed_step: 9, failure: "step 9 (old) failed: long\nago", restore: 0 }
   earlier = Map.of(customers, each_customer => (each_customer.name, stranded))
-  expect render(Results { customers }, earlier, goal).cut_text("Hand repairs\n").1 == """
+  expect render(Results { customers }, earlier, to_everyone).cut_text("Hand repairs\n").1 == """
       ann on east
         an earlier run didn't finish its rollback
         step 3 (s3) failed: bad SQL
@@ -167,7 +168,8 @@ test "a skipped customer isn't counted, but its open repair is" {
   customers = [customer("ann", Migration.skipped()), customer("bo", after(history_at(3)))]
   stranded = Repair { failed_step: 3, failure: "step 3 (s3) failed: bad SQL", restore: 1 }
   earlier = Map.of(customers[..1], skipped => (skipped.name, stranded))
-  expect render(Results { customers, is_by_name: true }, earlier, goal) == """
+  by_name = Rollout { ..to_everyone, only: Set.of(["bo"]) }
+  expect render(Results { customers }, earlier, by_name) == """
     CUSTOMER  SERVER  FROM  NOW  RESULT
     ann       east       ?    ?  skipped
     bo        east       3    3  already at the target

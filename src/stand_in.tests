@@ -1,9 +1,10 @@
 // These tests hold the real lock on a database's file, with no script of troubles.
 import system { FakeDisk }
 import ./fake_announcer { FakeAnnouncer }
-import ./fleet { Announcer, Pace }
+import ./fleet { Announcer, Customer, Pace }
 import ./migration { Goal }
 import ./plan { Name, Server, Step }
+import ./rollout { Rollout }
 import ./samples { history_at, no_interrupt, sample_steps, save_nothing }
 import ./visit { Patience }
 
@@ -86,22 +87,22 @@ test "of three requests at once for the same step, one runs it" {
   expect has_version("ann", 2)
 }
 
+fn migrate_all(servers: [Server], pace: Pace) -> List<Customer> {
+  rollout = Rollout { goal: Goal { steps, target: 3 }, servers }
+  fleet.migrate(
+    rollout,
+    pace,
+    wait_for_interrupt: no_interrupt,
+    save_repair: save_nothing,
+  ).customers
+}
+
 test "a locked database is set aside and revisited, or given up on, and isn't rolled back" {
   is_released = each(true, false)
   servers = [Server { name: "east", customers: ["ann", "bo"] }]
   patience = Patience { lock_timeout: 2s, reply_timeout: 30s, tries: 3 }
   pace = Pace { jobs: 2, revisit_after: 5s, patience }
-  customers = while_locked(if is_released { 12s } else { 60s }, 1, () => {
-    fleet.migrate(
-      servers,
-      [],
-      none,
-      Goal { steps, target: 3 },
-      pace,
-      no_interrupt,
-      save_nothing,
-    ).customers
-  })
+  customers = while_locked(if is_released { 12s } else { 60s }, 1, () => migrate_all(servers, pace))
 
   expect Driver.change.calls.map(call => call.args.customer)[..5]
     == ["ann", "bo", "bo", "ann", "ann"]
@@ -145,17 +146,9 @@ test "a server full of locked databases doesn't hold up another server"
   patience = Patience { lock_timeout: 2s, reply_timeout: 3s, tries: 2 }
   customers = while_all_locked(locked, () => {
     began = Clock.monotonic()
-    results = fleet.migrate(
-      servers,
-      [],
-      none,
-      Goal { steps, target: 3 },
-      Pace { jobs: 41, revisit_after: 5s, patience },
-      no_interrupt,
-      save_nothing,
-    )
+    migrated = migrate_all(servers, Pace { jobs: 41, revisit_after: 5s, patience })
     expect Announcer.last_visits["ann"] - began < 1s
-    results.customers
+    migrated
   })
 
   expect customers[..40].all(customer => customer.migration.outcome == :gave_up(:busy))

@@ -1,4 +1,5 @@
-// Advances several customers at once, a wave at a time, until each has an outcome.
+// Advances several customers at once, a wave at a time, until each has an outcome or an interrupt
+// ends the run early.
 import tasks
 import unix { SignalKind }
 import ./driver { Driver }
@@ -56,7 +57,7 @@ pub fn migrate(
 // terminal sends several.
 fn watch_for_interrupts(wait_for_interrupt: fn() -> SignalKind?) {
   if wait_for_interrupt() is none { return }
-  Board.stop()
+  Board.note_interrupt()
   Announcer.interrupted()
   while wait_for_interrupt() is some(:hup) {}
 }
@@ -68,8 +69,8 @@ fn take_turns(goal: Goal, patience: Patience, save_repair: fn(Str, Migration)) {
     last Board.customer(_) returned customer
       and customer.name == assignment.customer
       and customer.migration == migration
-      and last Board.next returned :start(_, is_stopping)
-      and assignment.follows_interrupt == is_stopping
+      and last Board.next returned :start(_, follows_interrupt)
+      and assignment.follows_interrupt == follows_interrupt
   }
 
   // What the visit left is handed back, under the same turn.
@@ -118,7 +119,15 @@ BoardBrake is SharedBrake {
 }
 
 // What the tasks share.
-shared port Board = State { next, customer, end_turn, note_failure, is_halted, stop, results }
+shared port Board = State {
+  next,
+  customer,
+  end_turn,
+  note_failure,
+  is_halted,
+  note_interrupt,
+  results,
+}
 
 type State {
   schedule: Schedule,
@@ -130,13 +139,13 @@ type State {
   wave: Size = 0,           // The one that's under way.
   missed: Size,             // How many of its customers have missed so far.
   brake: Brake,
-  is_stopping: Bool = false,
+  is_interrupted: Bool = false,
 }
   // A customer is in the schedule just from the start of its wave until it has an outcome. After an
   // interrupt, that's only if it has a loose end or its turn is running.
   claim every number: Size {
     is_wanted =
-      not @is_stopping or has_loose_end(@customers, number) or @schedule.running_of(number) > 0
+      not @is_interrupted or has_loose_end(@customers, number) or @schedule.running_of(number) > 0
     @schedule.turns_of(number)
       == if is_in_wave(@customers, number, @wave)
           and is_unfinished(@customers, number)
@@ -243,7 +252,7 @@ spec fn has_loose_end(customers: [Customer], number: Int) -> Bool {
 }
 
 fn State.new(rollout: Rollout, pace: Pace) -> State {
-  claim not result.is_stopping and result.wave == 0 and result.waves == rollout.waves
+  claim not result.is_interrupted and result.wave == 0 and result.waves == rollout.waves
   claim result.brake.halt is none and result.brake.limit == pace.halt_after
   claim every customer in result.customers {
     is_listed(customer, rollout.waves) and starts_rightly(customer, rollout.only)
@@ -310,7 +319,7 @@ type Next = start(turn: Turn, follows_interrupt: Bool) | wave_ended(Halt?) | wai
 fn State.next(edit self) -> Next {
   // Only an unfinished customer gets a turn, and only an interrupt ends the run while there is one.
   claim if result is :start(turn, _) { is_unfinished(@customers, turn.customer) }
-  claim if result is :done and not @is_stopping {
+  claim if result is :done and not @is_interrupted {
     every number in 0..@customers.size { not is_unfinished(@customers, number) }
   }
 
@@ -324,11 +333,11 @@ fn State.next(edit self) -> Next {
 
   // After an interrupt, nobody else gets a turn, and no wave is judged or begun.
   claim if result is :start(turn, follows_interrupt) {
-    follows_interrupt == @is_stopping
-      and (not @is_stopping or has_loose_end(@customers, turn.customer))
+    follows_interrupt == @is_interrupted
+      and (not @is_interrupted or has_loose_end(@customers, turn.customer))
   }
 
-  claim if @is_stopping { @wave == old @wave }
+  claim if @is_interrupted { @wave == old @wave }
 
   // A turn is for the wave that's under way.
   claim if result is :start(turn, _) { is_in_wave(@customers, turn.customer, @wave) }
@@ -344,18 +353,22 @@ fn State.next(edit self) -> Next {
     @brake.halt == old @brake.halt
   }
 
-  claim identical(@customers, old @customers) and @is_stopping == old @is_stopping
+  claim identical(@customers, old @customers) and @is_interrupted == old @is_interrupted
 
   match @schedule.next(Clock.monotonic()) {
-    :start(turn) => :start(turn, @is_stopping)
+    :start(turn) => :start(turn, @is_interrupted)
     :wait(time) => :wait(time)
-    :done => if @wave < @last_wave and not @is_stopping { :wave_ended(@end_wave()) } else { :done }
+    :done => if @wave < @last_wave and not @is_interrupted {
+      :wave_ended(@end_wave())
+    } else {
+      :done
+    }
   }
 }
 
 // Judges the wave, and begins the next. That's done even after a halt, so that everyone is read.
 fn State.end_wave(edit self) -> Halt? {
-  proved require not @is_stopping
+  proved require not @is_interrupted
   proved require @wave < @last_wave and every number: Size { @schedule.turns_of(number) == 0 }
 
   halt = @brake.judge(@waves[@wave], @missed, @skipped[@wave])
@@ -378,9 +391,9 @@ fn State.end_turn(edit self, turn: Turn, take migration: Migration) {
       == if index == turn.customer { migration } else { (old @customers)[index].migration }
   }
 
-  claim @is_stopping == old @is_stopping and @brake == old @brake
+  claim @is_interrupted == old @is_interrupted and @brake == old @brake
 
-  if migration.outcome is none and (not @is_stopping or migration.has_loose_end()) {
+  if migration.outcome is none and (not @is_interrupted or migration.has_loose_end()) {
     @schedule.revisit_later(turn, Clock.monotonic())
   } else {
     @schedule.finish(turn)
@@ -391,7 +404,9 @@ fn State.end_turn(edit self, turn: Turn, take migration: Migration) {
   board_changed.wake_all()
 }
 
-fn State.stop(edit self) {
+// From now on, only the customers with a loose end get a turn. Unlike a halt, this doesn't hold
+// back a visit that's under way.
+fn State.note_interrupt(edit self) {
   var kept = Set<Size>()
   for number, customer in @customers {
     invariant every other: Size {
@@ -402,6 +417,6 @@ fn State.stop(edit self) {
   }
 
   @schedule.keep_only(kept)
-  @is_stopping = true
+  @is_interrupted = true
   board_changed.wake_all()
 }

@@ -34,6 +34,10 @@ pub type Setback = busy | no_reply
 // How many setbacks in a row it takes to give up on a database.
 pub type Tries = Int where it >= 1
 
+// An interrupt leaves a customer in one of two ways, and the report calls both `interrupted`. One
+// whose work is just cut off has no outcome, and may be unread, in a rollback or in doubt. One
+// that's revisited to settle a lost reply ends as `:interrupted`, which promises a known version
+// and no repair. That visit needs an outcome, or it would be announced as set aside for another.
 pub type Outcome =
   | at_target
   | past_target

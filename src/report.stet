@@ -119,6 +119,8 @@ fn version_text(version: Size?) -> Text {
 }
 
 fn result_text(migration: Migration, goal: Goal) -> Text {
+  // Only an interrupt leaves a customer with no outcome. `Outcome` says why that isn't
+  // `:interrupted`.
   outcome = migration.outcome else :interrupted
   match outcome {
     :at_target if migration.position?.start == goal.target => "already at the target"

@@ -1,5 +1,6 @@
 // Notes when the fleet announces things.
-import ./fleet { Announcer, Customer }
+import ./board { Customer }
+import ./fleet { Announcer }
 import ./halt { Halt }
 
 pub shared type FakeAnnouncer {

@@ -4,7 +4,7 @@ import ./fake_announcer { FakeAnnouncer }
 import ./fake_driver { FakeDatabase, FakeDriver, OutsideEdit, Span, database_at, most_at_once }
 import ./history { Entry }
 import ./migration { Outcome }
-import ./plan { Name, Server }
+import ./plan { Name, Server, Wave }
 import ./report
 import ./samples { history_at, no_interrupt, sample_steps, save_nothing }
 

@@ -2,8 +2,9 @@
 import cli
 import io
 import sockets
+import ./board { Results }
 import ./driver { Driver }
-import ./fleet { Announcer, Jobs, Pace, Results }
+import ./fleet { Announcer, Jobs, Pace }
 import ./halt { Limit }
 import ./migration { Goal, Tries }
 import ./plan

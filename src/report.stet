@@ -2,7 +2,8 @@
 // and what has to be repaired by hand.
 import printf
 import unicode
-import ./fleet { Announcer, Customer, Results }
+import ./board { Customer, Results }
+import ./fleet { Announcer }
 import ./halt { Halt }
 import ./history { Disagreement }
 import ./migration { Goal, Migration, Move, Outcome, failure_text, step_text }

@@ -1,7 +1,8 @@
 // These tests hold the real lock on a database's file, with no script of troubles.
 import system { FakeDisk }
+import ./board { Customer }
 import ./fake_announcer { FakeAnnouncer }
-import ./fleet { Announcer, Customer, Pace }
+import ./fleet { Announcer, Pace }
 import ./migration { Goal }
 import ./plan { Name, Server, Step }
 import ./rollout { Rollout }

@@ -5,6 +5,7 @@ import unix { SignalKind }
 import ./board { Board, BoardState, Customer, Results }
 import ./driver { Driver }
 import ./halt { Halt, Limit }
+import ./interrupts
 import ./migration { Goal, Migration }
 import ./rollout { Rollout }
 import ./visit { Assignment, Patience, SharedBrake, visit }
@@ -36,25 +37,22 @@ pub fn migrate(
   usable_slots = rollout.servers.sum(server => min(server.slots, server.customers.size))
   with Board = BoardState(rollout, pace.revisit_after, pace.halt_after),
       SharedBrake = BoardBrake {} {
+    // The second interrupt cancels whatever the first one left to finish.
     tasks.cancel_when(
       () => tasks.each_index(
         min(pace.jobs, usable_slots),
         _ => take_turns(rollout.goal, pace.patience, save_repair),
       ),
-      () => watch_for_interrupts(wait_for_interrupt),
+      () => interrupts.wait_for_second(wait_for_interrupt, after_first: wind_down),
     )
     Board.results()
   }
 }
 
-// The first interrupt lets the visits that are under way finish, and loose ends be tied up. This
-// returns at the second, which cancels all that. A hangup is never the second, since one lost
-// terminal sends several.
-fn watch_for_interrupts(wait_for_interrupt: fn() -> SignalKind?) {
-  if wait_for_interrupt() is none { return }
+// The first interrupt lets the visits that are under way finish, and loose ends be tied up.
+fn wind_down() {
   Board.note_interrupt()
   Announcer.interrupted()
-  while wait_for_interrupt() is some(:hup) {}
 }
 
 fn take_turns(goal: Goal, patience: Patience, save_repair: fn(Str, Migration)) {

@@ -6,6 +6,7 @@ import ./board { Results }
 import ./driver { Driver }
 import ./fleet { Announcer, Jobs, Pace }
 import ./halt { Limit }
+import ./interrupts
 import ./migration { Goal, Tries }
 import ./plan
 import ./progress { Backlog }
@@ -130,12 +131,12 @@ fn main() -> u8 {
       Announcer = Commentary { goal } {
     // A hangup mustn't end the program once the work is over, either, or the report would be lost.
     sockets.ignore_signals([:hup], () => {
-      finished = sockets.receive_signals([:int, :term, :hup], signals => {
+      finished = interrupts.receive_during(wait_for_interrupt => {
         progress.print_during(() => {
           results = fleet.migrate(
             rollout,
             options.pace(),
-            wait_for_interrupt: () => signals.next(),
+            wait_for_interrupt,
             save_repair: (name, migration) => {
               record.keep(
                 folder,

@@ -1,14 +1,14 @@
 // migrate PLAN DATABASES
 import cli
 import io
-import sockets
+import unix { SignalKind }
 import ./board { Results }
 import ./driver { Driver }
 import ./fleet { Announcer, Jobs, Pace }
 import ./halt { Limit }
 import ./interrupts
-import ./migration { Goal, Tries }
-import ./plan
+import ./migration { Goal, Migration, Tries }
+import ./plan { Plan }
 import ./progress { Backlog }
 import ./record { Record, SaveTurns }
 import ./repair { Repair }
@@ -93,78 +93,129 @@ fn main() -> u8 {
   claim never uses Console except [cli.read, cli.report, io.write_stdout]
 
   options = cli.read<Options>("migrate") catch e { return cli.report(e) }
-  source = io.read(options.plan.path()) catch e { return refuse("{e}") }
-  official = plan.parse(source) catch e { return refuse("{options.plan}: {e}") }
-  target = options.target else official.steps.size
-  if target > official.steps.size {
-    return refuse("--target is {target}, but the last version is {official.steps.size}")
-  }
+  setup = prepare(options) catch refusal { return refusal.report() }
+  interrupts.survive_hangups(() => {
+    results = interrupts.receive_during(wait_for_interrupt => run(setup, wait_for_interrupt))
+    print_report(results, setup)
+  })
+}
 
-  only = if options.only.is_empty() { none } else { some(Set.of(options.only)) }
-  unknown = official.unknown_customers(options.only)
-  for name in unknown { _ = refuse("--only: the plan has no customer {name}") }
-  if not unknown.is_empty() { return could_not_start }
+// All that a run needs. It has the folder to itself for as long as this lasts.
+type Setup {
+  rollout: Rollout,
+  pace: Pace,
+  script: Script,
+  folder: Path,
+  lock: io.Lock,
+  earlier: Map<Text, Repair>,  // The repairs that were open when the run began, by customer.
+}
 
-  var script = Script.empty()
-  if options.troubles is some(file) {
-    text = io.read(file.path()) catch e { return refuse("{e}") }
-    script = troubles.parse(text, official) catch e { return refuse("{file}: {e}") }
-  }
-
-  // Two runs at once would each use all of a server's slots.
+// Checks every input and takes the lock, or fails with a Refusal. It changes nothing.
+fn prepare(options: Options) -> Setup {
+  official = read_plan(options.plan)
+  target = choose_target(options.target, official)
+  only = choose_customers(options.only, official)
+  script = read_troubles(options.troubles, official)
   folder = options.databases.path()
-  _lock = io.Folder.open_to_edit(folder).lock(wait: 0s) catch e {
-    return refuse(if e.reason is :busy { "another run is using these databases" } else { "{e}" })
+  lock = lock_databases(folder)
+  earlier = record.load(folder, official.customers()) catch e { fail Refusal("{e}") }
+
+  Plan { steps, servers, waves } = take official
+  rollout = Rollout { goal: Goal { steps, target }, servers, waves, only }
+  Setup { rollout, pace: options.pace(), script, folder, lock, earlier }
+}
+
+fn read_plan(file: cli.File) -> Plan {
+  source = io.read(file.path()) catch e { fail Refusal("{e}") }
+  plan.parse(source) catch e { fail Refusal("{file}: {e}") }
+}
+
+fn choose_target(given: Size?, official: Plan) -> Size {
+  last = official.steps.size
+  target = given else last
+  if target > last {
+    fail Refusal("--target is {target}, but the last version is {last}")
   }
 
-  listed = official.servers.flat_map(server => server.customers)
-  earlier = record.load(folder, listed) catch e { return refuse("{e}") }
-  goal = Goal { steps: official.steps, target }
-  rollout = Rollout { goal, servers: official.servers, waves: official.waves, only }
+  target
+}
+
+// Returns none if there are no names, and so nobody is skipped.
+fn choose_customers(names: [Text], official: Plan) -> Set<Text>? {
+  unknown = official.unknown_customers(names)
+  if not unknown.is_empty() {
+    fail Refusal { reasons: unknown.map(name => "--only: the plan has no customer {name}") }
+  }
+
+  if names.is_empty() { none } else { Set.of(names) }
+}
+
+fn read_troubles(given: cli.File?, official: Plan) -> Script {
+  file = given else return Script.empty()
+  source = io.read(file.path()) catch e { fail Refusal("{e}") }
+  troubles.parse(source, official) catch e { fail Refusal("{file}: {e}") }
+}
+
+// Two runs at once would each use all of a server's slots.
+fn lock_databases(folder: Path) -> io.Lock {
+  io.Folder.open_to_edit(folder).lock(wait: 0s) catch e {
+    fail Refusal(if e.reason is :busy { "another run is using these databases" } else { "{e}" })
+  }
+}
+
+// Why a run can't start.
+type Refusal { reasons: List<LogLine> }
+
+fn Refusal.new(take reason: LogLine) -> Refusal { Refusal { reasons: [reason] } }
+
+fn Refusal.report(self) -> u8 {
+  for reason in @reasons { _ = io.report(could_not_start, "migrate: {reason}") }
+  could_not_start
+}
+
+// Migrates through the stand-in, and prints progress meanwhile.
+fn run(setup: Setup, wait_for_interrupt: concurrent fn() -> SignalKind?) -> Results {
   with DiskTurns = stand_in.disk_turns(),
-      Driver = StandIn { folder },
-      Troubles = script,
+      Driver = StandIn { folder: setup.folder },
+      Troubles = copy setup.script,
       Driver = Troubled {},
-      Record = record.Contents(earlier),
+      Record = record.Contents(setup.earlier),
       SaveTurns = record.save_turns(),
       Backlog = progress.empty_backlog(),
-      Announcer = Commentary { goal } {
-    // A hangup mustn't end the program once the work is over, either, or the report would be lost.
-    sockets.ignore_signals([:hup], () => {
-      finished = interrupts.receive_during(wait_for_interrupt => {
-        progress.print_during(() => {
-          results = fleet.migrate(
-            rollout,
-            options.pace(),
-            wait_for_interrupt,
-            save_repair: (name, migration) => {
-              record.keep(
-                folder,
-                name,
-                repair.open_so_far(earlier.get(name), migration, goal),
-                progress.say,
-              )
-            },
-          )
+      Announcer = Commentary { goal: setup.rollout.goal } {
+    progress.print_during(() => {
+      results = fleet.migrate(
+        setup.rollout,
+        setup.pace,
+        wait_for_interrupt,
+        save_repair: (customer, migration) => save_repair(customer, migration, setup),
+      )
 
-          // Only now is it known where an interrupt left each database. Failed saves are retried
-          // too.
-          for customer in results.customers {
-            open = repair.left_open(earlier.get(customer.name), customer.migration, goal)
-            record.keep(folder, customer.name, open, progress.say)
-          }
-
-          results
-        })
-      })
-
-      io.write_stdout(report.render(finished, earlier, rollout)) catch e {
-        return io.report(report_lost, "migrate: the report was lost: {e}")
-      }
-
-      report.verdict(finished.customers, earlier, goal).exit_code
+      save_final_repairs(results, setup)
+      results
     })
   }
 }
 
-fn refuse(message: LogLine) -> u8 { io.report(could_not_start, "migrate: {message}") }
+fn save_repair(customer: Str, migration: Migration, setup: Setup) {
+  open = repair.open_so_far(setup.earlier.get(customer), migration, setup.rollout.goal)
+  record.keep(setup.folder, customer, open, warn: progress.say)
+}
+
+// Only now is it known where an interrupt left each database. Failed saves are retried too.
+fn save_final_repairs(results: Results, setup: Setup) {
+  for customer in results.customers {
+    earlier = setup.earlier.get(customer.name)
+    open = repair.left_open(earlier, customer.migration, setup.rollout.goal)
+    record.keep(setup.folder, customer.name, open, warn: progress.say)
+  }
+}
+
+// Returns the exit code.
+fn print_report(results: Results, setup: Setup) -> u8 {
+  io.write_stdout(report.render(results, setup.earlier, setup.rollout)) catch e {
+    return io.report(report_lost, "migrate: the report was lost: {e}")
+  }
+
+  report.verdict(results.customers, setup.earlier, setup.rollout.goal).exit_code
+}

@@ -27,6 +27,9 @@ pub data Plan { steps: List<Step>, servers: List<Server>, waves: List<Wave> = []
 pub Step is Json { is_irreversible as "irreversible" }
 pub Plan is Json
 
+// Everyone, in the order that the servers list them.
+pub fn Plan.customers(self) -> List<Name> { @servers.flat_map(server => server.customers) }
+
 pub data RepeatedName { kind: Kind, name: Text }
 pub type Kind = step | server | customer | wave
 
@@ -80,7 +83,7 @@ pub fn parse(source: [u8]) -> Plan {
     fail e
   }
 
-  customers = plan.servers.flat_map(server => server.customers)
+  customers = plan.customers()
   bad = customers.first_where(name => name.contains("/") or name.starts_with(reserved_prefix))
   if bad is some(customer) { fail BadName { customer } }
 
@@ -97,7 +100,7 @@ fn check_waves(plan: Plan) {
     fail RepeatedInWaves { customer: repeated.name }
   }
 
-  known = Set.of(plan.servers.flat_map(server => server.customers))
+  known = Set.of(plan.customers())
   for wave in plan.waves {
     for customer in wave.customers {
       if not known.has(customer) { fail OnNoServer { wave: wave.name, customer } }
@@ -113,7 +116,7 @@ pub fn Plan.unknown_customers(self, names: [Text]) -> List<Text> {
         and not @servers.flat_map(server => server.customers).any(known => known == name))
   }
 
-  known = Set.of(@servers.flat_map(server => server.customers))
+  known = Set.of(@customers())
   Set.of(names.filter(name => not known.has(name))).keys()
 }
 

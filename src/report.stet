@@ -12,7 +12,7 @@ import ./repair { Repair, carried_over }
 import ./rollout { Rollout }
 
 // Words the lines of progress.
-pub data Commentary { goal: Goal }
+pub data Commentary { goal: read Goal }
 
 pub Commentary is Announcer {
   fn visit_ended(self, customer: Customer) {

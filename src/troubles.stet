@@ -33,7 +33,7 @@ UnknownName is Shown {
 // A misspelled name is refused, or the rehearsal would go better than it was meant to.
 pub fn parse(source: [u8], official: Plan) -> Script {
   by_customer = json.decode_strict<Map<Text, List<Trouble>>>(source)
-  customers = Set.of(official.servers.flat_map(server => server.customers))
+  customers = Set.of(official.customers())
   for name, troubles in by_customer {
     if not customers.has(name) { fail UnknownName { kind: :customer, name } }
     for trouble in troubles {

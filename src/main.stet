@@ -198,7 +198,7 @@ fn run(setup: Setup, wait_for_interrupt: concurrent fn() -> SignalKind?) -> Resu
 }
 
 fn save_repair(customer: Str, migration: Migration, setup: Setup) {
-  open = repair.open_so_far(setup.earlier.get(customer), migration, setup.rollout.goal)
+  open = repair.to_save_during_run(setup.earlier.get(customer), migration, setup.rollout.goal)
   record.keep(setup.folder, customer, open, warn: progress.say)
 }
 
@@ -206,7 +206,7 @@ fn save_repair(customer: Str, migration: Migration, setup: Setup) {
 fn save_final_repairs(results: Results, setup: Setup) {
   for customer in results.customers {
     earlier = setup.earlier.get(customer.name)
-    open = repair.left_open(earlier, customer.migration, setup.rollout.goal)
+    open = repair.to_save_at_end(earlier, customer.migration, setup.rollout.goal)
     record.keep(setup.folder, customer.name, open, warn: progress.say)
   }
 }

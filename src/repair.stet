@@ -1,4 +1,5 @@
 // When an unfinished rollback opens a repair, and when that closes. Nothing here touches a file.
+// `earlier` is always the repair that was open when the run began.
 import json { Json }
 import ./migration { Goal, Migration, StepFailure, failure_text }
 
@@ -24,15 +25,14 @@ fn Repair.closes_at(self, version: Size?, goal: Goal) -> Bool {
   known == goal.target or known >= @failed_step or known <= @restore
 }
 
-// The earlier repair, unless the version at which this run found the database has closed it.
-fn inherited(earlier: Repair?, migration: Migration, goal: Goal) -> Repair? {
-  repair = try earlier
-  if repair.closes_at(migration.position?.start, goal) { none } else { repair }
+fn unless_closed_at(open: Repair?, version: Size?, goal: Goal) -> Repair? {
+  repair = try open
+  if repair.closes_at(version, goal) { none } else { repair }
 }
 
-// The repair that's open, leaving aside whether NOW closes it.
-fn with_new_failure(earlier: Repair?, migration: Migration, goal: Goal) -> Repair? {
-  kept = inherited(earlier, migration, goal)
+// Puts this run's failure in the repair that FROM has left open, or else opens one if the database
+// isn't back at FROM.
+fn with_new_failure(kept: Repair?, migration: Migration, goal: Goal) -> Repair? {
   failure = migration.failure else return kept
   if kept is some(repair) { return Repair.of(failure, repair.restore, goal) }
 
@@ -40,9 +40,8 @@ fn with_new_failure(earlier: Repair?, migration: Migration, goal: Goal) -> Repai
   if migration.final_version() == start { none } else { Repair.of(failure, start, goal) }
 }
 
-// The repair that's open if the run leaves the database where it is. `earlier` is the one that was
-// open when the run began.
-pub fn left_open(earlier: Repair?, migration: Migration, goal: Goal) -> Repair? {
+// The repair that's open if the run leaves the database where it is.
+pub fn to_save_at_end(earlier: Repair?, migration: Migration, goal: Goal) -> Repair? {
   spec from = migration.position?.start
   spec now = migration.final_version()
 
@@ -69,13 +68,13 @@ pub fn left_open(earlier: Repair?, migration: Migration, goal: Goal) -> Repair? 
   // Being skipped opens no repair, closes none and changes none.
   claim if migration == Migration.skipped() { result == earlier }
 
-  repair = try with_new_failure(earlier, migration, goal)
-  is_inherited = inherited(earlier, migration, goal) is not none
-  if is_inherited and repair.closes_at(migration.final_version(), goal) { none } else { repair }
+  kept = unless_closed_at(earlier, migration.position?.start, goal)
+  open = with_new_failure(kept, migration, goal)
+  if kept is none { open } else { unless_closed_at(open, migration.final_version(), goal) }
 }
 
 // What the next run has to find if this one is killed. A version that's only on the way isn't NOW.
-pub fn open_so_far(earlier: Repair?, migration: Migration, goal: Goal) -> Repair? {
+pub fn to_save_during_run(earlier: Repair?, migration: Migration, goal: Goal) -> Repair? {
   // A rollback that's under way always has a repair.
   claim if migration.outcome is none
       and migration.failure is some(failure)
@@ -83,13 +82,14 @@ pub fn open_so_far(earlier: Repair?, migration: Migration, goal: Goal) -> Repair
     result?.failed_step == failure.number
   }
 
-  if migration.outcome is none { return with_new_failure(earlier, migration, goal) }
-  left_open(earlier, migration, goal)
+  if migration.outcome is not none { return to_save_at_end(earlier, migration, goal) }
+  with_new_failure(unless_closed_at(earlier, migration.position?.start, goal), migration, goal)
 }
 
-// The repair that's left open, if an earlier run opened it.
-pub fn carried_over(earlier: Repair?, migration: Migration, goal: Goal) -> Repair? {
-  claim result is none or (earlier is not none and result == left_open(earlier, migration, goal))
+// The repair that's open at the end, if an earlier run opened it. The report says so of those.
+pub fn to_report_as_earlier(earlier: Repair?, migration: Migration, goal: Goal) -> Repair? {
+  claim result is none
+    or (earlier is not none and result == to_save_at_end(earlier, migration, goal))
 
   claim if migration == Migration.skipped() { result == earlier }
 
@@ -103,6 +103,6 @@ pub fn carried_over(earlier: Repair?, migration: Migration, goal: Goal) -> Repai
     result?.restore == was.restore
   }
 
-  if inherited(earlier, migration, goal) is none { return none }
-  left_open(earlier, migration, goal)
+  if unless_closed_at(earlier, migration.position?.start, goal) is none { return none }
+  to_save_at_end(earlier, migration, goal)
 }

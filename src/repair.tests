@@ -29,35 +29,35 @@ fn repair_of(step: Size, restore: Size) -> Repair {
 }
 
 test "a rollback has a repair until it's known to have finished" {
-  expect left_open(none, failed(2, 5, each(3, 4)), goal) == repair_of(5, restore: 2)
-  expect left_open(none, failed(2, each(3, 5), 2), goal) is none
+  expect to_save_at_end(none, failed(2, 5, each(3, 4)), goal) == repair_of(5, restore: 2)
+  expect to_save_at_end(none, failed(2, each(3, 5), 2), goal) is none
 
   var in_doubt = failed(2, 5, 3)
   in_doubt.note_lost_reply(next(edit in_doubt))
-  expect left_open(none, in_doubt, goal) == repair_of(5, restore: 2)
-  expect carried_over(none, in_doubt, goal) is none
+  expect to_save_at_end(none, in_doubt, goal) == repair_of(5, restore: 2)
+  expect to_report_as_earlier(none, in_doubt, goal) is none
 }
 
 test "a repair closes at the target, at the failed step or at the version to restore" {
   version: Size = each(0..=7)
-  expect (left_open(stranded, upgraded(version, version), goal_of(3)) is none)
+  expect (to_save_at_end(stranded, upgraded(version, version), goal_of(3)) is none)
     == [0, 1, 3, 5, 6, 7].has(version)
-  expect left_open(stranded, upgraded(2, each(3, 5)), goal_of(3)) is none
-  expect carried_over(stranded, each(upgraded(2, 4), Migration()), goal) == stranded
+  expect to_save_at_end(stranded, upgraded(2, each(3, 5)), goal_of(3)) is none
+  expect to_report_as_earlier(stranded, each(upgraded(2, 4), Migration()), goal) == stranded
 }
 
 test "passing the failed step on the way doesn't close a repair" {
-  expect open_so_far(stranded, upgraded(3, 6), goal) == stranded
+  expect to_save_during_run(stranded, upgraded(3, 6), goal) == stranded
 }
 
 test "a new failure replaces the old one, and the version to restore stays" {
-  expect carried_over(stranded, failed(3, 4, 3), goal) == repair_of(4, restore: 1)
-  expect carried_over(stranded, failed(3, 7, each(3, 6)), goal) == repair_of(7, restore: 1)
+  expect to_report_as_earlier(stranded, failed(3, 4, 3), goal) == repair_of(4, restore: 1)
+  expect to_report_as_earlier(stranded, failed(3, 7, each(3, 6)), goal) == repair_of(7, restore: 1)
 }
 
 test "a repair that FROM has closed doesn't come back" {
-  expect open_so_far(stranded, upgraded(1, 3), goal) is none
-  expect left_open(stranded, failed(5, 7, 5), goal) is none
-  expect left_open(stranded, failed(5, 7, 6), goal) == repair_of(7, restore: 5)
-  expect carried_over(stranded, failed(5, 7, 6), goal) is none
+  expect to_save_during_run(stranded, upgraded(1, 3), goal) is none
+  expect to_save_at_end(stranded, failed(5, 7, 5), goal) is none
+  expect to_save_at_end(stranded, failed(5, 7, 6), goal) == repair_of(7, restore: 5)
+  expect to_report_as_earlier(stranded, failed(5, 7, 6), goal) is none
 }

@@ -8,7 +8,7 @@ import ./halt { Halt }
 import ./history { Disagreement }
 import ./migration { Goal, Migration, Move, Outcome, failure_text, step_text }
 import ./progress
-import ./repair { Repair, carried_over }
+import ./repair { Repair, to_report_as_earlier, to_save_at_end }
 import ./rollout { Rollout }
 
 // Words the lines of progress.
@@ -40,22 +40,26 @@ pub table Verdict | exit_code: u8 {
 pub fn verdict(customers: [Customer], earlier: Map<Text, Repair>, goal: Goal) -> Verdict {
   claim (result is :repairs_needed) == customers.any(
     customer => customer.migration.needs_repair()
-      or carried_over(earlier.get(customer.name), customer.migration, goal) is not none
+      or to_report_as_earlier(earlier.get(customer.name), customer.migration, goal) is not none
   )
 
   claim (result is :all_at_target) == customers.all(
     customer => customer.migration.outcome is some(:at_target | :skipped)
-      and not needs_repair(customer, earlier, goal)
+      and not is_under_hand_repairs(customer, earlier, goal)
   )
 
-  if customers.any(customer => needs_repair(customer, earlier, goal)) { return :repairs_needed }
+  if customers.any(customer => is_under_hand_repairs(customer, earlier, goal)) {
+    return :repairs_needed
+  }
+
   is_done = customers.all(customer => is_at_target(customer) or is_skipped(customer))
   if is_done { :all_at_target } else { :some_not_there }
 }
 
-fn needs_repair(customer: Customer, earlier: Map<Text, Repair>, goal: Goal) -> Bool {
+// This run left something to repair, or an earlier run's repair is still open.
+fn is_under_hand_repairs(customer: Customer, earlier: Map<Text, Repair>, goal: Goal) -> Bool {
   customer.migration.needs_repair()
-    or carried_over(earlier.get(customer.name), customer.migration, goal) is not none
+    or to_report_as_earlier(earlier.get(customer.name), customer.migration, goal) is not none
 }
 
 fn is_at_target(customer: Customer) -> Bool { customer.migration.outcome is some(:at_target) }
@@ -75,7 +79,7 @@ pub fn render(results: Results, earlier: Map<Text, Repair>, rollout: Rollout) ->
   for customer in customers { rows.push(row(customer, goal)) }
   var report = unicode.format_table(rows, [:left, :left, :right, :right])
 
-  broken = customers.filter(customer => needs_repair(customer, earlier, goal))
+  broken = customers.filter(customer => is_under_hand_repairs(customer, earlier, goal))
   if not broken.is_empty() { report.add("\nHand repairs\n") }
   for customer in broken {
     report.add("  {printf.replace_control_chars("{customer.name} on {customer.server}")}\n")
@@ -147,8 +151,7 @@ fn result_text(migration: Migration, goal: Goal) -> Text {
 // What happened, in order, and what's left to do.
 fn repair_lines(migration: Migration, earlier: Repair?, goal: Goal) -> List<Text> {
   var lines = List<Text>()
-  remembered = carried_over(earlier, migration, goal)
-  if remembered is some(open) {
+  if to_report_as_earlier(earlier, migration, goal) is some(open) {
     lines.push("an earlier run didn't finish its rollback")
     lines.push(open.failure)
   } else if migration.failure is some(failure) {
@@ -160,7 +163,7 @@ fn repair_lines(migration: Migration, earlier: Repair?, goal: Goal) -> List<Text
     lines.push(obstacle)
   }
 
-  lines.push(advice(migration, remembered))
+  lines.push(advice(migration.outcome, to_save_at_end(earlier, migration, goal)))
   lines
 }
 
@@ -194,16 +197,13 @@ fn disagreement_text(disagreement: Disagreement) -> Text {
   }
 }
 
-fn advice(migration: Migration, remembered: Repair?) -> Text {
-  if migration.outcome is some(:disagrees(_)) {
+fn advice(outcome: Outcome?, open: Repair?) -> Text {
+  if outcome is some(:disagrees(_)) {
     "to do: bring the schema and its history in line with the official steps, and run again"
-  } else if migration.outcome is some(:changed_by_others) {
+  } else if outcome is some(:changed_by_others) {
     "to do: find out who, check the database, and run again"
-  } else if remembered is not none or migration.failure is not none {
-    start = remembered?.restore
-      else migration.position?.start
-      else panic("a step runs only after the history is read")
-    "to do: fix the failure and run again, or restore version {start} by hand"
+  } else if open is some(repair) {
+    "to do: fix the failure and run again, or restore version {repair.restore} by hand"
   } else {
     "to do: check the database and its history, and run again"
   }

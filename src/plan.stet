@@ -51,6 +51,8 @@ OnNoServer is Shown {
   }
 }
 
+// A customer's name becomes a file's, and the standard library marks its unfinished saves with this
+// prefix. Whatever skips or cleans up those would take the customer's files for them.
 const reserved_prefix = ".partial-tree-of-"
 
 pub data BadName { customer: Text }

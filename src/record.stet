@@ -30,7 +30,9 @@ pub fn load(databases: Path, customers: [Name]) -> Map<Text, Repair> {
     }
   }
 
-  // A few names can be spelled in two ways, and a listing may not use the plan's.
+  // A listing may not give a name back as the plan spells it. U+FFFD in a file's name can also be
+  // written as the escapes for its three bytes, but is always listed as U+FFFD. Without this, a
+  // customer whose name has those escapes would lose its repair.
   for customer in customers {
     listed = system.decode_file_name(system.encode_file_name(customer) else continue)
     if repairs.get(listed) is some(repair) { repairs[customer] = repair }

@@ -156,40 +156,40 @@ test "a server full of locked databases doesn't hold up another server"
   expect customers[40].migration.outcome == :at_target and has_version("ann", 3)
 }
 
-// More databases than there are turns on the disk. Each of them gets one request, after so many
-// tenths of a second.
-data Wave { is_locked: Bool, only_reads: Bool, tenths: Tenths }
-type Waves = List<Wave> where it.size <= 3
+// A request each for more databases than there are turns on the disk, all sent after so many tenths
+// of a second.
+data Burst { is_locked: Bool, only_reads: Bool, tenths: Tenths }
+type Bursts = List<Burst> where it.size <= 3
 type Tenths = Int where 0 <= it <= 5
 
 test "an answer, and the time that it takes, depend only on that database's lock" (
-  waves: Waves,
+  bursts: Bursts,
   lock_tenths: Tenths,
 ) {
-  wave_size = max_requests_on_disk + 1
-  names = crowd(waves.size * wave_size)
+  burst_size = max_requests_on_disk + 1
+  names = crowd(bursts.size * burst_size)
   var locked: List<Name> = ["bo"]
   for index, name in names {
     io.save("db/{name}.json", contents_at(1))
-    if waves[index / wave_size].is_locked { locked.push(name) }
+    if bursts[index / burst_size].is_locked { locked.push(name) }
   }
 
   lock_timeout = 100ms * lock_tenths
 
   _ = while_all_locked(locked, () => tasks.map_index(names.size, index => {
-    wave = waves[index / wave_size]
-    _ = tasks.sleep(100ms * wave.tenths)
+    burst = bursts[index / burst_size]
+    _ = tasks.sleep(100ms * burst.tenths)
     began = Clock.monotonic()
     timing = Timing { lock_timeout, deadline: began + 30s }
     change = Change { direction: :apply, step: steps[1], earlier: steps[..1] }
-    if wave.only_reads {
+    if burst.only_reads {
       expect Driver.read_history(names[index], timing) == :history(history_at(1))
     } else {
       expect Driver.change(names[index], change, timing)
-        == if wave.is_locked { :busy } else { :done }
+        == if burst.is_locked { :busy } else { :done }
     }
 
-    waited = if wave.is_locked and not wave.only_reads { lock_timeout } else { 0s }
+    waited = if burst.is_locked and not burst.only_reads { lock_timeout } else { 0s }
     expect waited <= Clock.monotonic() - began < waited + 50ms
   }))
 }

@@ -68,7 +68,7 @@ pub data Troubled {}
 pub Troubled is Driver {
   fn read_history(self, customer: Str, timing: Timing) -> Driver.read_history {
     effect = Troubles.next_effect(customer, :read, none)
-    if not wait_out(effect, timing) { return :canceled }
+    if not delay_request(effect, timing) { return :canceled }
     match effect {
       some(:busy) => :busy
       some(:error(reason)) => :unreadable(reason)
@@ -83,7 +83,7 @@ pub Troubled is Driver {
   fn change(self, customer: Str, change: Change, timing: Timing) -> Driver.change {
     request: Request = if change.direction is :apply { :apply } else { :undo }
     effect = Troubles.next_effect(customer, request, change.step.name)
-    if not wait_out(effect, timing) { return :lost }
+    if not delay_request(effect, timing) { return :lost }
     match effect {
       some(:busy) => :busy
       some(:error(reason)) => :failed(reason)
@@ -98,7 +98,7 @@ pub Troubled is Driver {
 }
 
 // Takes as long as the effect says. Returns false if the request's deadline came first.
-fn wait_out(effect: Effect?, timing: Timing) -> Bool {
+fn delay_request(effect: Effect?, timing: Timing) -> Bool {
   delay: Duration = match effect {
     some(:busy) => timing.lock_timeout
     some(:slow(duration)) => duration

@@ -226,7 +226,7 @@ fn read_history(edit migration: Migration, assignment: Assignment) -> Bool {
     :unreadable(reason) => migration.note_unreadable(reason)
     :busy => migration.note_setback(:busy, patience.tries)
     :timed_out | :canceled | :malformed => {
-      wait_out(timing)
+      wait_for_deadline(timing)
       migration.note_setback(:no_reply, patience.tries)
     }
   }
@@ -290,7 +290,7 @@ fn make_moves(edit migration: Migration, assignment: Assignment, save_repair: fn
       :other_history(recorded) => migration.note_other_history(goal, recorded)
       :unreadable(reason) => migration.note_unreadable(reason)
       :lost | :timed_out | :canceled | :malformed => {
-        wait_out(timing)
+        wait_for_deadline(timing)
         return migration.note_lost_reply(move)
       }
     }
@@ -299,7 +299,7 @@ fn make_moves(edit migration: Migration, assignment: Assignment, save_repair: fn
 
 // A request whose reply was lost may still be on its way, or running. Until its deadline, the
 // server's slot isn't really free, and the history can't show that a step won't happen.
-fn wait_out(timing: Timing) { _ = tasks.sleep(timing.deadline - Clock.monotonic()) }
+fn wait_for_deadline(timing: Timing) { _ = tasks.sleep(timing.deadline - Clock.monotonic()) }
 
 // A claim can name this function's calls, and not a closure's.
 fn call_save_repair(save_repair: fn(Str, Migration), customer: Str, migration: Migration) {

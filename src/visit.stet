@@ -85,8 +85,6 @@ pub fn visit(edit migration: Migration, assignment: Assignment, save_repair: fn(
     }
   }
 
-  claim keeps_start(old migration.position, migration.position)
-
   // After a lost reply, nothing more is sent until the history has been read again.
   claim before Driver.change { are_lost_replies_settled() }
 
@@ -110,8 +108,10 @@ pub fn visit(edit migration: Migration, assignment: Assignment, save_repair: fn(
     }
   }
 
-  // The next visit is told how far the database has got.
-  claim has_only_risen(old migration, migration)
+  // The next visit is told where the database started, and how far it has got. These are one claim
+  // because the prover doesn't find a proof of the first by itself.
+  claim keeps_start(old migration.position, migration.position)
+    and has_only_risen(old migration, migration)
 
   // The version for the report is the one that the database last gave, in this visit or before.
   claim if migration.final_version() is some(version) {

@@ -106,7 +106,7 @@ type Setup {
   pace: Pace,
   script: Script,
   folder: Path,
-  lock: io.Lock,
+  lock: io.Lock,               // Nothing reads this, but dropping it would let a second run in.
   earlier: Map<Text, Repair>,  // The repairs that were open when the run began, by customer.
 }
 
